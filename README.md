@@ -1,0 +1,3 @@
+# plow
+
+Dispatches a county's snowplows until every lane is cleared once.
