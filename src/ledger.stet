@@ -1,0 +1,59 @@
+// The record of which lanes are cleared. Only a truck's report can add to it.
+import ./county { County, Lane, LaneId, TruckId }
+
+// `beside` is the other truck on a wide lane, which finished first.
+pub data Clearing { at: Moment, by: TruckId, beside: TruckId? = none }
+
+pub type Progress =
+  | snowed
+  | started(TruckId, TruckId)
+  | half_done(finished: TruckId, awaited: TruckId)
+  | cleared(Clearing)
+
+pub type Ledger { pub readonly lanes: SideTable<LaneId, Progress> }
+
+pub fn Ledger.new(county: County) -> Ledger {
+  claim result.lanes.items.size == county.lanes.size
+  claim every progress in result.lanes.items { progress is :snowed }
+
+  Ledger { lanes: SideTable<LaneId, Progress>.filled(county.lanes, :snowed) }
+}
+
+pub fn Ledger.is_cleared(self, lane: LaneId) -> Bool { @lanes[lane] is :cleared(_) }
+
+// Notes that two trucks were told to go. Reports from an earlier pair no longer count.
+pub fn Ledger.start_pair(edit self, lane: LaneId, one: TruckId, other: TruckId) {
+  if not @is_cleared(lane) { @lanes[lane] = :started(one, other) }
+}
+
+pub fn Ledger.record_finish(edit self, lane: Lane, truck: TruckId, now: Moment) {
+  @lanes[lane.id] = after_finish(@lanes[lane.id], lane.is_wide, truck, now)
+}
+
+pub fn after_finish(before: Progress, is_wide: Bool, truck: TruckId, now: Moment) -> Progress {
+  // The first clearing stands.
+  claim if before is :cleared(_) { result == before }
+
+  // One report clears an ordinary lane. A wide one takes a report from each truck of its pair.
+  claim if before is not :cleared(_) and not is_wide {
+    result == :cleared(Clearing { at: now, by: truck })
+  }
+
+  claim if before is not :cleared(_) and is_wide {
+    (result is :cleared(_)) == (before is :half_done(_, awaited) and awaited == truck)
+  }
+
+  claim if result != before and result is :half_done(finished, awaited) {
+    finished == truck and (before == :started(truck, awaited) or before == :started(awaited, truck))
+  }
+
+  match before {
+    :cleared(_) => before
+    _ if not is_wide => :cleared(Clearing { at: now, by: truck })
+    :started(one, other) if truck == one => :half_done(one, other)
+    :started(one, other) if truck == other => :half_done(other, one)
+    :half_done(finished, awaited) if truck == awaited =>
+      :cleared(Clearing { at: now, by: truck, beside: finished })
+    :snowed | :started(_, _) | :half_done(_, _) => before
+  }
+}
