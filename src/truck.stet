@@ -1,0 +1,219 @@
+// What the dispatcher knows of one truck, and how each of its reports changes that.
+import ./county { JunctionId, Kilograms, Lane }
+import ./route { Step, is_connected, never_plows_wide_alone, salt_needed }
+
+// An amount of salt is what the truck has left.
+pub type Report =
+  | ready(JunctionId, Kilograms)
+  | drove(Lane)
+  | cleared(Lane, Kilograms)
+  | arrived(JunctionId)
+  | refilled(Kilograms)
+  | ping
+  | down
+
+// Why a truck has no work until it says that it's ready.
+pub table Reason  | description: Str {
+  not_checked_in  | "not checked in"
+  silent          | "fell silent"
+  down            | "broke down"
+  low_salt        | "low on salt"
+  off_route       | "off its route"
+  road_blocked    | "road blocked"
+  already_cleared | "lane already cleared"
+  partner_late    | "partner is late"
+  partner_lost    | "partner is not coming"
+}
+
+pub type Status =
+  | out(Reason)
+  | in_service
+  | waiting(since: Moment)  // It's at the start of a wide lane.
+  | side_by_side            // It was told to go, and hasn't finished that lane.
+
+pub type Reply = carry_on | stop(Reason) | repeat_job
+
+pub type Truck {
+  pub readonly at: JunctionId,
+  pub readonly salt: Kilograms = 0,
+  pub readonly steps: List<Step> = [],  // what's left of its assignment
+  pub readonly status: Status = :out(:not_checked_in),
+  pub readonly quiet_since: Moment = Moment.epoch(),
+  pub readonly idle_metres: Int = 0,
+  pub readonly refills: Int = 0,
+  // It carries what the depot last gave it, so another visit wouldn't help.
+  pub readonly is_topped_up: Bool = false,
+  // Its last assignment ended in a wait for a partner who didn't come.
+  pub readonly was_stood_up: Bool = false,
+  last_report: Report = :ping,
+}
+  // No assignment needs more salt than the truck carries.
+  claim @steps.sum(step => step.salt()) <= @salt
+
+  claim is_connected(@at, @steps) and never_plows_wide_alone(@steps)
+
+  // A truck that's out holds no work.
+  claim if @status is :out(_) { @steps.is_empty() }
+
+  claim if @status is :waiting(_) | :side_by_side {
+    @steps.size > 0 and @steps[0] is :plow_with(_, _)
+  }
+
+// `at` means nothing until the truck checks in.
+pub fn Truck.new(at: JunctionId) -> Truck { Truck { at } }
+
+pub fn Truck.has_job(self) -> Bool { not @steps.is_empty() }
+
+pub fn Truck.is_free(self) -> Bool { @status is :in_service and not @has_job() }
+
+// Where it will be, and with how much salt, once it has done its steps.
+pub fn Truck.destination(self) -> JunctionId { @steps.last()?.end() else @at }
+
+pub fn Truck.spare_salt(self) -> Int { @salt - salt_needed(@steps) }
+
+pub fn Truck.can_take(self, steps: [Step]) -> Bool {
+  @status is not :out(_)
+    and salt_needed(steps) <= @spare_salt()
+    and is_connected(@destination(), steps)
+    and never_plows_wide_alone(steps)
+}
+
+// Adds steps after those that the truck has.
+pub fn Truck.assign(edit self, steps: [Step], now: Moment) {
+  require @can_take(steps)
+  claim @steps == old @steps + steps and @status == old @status
+
+  // A truck needn't talk while it has nothing to do.
+  if not @has_job() { @quiet_since = now }
+  @was_stood_up = false
+  @steps.extend(steps)
+}
+
+pub fn Truck.take_back(edit self, reason: Reason) {
+  claim @status == :out(reason)
+
+  @steps.clear()
+  @status = :out(reason)
+  if reason is :partner_late { @was_stood_up = true }
+}
+
+pub fn Truck.go(edit self) {
+  require @status is :waiting(_)
+  claim @status is :side_by_side and @steps == old @steps
+
+  @status = :side_by_side
+}
+
+pub fn Truck.hear(edit self, report: Report, now: Moment) -> Reply {
+  // A wait begins only when the truck says that it has arrived, and nothing it says extends one.
+  claim if @status is :waiting(since) {
+    if old @status is :waiting(began) {
+      since == began and @steps == old @steps
+    } else {
+      since == now and report == :arrived(@steps[0].start())
+    }
+  }
+
+  claim if @status is :side_by_side { old @status is :side_by_side }
+
+  @quiet_since = now
+
+  // A driver who isn't sure of being heard says it again.
+  if report is :drove(_) | :cleared(_, _) | :refilled(_) and report == @last_report {
+    return :carry_on
+  }
+
+  if report is not :ping { @last_report = report }
+  if report is :drove(lane) { @idle_metres += lane.length }
+  if report is :refilled(_) { @refills += 1 }
+
+  match report {
+    :ready(at, salt) => @check_in(at, salt)
+    :down => @stop(:down)
+    :ping => if @status is :out(_) { @stop_again() } else { :carry_on }
+    :drove(_) | :cleared(_, _) | :arrived(_) | :refilled(_) => @follow(report, now)
+  }
+}
+
+fn Truck.stop(edit self, reason: Reason) -> Reply {
+  @take_back(reason)
+  :stop(reason)
+}
+
+// A truck that's out may have missed its order to stop. One that's down has nothing to stop.
+fn Truck.stop_again(self) -> Reply {
+  if @status is :out(reason) and reason is not :down { :stop(reason) } else { :carry_on }
+}
+
+fn Truck.check_in(edit self, at: JunctionId, salt: Kilograms) -> Reply {
+  // A truck that's ready where its steps begin has missed them, or its report crossed them.
+  reply: Reply = if not @has_job() {
+    :carry_on
+  } else if salt < salt_needed(@steps) {
+    :stop(:low_salt)
+  } else if at != @at or @status is not :in_service {
+    :stop(:off_route)
+  } else {
+    :repeat_job
+  }
+
+  if reply is not :repeat_job { @steps.clear() }
+  if salt != @salt { @is_topped_up = false }
+  @at = at
+  @salt = salt
+  @status = :in_service
+  reply
+}
+
+// Moves the truck along its assignment, or takes the assignment back if the report doesn't fit it.
+fn Truck.follow(edit self, report: Report, now: Moment) -> Reply {
+  if @status is :out(_) { return @stop_again() }
+  index = @reported_step(report) else return @stop(:off_route)
+  if report is :arrived(_) and @status is :waiting(_) { return :carry_on }
+  @idle_metres += @steps[..index].sum(step => step.length())
+
+  if report is :arrived(junction) {
+    @at = junction
+    @steps.remove_range(0, index)
+    @status = :waiting(now)
+    return :carry_on
+  }
+
+  @at = @steps[index].end()
+  @steps.remove_range(0, index + 1)
+  @status = :in_service
+  if report is :cleared(_, salt) | :refilled(salt) {
+    @is_topped_up = report is :refilled(_)
+    is_low = salt < salt_needed(@steps)
+    if is_low { @take_back(:low_salt) }
+    @salt = salt
+    if is_low { return :stop(:low_salt) }
+  }
+
+  :carry_on
+}
+
+// A report may skip the driving that came before it, but never any plowing.
+fn Truck.reported_step(self, report: Report) -> Size? {
+  claim if result is some(index) { index < @steps.size and fits(report, @steps[index], @status) }
+
+  for index, step in @steps {
+    if fits(report, step, @status) { return index }
+    if step is not :drive(_) { break }
+  }
+
+  none
+}
+
+fn fits(report: Report, step: Step, status: Status) -> Bool {
+  match (report, step) {
+    (:drove(lane), :drive(next)) => lane.id == next.id
+    (:cleared(lane, _), :drive(next) | :plow(next)) => lane.id == next.id
+    (:cleared(lane, _), :plow_with(next, _)) => lane.id == next.id and status is :side_by_side
+    // A truck that missed its go is too late to follow the other one.
+    (:arrived(junction), :plow_with(next, _)) =>
+      junction == next.from and status is not :side_by_side
+    (:refilled(_), :refill(_)) => true
+    else => false
+  }
+}

@@ -1,0 +1,73 @@
+import ./fixtures { bo, county_of, lane_named, minute, place }
+
+const town = county_of("""
+  road Elm Yard Mill 500 1
+  road Oak Mill Pond 700 1
+  road High Pond Farm 900 1 wide
+  """)
+
+const yard = place(town, "Yard")
+const pond = place(town, "Pond")
+const elm = lane_named(town, "Elm to Mill")
+const oak = lane_named(town, "Oak to Pond")
+const high = lane_named(town, "High to Farm")
+
+fn truck_with(steps: [Step], salt: Kilograms = 500) -> Truck {
+  var truck = Truck.new(yard)
+  _ = truck.hear(:ready(yard, salt), minute(0))
+  truck.assign(steps, minute(0))
+  truck
+}
+
+test "a truck takes only connected steps that it has the salt for" {
+  expect not Truck.new(yard).can_take([:drive(elm)])
+  expect truck_with([], salt: 120).can_take([:plow(elm), :plow(oak)])
+  expect not truck_with([], salt: 119).can_take([:plow(elm), :plow(oak)])
+  expect not truck_with([:plow(elm)], salt: 119).can_take([:plow(oak)])
+  expect not truck_with([]).can_take([:plow(oak)])
+  expect not truck_with([:drive(elm), :drive(oak)]).can_take([:plow(high)])
+}
+
+test "driving counts as idle once, whether it's reported, repeated or skipped" {
+  var truck = truck_with([:drive(elm), :plow(oak)])
+  for _ in 0..each(0, 1, 2) { expect truck.hear(:drove(elm), minute(1)) == :carry_on }
+  expect truck.hear(:cleared(oak, 430), minute(2)) == :carry_on
+  expect truck.is_free() and truck.at == pond and truck.salt == 430 and truck.idle_metres == 500
+}
+
+test "a truck that runs low gives its work back" {
+  expect truck_with([:plow(elm), :plow(oak)]).hear(:cleared(elm, 70), minute(1)) == :carry_on
+
+  var truck = truck_with([:plow(elm), :plow(oak)])
+  expect truck.hear(:cleared(elm, 69), minute(1)) == :stop(:low_salt)
+  expect not truck.has_job()
+}
+
+test "a truck that skips a lane is stopped, and is told so until it's ready" {
+  var truck = truck_with([:plow(elm), :plow(oak)])
+  expect truck.hear(each(:cleared(oak, 400), :drove(elm)), minute(1)) == :stop(:off_route)
+  expect truck.hear(:ping, minute(2)) == :stop(:off_route)
+  expect truck.hear(:ready(pond, 400), minute(3)) == :carry_on
+  expect truck.is_free()
+}
+
+test "a truck that missed its job hears it again, if it can still do it" {
+  job: List<Step> = [:plow(elm)]
+  expect truck_with(job).hear(:ready(yard, 50), minute(1)) == :repeat_job
+  expect truck_with(job).hear(:ready(yard, 49), minute(1)) == :stop(:low_salt)
+  expect truck_with(job).hear(:ready(pond, 50), minute(1)) == :stop(:off_route)
+}
+
+test "a wait runs from the first arrival, and only a go ends it well" {
+  var truck = truck_with([:drive(elm), :drive(oak), :plow_with(high, bo)])
+  for time in [3, 4] { expect truck.hear(:arrived(pond), minute(time)) == :carry_on }
+  expect truck.status == :waiting(minute(3)) and truck.idle_metres == 1200
+
+  var (early, deaf) = (copy truck, copy truck)
+  expect early.hear(:cleared(high, 410), minute(5)) == :stop(:off_route)
+  deaf.go()
+  expect deaf.hear(:arrived(pond), minute(5)) == :stop(:off_route)
+  truck.go()
+  expect truck.hear(:cleared(high, 410), minute(5)) == :carry_on
+  expect truck.is_free()
+}
