@@ -1,5 +1,5 @@
 // What the dispatcher knows of one truck, and how each of its reports changes that.
-import ./county { JunctionId, Kilograms, Lane }
+import ./county { JunctionId, Kilograms, Lane, TruckId }
 import ./route { Step, is_connected, never_plows_wide_alone, salt_needed }
 
 // An amount of salt is what the truck has left.
@@ -70,6 +70,15 @@ pub fn Truck.is_free(self) -> Bool { @status is :in_service and not @has_job() }
 pub fn Truck.destination(self) -> JunctionId { @steps.last()?.end() else @at }
 
 pub fn Truck.spare_salt(self) -> Int { @salt - salt_needed(@steps) }
+
+// The wide lane that it's waiting at, and the partner that it's waiting for.
+pub fn Truck.awaited(self) -> (Lane, TruckId)? {
+  if @status is :waiting(_) and @steps[0] is :plow_with(lane, partner) {
+    (lane, partner)
+  } else {
+    none
+  }
+}
 
 pub fn Truck.can_take(self, steps: [Step]) -> Bool {
   @status is not :out(_)

@@ -1,0 +1,144 @@
+// The dispatcher's board: every truck, the ledger and the blocked roads. It enforces the rules, and
+// leaves the choice of work to the planner.
+import ./county { County, JunctionId, Lane, RoadId, TruckId }
+import ./ledger { Ledger }
+import ./route { Step }
+import ./truck { Reason, Report, Truck }
+
+pub type Message =
+  | report(TruckId, Report)
+  | blocked(RoadId, by: TruckId?)  // `by` is none for the office.
+  | open(RoadId, by: TruckId?)
+
+pub type Order =
+  | job(TruckId, List<Step>)
+  | then(TruckId, List<Step>)  // more steps, for a truck that's still on a job
+  | stop(TruckId, Reason)
+  | go(Lane, TruckId, TruckId)
+
+// How long a truck with a job may be silent, and how long it may wait for its partner.
+pub data Patience { silence: Duration, wait: Duration }
+
+pub type Board {
+  pub readonly patience: Patience,
+  pub readonly trucks: SideTable<TruckId, Truck>,
+  pub readonly ledger: Ledger,
+  pub readonly blocked: Set<RoadId> = Set(),
+}
+
+pub fn Board.new(county: County, patience: Patience) -> Board {
+  trucks = SideTable<TruckId, Truck>.filled(county.fleet, Truck.new(JunctionId(0)))
+  Board { patience, trucks, ledger: Ledger.new(county) }
+}
+
+pub fn Board.assign(edit self, id: TruckId, steps: [Step], now: Moment) -> Order {
+  require not steps.is_empty() and steps.all(step => @allows(id, step))
+
+  had_job = @trucks[id].has_job()
+  @trucks[id].assign(steps, now)
+  if had_job { :then(id, copy steps) } else { :job(id, copy steps) }
+}
+
+// Whether the step's road is open, and any lane that it plows still needs this truck.
+pub fn Board.allows(self, id: TruckId, step: Step) -> Bool {
+  if fault_in(step, @ledger, @blocked) is not none { return false }
+  lane = step.plowed_lane() else return true
+  for index, truck in @trucks.items {
+    held = truck.steps.first_where(theirs => theirs.plowed_lane()?.id == lane.id) else continue
+    if step != :plow_with(lane, TruckId(index)) or held != :plow_with(lane, id) { return false }
+  }
+
+  true
+}
+
+pub fn Board.hear(edit self, message: Message, now: Moment) -> List<Order> {
+  var orders = List<Order>()
+  match message {
+    :report(id, report) => {
+      // It counts even if the lane was taken back, or was never this truck's.
+      if report is :cleared(lane, _) { @ledger.record_finish(lane, id, now) }
+      orders += @pass_on(id, report, now)
+    }
+    :blocked(road, by) | :open(road, by) => {
+      if message is :blocked(_, _) { @blocked.add(road) } else { @blocked.swap_remove(road) }
+      if by is some(id) { orders += @pass_on(id, :ping, now) }
+    }
+  }
+
+  orders += @review(now)
+  if message is :report(id, :arrived(_)) and @start_pair(id) is some(go) { orders.push(go) }
+  orders
+}
+
+fn Board.pass_on(edit self, id: TruckId, report: Report, now: Moment) -> List<Order> {
+  match @trucks[id].hear(report, now) {
+    :carry_on => []
+    :stop(reason) => [:stop(id, reason)]
+    :repeat_job => [:job(id, @trucks[id].steps)]
+  }
+}
+
+fn Board.start_pair(edit self, id: TruckId) -> Order? {
+  (lane, partner) = try @trucks[id].awaited()
+  if partner == id or @trucks[partner].awaited() != (lane, id) { return none }
+  @trucks[id].go()
+  @trucks[partner].go()
+  @ledger.start_pair(lane.id, id, partner)
+  :go(lane, id, partner)
+}
+
+// Takes back every job that shouldn't go on.
+pub fn Board.review(edit self, now: Moment) -> List<Order> {
+  var orders = List<Order>()
+  for index in 0..@trucks.items.size {
+    id = TruckId(index)
+    reason = @fault_of(@trucks[id], now) else continue
+    @trucks[id].take_back(reason)
+    orders.push(:stop(id, reason))
+  }
+
+  // This comes second, since the trucks that were just stopped may have had partners.
+  for index in 0..@trucks.items.size {
+    id = TruckId(index)
+    if not @has_lost_partner(id) { continue }
+    @trucks[id].take_back(:partner_lost)
+    orders.push(:stop(id, :partner_lost))
+  }
+
+  orders
+}
+
+fn Board.fault_of(self, truck: Truck, now: Moment) -> Reason? {
+  if truck.status is :waiting(since) and now >= since + @patience.wait { return :partner_late }
+  if truck.has_job() and now >= truck.quiet_since + @patience.silence { return :silent }
+  for step in truck.steps {
+    if fault_in(step, @ledger, @blocked) is some(reason) { return reason }
+  }
+
+  none
+}
+
+fn fault_in(step: Step, ledger: Ledger, blocked: Set<RoadId>) -> Reason? {
+  if step.lane() is some(lane) and blocked.has(lane.road) { return :road_blocked }
+  if step.plowed_lane() is some(lane) and ledger.is_cleared(lane.id) { return :already_cleared }
+  none
+}
+
+// A truck that's partway along a wide lane finishes it first, and its partner may be done already.
+fn Board.has_lost_partner(self, id: TruckId) -> Bool {
+  truck = @trucks[id]
+  truck.status is not :side_by_side
+    and truck.steps.last() is some(:plow_with(lane, partner))
+    and not @trucks[partner].steps.has(:plow_with(lane, id))
+}
+
+// The next time that `review` would find something, if no message comes first.
+pub fn Board.next_deadline(self) -> Moment? {
+  @trucks.items.filter_map(truck => @deadline_of(truck)).min()
+}
+
+fn Board.deadline_of(self, truck: Truck) -> Moment? {
+  if not truck.has_job() { return none }
+  silent_at = truck.quiet_since + @patience.silence
+  if truck.status is :waiting(since) { min(silent_at, since + @patience.wait) } else { silent_at }
+}
