@@ -1,0 +1,62 @@
+// Routes over the roads that are open.
+import graph
+import ./county { County, JunctionId, Lane, RoadId }
+
+// A district is a set of junctions that can all be reached from each other. A truck that leaves
+// its district can't come back.
+pub type District = distinct u32
+
+pub type Roads {
+  pub readonly blocked: Set<RoadId>,
+  lanes: List<Lane>,  // in the order of the network's edges
+  lengths: List<u32>,
+  network: graph.Network,
+  districts: List<u32>,
+  depot_districts: Set<District>,
+}
+
+pub fn Roads.new(county: County, blocked: Set<RoadId>) -> Roads {
+  lanes = county.lanes.filter(lane => not blocked.has(lane.road))
+  edges = lanes.map(lane => (Int(lane.from), Int(lane.to)))
+  network = graph.Network.from_edges(county.junctions.size, edges)
+    else panic("a lane joins two of the map's junctions")
+  districts = network.graph.strongly_connected_components().labels
+
+  var depot_districts = Set<District>()
+  for index, junction in county.junctions {
+    if junction.is_depot { depot_districts.add(District(districts[index])) }
+  }
+
+  lengths = lanes.map(lane => u32(lane.length))
+  Roads { blocked, lanes, lengths, network, districts, depot_districts }
+}
+
+pub fn Roads.district(self, junction: JunctionId) -> District {
+  District(@districts[Int(junction)])
+}
+
+pub fn Roads.is_within(self, lane: Lane, district: District) -> Bool {
+  @district(lane.from) == district and @district(lane.to) == district
+}
+
+pub fn Roads.has_depot(self, district: District) -> Bool { @depot_districts.has(district) }
+
+pub fn Roads.exits(self, junction: JunctionId) -> List<Lane> {
+  @network.out_edges(Int(junction)).map(edge => @lanes[edge])
+}
+
+// The shortest route to the nearest goal. It's empty if `from` is a goal.
+pub fn Roads.route(self, from: JunctionId, is_goal: fn(JunctionId) -> Bool) -> List<Lane>? {
+  var search = graph.Search.new(@network.graph.node_count)
+  search.start([graph.Step { to: Int(from), cost: 0 }])
+  while search.next() is some((node, _)) {
+    if is_goal(JunctionId(node)) {
+      path = search.paths.path(node) else panic("the search has reached this junction")
+      return path.edges.map(edge => @lanes[edge])
+    }
+
+    search.relax_out_edges(@network, @lengths, _ => 0)
+  }
+
+  none
+}
