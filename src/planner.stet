@@ -15,8 +15,15 @@ pub type Planner {
 
 data Assignment { truck: TruckId, steps: List<Step> }
 
-// What limits one truck's choice of lanes. `max_salt` is what it would have after a refill.
-data Means { district: District, salt: Int, max_salt: Int }
+// What limits one truck's choice of lanes.
+data Means {
+  district: District,
+  salt: Int,
+  max_salt: Int,            // what it would have after a refill
+  partners: List<TruckId>,  // the trucks that it could book now
+  partner_salt: Int?,       // the most that one of those has to spare
+  other_max_salt: Int?,     // the most that another truck would have after a refill
+}
 
 pub fn Planner.new(county: County, stretch: Metres) -> Planner {
   uncleared = county.lanes.sorted_by(lane => lane.priority).map(lane => lane.id)
@@ -61,35 +68,104 @@ fn Planner.needs_truck(self, board: Board, lane: Lane) -> Bool {
 // Sends the truck to the nearest lane of the best priority that it can do, or for salt first.
 fn Planner.next_job(self, county: County, board: Board, id: TruckId) -> List<Assignment>? {
   truck = board.trucks[id]
-  capacity = county.fleet[id].capacity
-  district = @roads.district(truck.at)
-  can_refill = not truck.is_topped_up and @roads.has_depot(district)
-  means = Means {
-    district,
-    salt: truck.salt,
-    max_salt: if can_refill { capacity } else { truck.salt },
-  }
+  means = @means_of(county, board, id)
 
-  best = try @uncleared.first_where(lane => @can_do(board, means, county.lanes[lane]))
-  priority = county.lanes[best].priority
-  (approach, first) = @nearest_lane(county, board, truck.at, lane => {
-    lane.priority == priority and @can_do(board, means, lane)
-  }) else panic("every lane of a district can be reached from within it")
+  // A truck that has waited in vain does a job on its own next, if there is one.
+  alone = Means { ..means, partners: [], partner_salt: none, other_max_salt: none }
+  solo = if truck.was_stood_up { @most_urgent(county, board, truck.at, alone) } else { none }
+  (approach, first) = try (solo else @most_urgent(county, board, truck.at, means))
 
-  is_handy = county.junctions[truck.at].is_depot and truck.salt < capacity / 2
-  if first.salt > truck.salt or can_refill and is_handy {
+  is_handy = county.junctions[truck.at].is_depot and truck.salt < means.max_salt / 2
+  if first.salt > truck.salt or is_handy {
     return [Assignment { truck: id, steps: try @refill_trip(county, truck.at) }]
   }
 
-  stretch = @stretch_from(county, board, first, truck.salt)
-  [Assignment { truck: id, steps: driving(approach) + stretch.map(lane => Step.plow(lane)) }]
+  if not first.is_wide {
+    stretch = @stretch_from(county, board, first, truck.salt)
+    return [
+      Assignment { truck: id, steps: driving(approach) + stretch.map(lane => Step.plow(lane)) },
+    ]
+  }
+
+  (partner, partner_approach) = try @best_partner(board, means.partners, first)
+  stretch = @stretch_from(county, board, first, min(truck.salt, board.trucks[partner].spare_salt()))
+  [
+    Assignment { truck: id, steps: driving(approach) + beside(partner, stretch) },
+    Assignment { truck: partner, steps: driving(partner_approach) + beside(id, stretch) },
+  ]
+}
+
+fn Planner.means_of(self, county: County, board: Board, id: TruckId) -> Means {
+  district = @roads.district(board.trucks[id].at)
+  var others = List<TruckId>()
+  for other: TruckId, _ in county.fleet {
+    truck = board.trucks[other]
+    if other == id or truck.status is :out(_) { continue }
+    if @roads.district(truck.destination()) == district { others.push(other) }
+  }
+
+  partners = others.filter(other => board.trucks[other].is_bookable())
+  Means {
+    district,
+    salt: board.trucks[id].salt,
+    max_salt: @max_salt(county, board, id),
+    partner_salt: partners.map(partner => board.trucks[partner].spare_salt()).max(),
+    other_max_salt: others.map(other => @max_salt(county, board, other)).max(),
+    partners,
+  }
+}
+
+fn Planner.max_salt(self, county: County, board: Board, id: TruckId) -> Int {
+  truck = board.trucks[id]
+  can_refill = not truck.is_topped_up and @roads.has_depot(@roads.district(truck.destination()))
+  if can_refill { county.fleet[id].capacity } else { truck.salt }
+}
+
+// Whether the lane is worth setting out for, if only by way of a depot.
+fn Means.suffice_for(self, lane: Lane) -> Bool {
+  if lane.salt > @max_salt { return false }
+  if not lane.is_wide { return true }
+
+  // A truck that needs salt fetches it now, and looks for a partner afterward.
+  available = if lane.salt > @salt { @other_max_salt } else { @partner_salt }
+  available is some(salt) and salt >= lane.salt
+}
+
+fn Planner.most_urgent(
+  self,
+  county: County,
+  board: Board,
+  from: JunctionId,
+  means: Means,
+) -> (List<Lane>, Lane)? {
+  best = try @uncleared.first_where(lane => @can_do(board, means, county.lanes[lane]))
+  priority = county.lanes[best].priority
+  @nearest_lane(
+    county,
+    board,
+    from,
+    lane => lane.priority == priority and @can_do(board, means, lane),
+  )
 }
 
 fn Planner.can_do(self, board: Board, means: Means, lane: Lane) -> Bool {
-  lane.salt <= means.max_salt
-    and not lane.is_wide
-    and @roads.is_within(lane, means.district)
-    and @needs_truck(board, lane)
+  means.suffice_for(lane) and @roads.is_within(lane, means.district) and @needs_truck(board, lane)
+}
+
+// The truck that has the least to drive before it's at the lane, and its way there.
+fn Planner.best_partner(
+  self,
+  board: Board,
+  partners: [TruckId],
+  lane: Lane,
+) -> (TruckId, List<Lane>)? {
+  able = partners.filter(id => board.trucks[id].spare_salt() >= lane.salt)
+  starts = able.map(id => {
+    (board.trucks[id].destination(), board.trucks[id].steps.sum(step => step.length()))
+  })
+
+  (index, way) = try @roads.best_start(starts, lane.from)
+  (able[index], way)
 }
 
 // Returns the way to the nearest lane that's wanted, and that lane.
@@ -143,3 +219,7 @@ fn Planner.refill_trip(self, county: County, from: JunctionId) -> List<Step>? {
 }
 
 fn driving(way: [Lane]) -> List<Step> { way.map(lane => Step.drive(lane)) }
+
+fn beside(partner: TruckId, stretch: [Lane]) -> List<Step> {
+  stretch.map(lane => Step.plow_with(lane, partner))
+}

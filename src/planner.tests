@@ -1,5 +1,5 @@
 import ./board { Patience }
-import ./fixtures { ada, bo, county_of, lane_named, minute, place }
+import ./fixtures { ada, bo, county_of, cy, lane_named, minute, place }
 import ./truck { Report }
 
 type Desk { county: County, board: Board, planner: Planner }
@@ -74,4 +74,47 @@ test "a route goes around a blocked road, and follows one-way streets" {
     """)
   _ = desk.board.hear(:blocked(lane_named(desk.county, "Elm to Mill").road, none), minute(0))
   expect desk.ready(ada, "Yard") == "Ada: drive Long to Mill, plow Oak to Pond, plow Oak to Mill"
+}
+
+const wide_road = "road High Yard Mill 1000 1 wide\nroad Elm Mill Pond 500 2"
+
+test "a wide road waits for a second truck, which is booked after its job" {
+  var desk = Desk.new(wide_road)
+  expect desk.ready(ada, "Mill") == "Ada: plow Elm to Pond, plow Elm to Mill"
+  expect desk.ready(bo, "Yard") == """
+    Bo: pair High to Mill, pair High to Yard
+    Ada: drive High to Yard, pair High to Mill, pair High to Yard
+    """
+}
+
+test "a pair's stretch is what the emptier truck has left after its own job" {
+  var desk = Desk.new(wide_road)
+  _ = desk.ready(ada, "Mill", salt: 299)
+  expect desk.ready(bo, "Mill") == "Bo: pair High to Yard\nAda: pair High to Yard"
+}
+
+test "the partner is the truck that will be there first" {
+  var desk = Desk.new(wide_road + "\nroad Far Pond Farm 2000 3")
+  _ = desk.board.hear(:report(bo, :ready(place(desk.county, "Farm"), 500)), minute(0))
+  _ = desk.board.hear(:report(cy, :ready(place(desk.county, "Pond"), 500)), minute(0))
+  expect desk.ready(ada, "Mill").lines()[1]
+    == "Cy: drive Elm to Mill, pair High to Yard, pair High to Mill"
+}
+
+test "two trucks that are too low for a wide road both go for salt" {
+  var desk = Desk.new("road High Yard Mill 1000 1 wide")
+  expect desk.ready(ada, "Mill", salt: 99) == ""
+  expect desk.ready(bo, "Mill", salt: 99)
+    == "Ada: drive High to Yard, refill Yard\nBo: drive High to Yard, refill Yard"
+}
+
+test "a truck that waited in vain gets other work, though a partner is at hand" {
+  var desk = Desk.new(wide_road + "\nroad Oak Yard Farm 500 2")
+  _ = desk.ready(bo, "Pond")
+  expect desk.ready(ada, "Yard").starts_with("Ada: pair High to Mill")
+  _ = desk.hear(ada, :arrived(place(desk.county, "Yard")))
+  expect desk.board.review(minute(15)).has(:stop(ada, :partner_late))
+
+  _ = desk.board.hear(:report(bo, :ready(place(desk.county, "Pond"), 500)), minute(15))
+  expect desk.ready(ada, "Yard").starts_with("Ada: plow Oak to Farm")
 }

@@ -11,6 +11,7 @@ pub type Roads {
   lanes: List<Lane>,  // in the order of the network's edges
   lengths: List<u32>,
   network: graph.Network,
+  reversed: graph.Network,
   districts: List<u32>,
   depot_districts: Set<District>,
 }
@@ -28,7 +29,15 @@ pub fn Roads.new(county: County, blocked: Set<RoadId>) -> Roads {
   }
 
   lengths = lanes.map(lane => u32(lane.length))
-  Roads { blocked, lanes, lengths, network, districts, depot_districts }
+  Roads {
+    blocked,
+    lanes,
+    lengths,
+    reversed: network.reversed(),
+    network,
+    districts,
+    depot_districts,
+  }
 }
 
 pub fn Roads.district(self, junction: JunctionId) -> District {
@@ -59,4 +68,19 @@ pub fn Roads.route(self, from: JunctionId, is_goal: fn(JunctionId) -> Bool) -> L
   }
 
   none
+}
+
+// The shortest route to `to` from any of the starts, each of which is a junction and a distance
+// that counts against it. Returns the position of the best start too.
+pub fn Roads.best_start(self, starts: [(JunctionId, Int)], to: JunctionId) -> (Size, List<Lane>)? {
+  paths = @reversed.shortest_paths([Int(to)], @lengths)
+  var best: (Int, Size)? = none
+  for index, (junction, handicap) in starts {
+    total = handicap + (paths.cost(Int(junction)) else continue)
+    if best is not some((least, _)) or total < least { best = (total, index) }
+  }
+
+  (_, index) = try best
+  path = paths.path(Int(starts[index].0)) else panic("the search has reached this junction")
+  (index, path.edges.reversed().map(edge => @lanes[edge]))
 }

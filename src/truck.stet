@@ -80,6 +80,13 @@ pub fn Truck.awaited(self) -> (Lane, TruckId)? {
   }
 }
 
+// Whether it may be booked for a wide lane after its job. A truck has one meeting ahead of it at a
+// time, so no ring of trucks can wait for each other.
+pub fn Truck.is_bookable(self) -> Bool {
+  ahead = if @status is :side_by_side { @steps[1..] } else { @steps[..] }
+  @status is not :out(_) and ahead.all(step => step is :drive(_) | :plow(_))
+}
+
 pub fn Truck.can_take(self, steps: [Step]) -> Bool {
   @status is not :out(_)
     and salt_needed(steps) <= @spare_salt()
