@@ -5,6 +5,8 @@ import ./county { County, JunctionId, Lane, LaneId, Metres, TruckId }
 import ./roads { District, Roads }
 import ./route { Step }
 
+part leaving
+
 pub type Planner {
   // A stretch is no longer than this, unless it's a single lane.
   stretch: Metres,
@@ -30,20 +32,35 @@ pub fn Planner.new(county: County, stretch: Metres) -> Planner {
   Planner { stretch, roads: Roads.new(county, Set()), uncleared }
 }
 
-pub fn Planner.hand_out(edit self, county: County, edit board: Board, now: Moment) -> List<Order> {
+// At the last chance, a truck may leave its district though there's still work in it.
+pub fn Planner.hand_out(
+  edit self,
+  county: County,
+  edit board: Board,
+  now: Moment,
+  is_last_chance: Bool = false,
+) -> List<Order> {
   var orders = List<Order>()
   if not board.trucks.items.any(truck => truck.is_free()) { return orders }
   @catch_up(county, board)
 
   for id: TruckId, _ in county.fleet {
     if not board.trucks[id].is_free() { continue }
-    for assignment in @next_job(county, board, id) else continue {
-      orders.push(board.assign(assignment.truck, assignment.steps, now))
-      @hold(assignment.steps)
-    }
+    orders += @assign(edit board, @next_job(county, board, id) else continue, now)
+  }
+
+  leavers = @free_to_leave(county, board, is_last_chance)
+  for id in leavers {
+    if not board.trucks[id].is_free() { continue }
+    orders += @assign(edit board, @job_elsewhere(county, board, id, leavers) else continue, now)
   }
 
   orders
+}
+
+fn Planner.assign(edit self, edit board: Board, job: [Assignment], now: Moment) -> List<Order> {
+  for assignment in job { @hold(assignment.steps) }
+  job.map(assignment => board.assign(assignment.truck, assignment.steps, now))
 }
 
 fn Planner.catch_up(edit self, county: County, board: Board) {
@@ -76,10 +93,20 @@ fn Planner.next_job(self, county: County, board: Board, id: TruckId) -> List<Ass
   (approach, first) = try (solo else @most_urgent(county, board, truck.at, means))
 
   is_handy = county.junctions[truck.at].is_depot and truck.salt < means.max_salt / 2
-  if first.salt > truck.salt or is_handy {
-    return [Assignment { truck: id, steps: try @refill_trip(county, truck.at) }]
-  }
+  if first.salt > truck.salt or is_handy { return @refill_job(county, id, truck.at) }
+  @plowing_job(county, board, id, approach, first, means.partners)
+}
 
+fn Planner.plowing_job(
+  self,
+  county: County,
+  board: Board,
+  id: TruckId,
+  approach: [Lane],
+  first: Lane,
+  partners: [TruckId],
+) -> List<Assignment>? {
+  truck = board.trucks[id]
   if not first.is_wide {
     stretch = @stretch_from(county, board, first, truck.salt)
     return [
@@ -87,7 +114,7 @@ fn Planner.next_job(self, county: County, board: Board, id: TruckId) -> List<Ass
     ]
   }
 
-  (partner, partner_approach) = try @best_partner(board, means.partners, first)
+  (partner, partner_approach) = try @best_partner(board, partners, first)
   stretch = @stretch_from(county, board, first, min(truck.salt, board.trucks[partner].spare_salt()))
   [
     Assignment { truck: id, steps: driving(approach) + beside(partner, stretch) },
@@ -160,6 +187,7 @@ fn Planner.best_partner(
   lane: Lane,
 ) -> (TruckId, List<Lane>)? {
   able = partners.filter(id => board.trucks[id].spare_salt() >= lane.salt)
+  if able.is_empty() { return none }
   starts = able.map(id => {
     (board.trucks[id].destination(), board.trucks[id].steps.sum(step => step.length()))
   })
@@ -210,12 +238,18 @@ fn Planner.is_way_back(self, county: County, board: Board, lane: Lane, stretch: 
   stretch.has(opposite) or not @needs_truck(board, opposite)
 }
 
-fn Planner.refill_trip(self, county: County, from: JunctionId) -> List<Step>? {
-  way = try @roads.route(from, junction => {
-    county.junctions[junction].is_depot and @roads.district(junction) == @roads.district(from)
-  })
+fn Planner.refill_job(self, county: County, id: TruckId, from: JunctionId) -> List<Assignment>? {
+  way = try @way_to_depot(county, from)
+  [Assignment { truck: id, steps: driving(way) + [:refill(way.last()?.to else from)] }]
+}
 
-  driving(way) + [:refill(way.last()?.to else from)]
+// A depot in another district is used only if this one has none.
+fn Planner.way_to_depot(self, county: County, from: JunctionId) -> List<Lane>? {
+  home = @roads.district(from)
+  @roads.route(from, junction => {
+    county.junctions[junction].is_depot
+      and (@roads.district(junction) == home or not @roads.has_depot(home))
+  })
 }
 
 fn driving(way: [Lane]) -> List<Step> { way.map(lane => Step.drive(lane)) }

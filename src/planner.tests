@@ -118,3 +118,31 @@ test "a truck that waited in vain gets other work, though a partner is at hand" 
   _ = desk.board.hear(:report(bo, :ready(place(desk.county, "Pond"), 500)), minute(15))
   expect desk.ready(ada, "Yard").starts_with("Ada: plow Oak to Farm")
 }
+
+test "a street with no way back is left until the rest is cleared" {
+  var desk = Desk.new("road Elm Yard Mill 500 2\nroad Out Yard Border 500 1 one-way", stretch: 1000)
+  expect desk.ready(ada, "Yard") == "Ada: plow Elm to Mill, plow Elm to Yard"
+  expect desk.ready(bo, "Yard") == ""
+  expect desk.hear(ada, :cleared(lane_named(desk.county, "Elm to Mill"), 450)) == ""
+  expect desk.hear(ada, :cleared(lane_named(desk.county, "Elm to Yard"), 400))
+    == "Ada: plow Out to Border"
+}
+
+test "a truck plows its way in from outside, whatever the priority" {
+  var desk = Desk.new("road Elm Yard Mill 500 1\nroad In Garage Yard 500 3 one-way")
+  expect desk.ready(ada, "Garage") == "Ada: plow In to Yard"
+  expect desk.ready(bo, "Garage", salt: 0) == "Bo: drive In to Yard, refill Yard"
+}
+
+test "a wide road with no way back takes two trucks" {
+  var desk = Desk.new("road Out Yard Border 500 1 one-way wide")
+  expect desk.ready(ada, "Yard") == ""
+  expect desk.ready(bo, "Yard") == "Ada: pair Out to Border\nBo: pair Out to Border"
+}
+
+test "work that nobody can do keeps a truck in its district until the last chance" {
+  var desk = Desk.new("road High Yard Mill 500 1 wide\nroad Out Yard Border 500 1 one-way")
+  expect desk.ready(ada, "Yard") == ""
+  orders = desk.planner.hand_out(desk.county, edit desk.board, minute(30), is_last_chance: true)
+  expect orders.map(order => desk.describe(order)) == ["Ada: plow Out to Border"]
+}

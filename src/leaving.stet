@@ -1,0 +1,76 @@
+// Trips that a truck can't come back from, such as down a one-way street that leaves the county.
+part of planner
+
+// The free trucks that would leave nothing behind.
+fn Planner.free_to_leave(
+  self,
+  county: County,
+  board: Board,
+  is_last_chance: Bool,
+) -> List<TruckId> {
+  var leavers = List<TruckId>(), has_work = Map<District, Bool>()
+  for id: TruckId, _ in county.fleet {
+    if not board.trucks[id].is_free() { continue }
+    district = @roads.district(board.trucks[id].at)
+    is_needed = has_work.get_or_insert_by(district, () => @has_work_in(county, board, district))
+    if is_last_chance or not is_needed { leavers.push(id) }
+  }
+
+  leavers
+}
+
+// A held lane counts because it may be taken back, and a blocked one because it may open.
+fn Planner.has_work_in(self, county: County, board: Board, district: District) -> Bool {
+  @uncleared.any(id => {
+    lane = county.lanes[id]
+    @roads.district(lane.from) == district
+      and (@roads.district(lane.to) == district or board.blocked.has(lane.road))
+  })
+}
+
+// The nearest lane goes first here, whatever its priority, since the truck won't pass this way
+// again.
+fn Planner.job_elsewhere(
+  self,
+  county: County,
+  board: Board,
+  id: TruckId,
+  leavers: [TruckId],
+) -> List<Assignment>? {
+  truck = board.trucks[id]
+  can_refill = not truck.is_topped_up and @way_to_depot(county, truck.at) is not none
+  max_salt = if can_refill { county.fleet[id].capacity } else { truck.salt }
+
+  (approach, first) = try @nearest_lane(county, board, truck.at, lane => {
+    if lane.salt > max_salt or not @needs_truck(board, lane) { return false }
+    if not lane.is_wide or lane.salt > truck.salt { return true }
+    @best_partner(board, @partners_at(county, board, lane, id, leavers), lane) is not none
+  })
+
+  // There may be no depot where it's going.
+  if first.salt > truck.salt or truck.salt < @max_salt(county, board, id) / 2 {
+    return @refill_job(county, id, truck.at)
+  }
+
+  @plowing_job(county, board, id, approach, first, @partners_at(county, board, first, id, leavers))
+}
+
+// The trucks that could join `lead` on the lane without deserting their own district.
+fn Planner.partners_at(
+  self,
+  county: County,
+  board: Board,
+  lane: Lane,
+  lead: TruckId,
+  leavers: [TruckId],
+) -> List<TruckId> {
+  var partners = List<TruckId>()
+  for id: TruckId, _ in county.fleet {
+    truck = board.trucks[id]
+    stays_home = @roads.is_within(lane, @roads.district(truck.destination()))
+    may_leave = truck.is_free() and leavers.has(id)
+    if id != lead and truck.is_bookable() and (stays_home or may_leave) { partners.push(id) }
+  }
+
+  partners
+}
