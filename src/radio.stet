@@ -1,0 +1,98 @@
+// The lines that trucks send and are sent, which README.md describes.
+import ./board { Message, Order }
+import ./county { County, JunctionId, Kilograms, Lane, RoadId, TruckId }
+import ./route { Step }
+import ./truck { Report }
+
+pub table Refusal  | message: Str {
+  not_text         | "it isn't UTF-8"
+  not_a_report     | "it isn't one of the reports"
+  unknown_truck    | "the map has no such truck"
+  unknown_road     | "the map has no such road"
+  unknown_junction | "the map has no such junction"
+  wrong_way        | "that road has no lane to that junction"
+  bad_salt         | "salt is a whole number of kg, from 0 to the truck's capacity"
+}
+
+// Returns none for a line that's blank or a comment.
+pub fn parse(county: County, line: [u8]) -> Message? {
+  (content, _) = line.cut('#')
+  text = content.utf8() else fail Refusal.not_text
+  words = text.words().list()
+  sender = try words.first()
+  by: TruckId? = if sender == "office" { none } else { find_truck(county, sender) }
+
+  match words[1..] {
+    ["blocked", road] => :blocked(find_road(county, road), by)
+    ["open", road] => :open(find_road(county, road), by)
+    else => {
+      id = by else fail Refusal.not_a_report
+      :report(id, parse_report(county, id, words[1..]))
+    }
+  }
+}
+
+fn parse_report(county: County, id: TruckId, words: [Str]) -> Report {
+  match words {
+    ["ready", at, salt] => :ready(find_junction(county, at), salt_on(county, id, salt))
+    ["drove", road, "to", to] => :drove(find_lane(county, road, to))
+    ["cleared", road, "to", to, salt] =>
+      :cleared(find_lane(county, road, to), salt_on(county, id, salt))
+    ["arrived", at] => :arrived(find_junction(county, at))
+    ["refilled", salt] => :refilled(salt_on(county, id, salt))
+    ["ping"] => :ping
+    ["down"] => :down
+    else => fail Refusal.not_a_report
+  }
+}
+
+fn find_truck(county: County, name: Str) -> TruckId {
+  county.truck_ids.get(name) else fail Refusal.unknown_truck
+}
+
+fn find_road(county: County, name: Str) -> RoadId {
+  county.road_ids.get(name) else fail Refusal.unknown_road
+}
+
+fn find_junction(county: County, name: Str) -> JunctionId {
+  county.junction_ids.get(name) else fail Refusal.unknown_junction
+}
+
+fn find_lane(county: County, road: Str, to: Str) -> Lane {
+  county.lane_toward(find_road(county, road), find_junction(county, to)) else fail Refusal.wrong_way
+}
+
+fn salt_on(county: County, id: TruckId, word: Str) -> Kilograms {
+  claim if succeeds { result <= county.fleet[id].capacity }
+
+  salt = word.to_int() else fail Refusal.bad_salt
+  if not 0 <= salt <= county.fleet[id].capacity { fail Refusal.bad_salt }
+  salt
+}
+
+pub const sign_off = "all done\n"
+
+// A line for each truck that the order is for.
+pub fn order_text(county: County, order: Order) -> Text {
+  match order {
+    :job(id, steps) => "{county.fleet[id].name} job {steps_text(county, steps)}\n"
+    :then(id, steps) => "{county.fleet[id].name} then {steps_text(county, steps)}\n"
+    :stop(id, reason) => "{county.fleet[id].name} stop: {reason.description}\n"
+    :go(lane, one, other) => go_text(county, lane, one, other) + go_text(county, lane, other, one)
+  }
+}
+
+fn go_text(county: County, lane: Lane, id: TruckId, partner: TruckId) -> Text {
+  "{county.fleet[id].name} go {county.lane_name(lane)} with {county.fleet[partner].name}\n"
+}
+
+fn steps_text(county: County, steps: [Step]) -> Text {
+  parts = steps.map(step => match step {
+    :drive(lane) => "drive {county.lane_name(lane)}"
+    :plow(lane) => "plow {county.lane_name(lane)}"
+    :plow_with(lane, partner) => "meet {county.fleet[partner].name} for {county.lane_name(lane)}"
+    :refill(depot) => "refill at {county.junctions[depot].name}"
+  })
+
+  "from {county.junctions[steps[0].start()].name}: {parts.join(", ")}"
+}

@@ -1,0 +1,40 @@
+import ./fixtures { ada, bo, county_of, lane_named, place }
+
+const town = county_of("road Elm Yard Mill 500 1\nroad High Mill Pond 900 1 wide one-way")
+const elm = lane_named(town, "Elm to Mill")
+const elm_back = lane_named(town, "Elm to Yard")
+const high = lane_named(town, "High to Pond")
+
+test "each kind of report is read" {
+  expect parse(town, "Bo ready Mill 500") == :report(bo, :ready(place(town, "Mill"), 500))
+  expect parse(town, "Bo drove Elm to Mill") == :report(bo, :drove(elm))
+  expect parse(town, "Bo cleared Elm to Yard 0") == :report(bo, :cleared(elm_back, 0))
+  expect parse(town, "Bo arrived Mill") == :report(bo, :arrived(place(town, "Mill")))
+  expect parse(town, "Bo refilled 450") == :report(bo, :refilled(450))
+  expect parse(town, " Bo\tping  # hello") == :report(bo, :ping)
+  expect parse(town, "Bo down") == :report(bo, :down)
+  expect parse(town, "Bo blocked Elm") == :blocked(elm.road, bo)
+  expect parse(town, "office open Elm") == :open(elm.road, none)
+  expect parse(town, each("", "  ", "# Bo down")) is none
+}
+
+test "a line that can't be true is refused" {
+  expect parse(town, [0xff]) fails :not_text
+  expect parse(town, each("Bo", "Bo cleared Elm to Mill", "office down")) fails :not_a_report
+  expect parse(town, "Zed ping") fails :unknown_truck
+  expect parse(town, "Bo blocked Oak") fails :unknown_road
+  expect parse(town, "Bo arrived Moon") fails :unknown_junction
+  expect parse(town, "Bo cleared High to Mill 5") fails :wrong_way
+  expect parse(town, "Bo cleared Elm to Pond 5") fails :wrong_way
+  expect parse(town, "Bo refilled {each("501", "-1", "x")}") fails :bad_salt
+}
+
+test "each kind of order is written" {
+  expect order_text(town, :job(ada, [:plow(elm), :drive(elm_back), :refill(elm.from)]))
+    == "Ada job from Yard: plow Elm to Mill, drive Elm to Yard, refill at Yard\n"
+  expect order_text(town, :then(ada, [:plow_with(high, bo)]))
+    == "Ada then from Mill: meet Bo for High to Pond\n"
+  expect order_text(town, :stop(bo, :silent)) == "Bo stop: fell silent\n"
+  expect order_text(town, :go(high, ada, bo))
+    == "Ada go High to Pond with Bo\nBo go High to Pond with Ada\n"
+}
