@@ -31,6 +31,8 @@ pub fn Board.new(county: County, patience: Patience) -> Board {
   Board { patience, trucks, ledger: Ledger.new(county) }
 }
 
+pub fn Board.has_jobs(self) -> Bool { @trucks.items.any(truck => truck.has_job()) }
+
 pub fn Board.assign(edit self, id: TruckId, steps: [Step], now: Moment) -> Order {
   require not steps.is_empty() and steps.all(step => @allows(id, step))
 

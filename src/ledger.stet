@@ -21,6 +21,8 @@ pub fn Ledger.new(county: County) -> Ledger {
 
 pub fn Ledger.is_cleared(self, lane: LaneId) -> Bool { @lanes[lane] is :cleared(_) }
 
+pub fn Ledger.is_complete(self) -> Bool { @lanes.items.all(progress => progress is :cleared(_)) }
+
 // Notes that two trucks were told to go. Reports from an earlier pair no longer count.
 pub fn Ledger.start_pair(edit self, lane: LaneId, one: TruckId, other: TruckId) {
   if not @is_cleared(lane) { @lanes[lane] = :started(one, other) }
