@@ -6,7 +6,12 @@ import ./planner { Planner }
 // The pass is given up once no truck has had anything to do for `give_up`.
 pub data Settings { stretch: Metres, patience: Patience, give_up: Duration }
 
-pub type Ending = all_cleared | stalled | radio_closed | interrupted
+pub table Ending | description: Str {
+  all_cleared    | "every lane is cleared"
+  stalled        | "no truck could do what remains"
+  radio_closed   | "the radio closed"
+  interrupted    | "it was interrupted"
+}
 
 pub type Pass {
   pub readonly began: Moment,

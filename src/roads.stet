@@ -54,6 +54,10 @@ pub fn Roads.exits(self, junction: JunctionId) -> List<Lane> {
   @network.out_edges(Int(junction)).map(edge => @lanes[edge])
 }
 
+pub fn Roads.reached_from(self, starts: [JunctionId]) -> SideTable<JunctionId, Bool> {
+  SideTable { items: @network.graph.reached(starts.map(junction => Int(junction))) }
+}
+
 // The shortest route to the nearest goal. It's empty if `from` is a goal.
 pub fn Roads.route(self, from: JunctionId, is_goal: fn(JunctionId) -> Bool) -> List<Lane>? {
   var search = graph.Search.new(@network.graph.node_count)
