@@ -1,10 +1,20 @@
 // These tests run the real main on a simulated machine.
-import server/scenarios { CommandResult, run_command, write_file }
+import server/scenarios { CommandResult, HostProcess, becomes_true, read_file, run_command }
+import server/scenarios { set_disk_fault, start_command, wait, write_file, move_clock }
 
 const valley: Str = embed "../examples/valley.map"
 
+const fleet = "depot Yard\ntruck Ada 500\ntruck Bo 500\n"
+const elm = "salt 100\nroad Elm Yard Mill 500 1\n" + fleet
+const high = "salt 100\nroad High Yard Mill 500 1 wide\n" + fleet
+
 fn with_tool(scene: fn()) {
-  scenarios.run(main, autostart: false, files: [("valley.map", valley)], scene)
+  scenarios.run(
+    main,
+    autostart: false,
+    files: [("valley.map", valley), ("elm.map", elm), ("high.map", high)],
+    scene,
+  )
 }
 
 test "check says what a map has, or what's wrong with it" with scenarios {
@@ -17,5 +27,118 @@ test "check says what a map has, or what's wrong with it" with scenarios {
     write_file("bad.map", "salt 80\ndepot\n")
     expect run_command("check bad.map")
       == CommandResult { exit_code: 2, stderr: "plow: map line 2: expected depot JUNCTION\n" }
+  })
+}
+
+// Sends the lines, and expects the orders so far to end with `answer`.
+fn say(plow: HostProcess, lines: Str, answer: Str) {
+  plow.type_text(lines + "\n")
+  expect becomes_true(1s, () => plow.stdout().ends_with(answer + "\n"))
+}
+
+const ada_sets_out = "Ada job from Yard: plow Elm to Mill, plow Elm to Yard"
+
+const ada_does_it_all =
+  "Ada ready Yard 500\nAda cleared Elm to Mill 450\nAda cleared Elm to Yard 400\n"
+
+test "a whole pass ends with its account, and a bad line is skipped" with scenarios {
+  with_tool(() => {
+    result = run_command("dispatch elm.map", input: "Zed ping\n" + ada_does_it_all)
+    expect result.exit_code == 0
+    expect result.stdout.starts_with(
+      "{ada_sets_out}\nall done\n\nThe pass ended: every lane is cleared.\n"
+    )
+    expect result.stderr == "plow: ignored line 1: the map has no such truck\n"
+  })
+}
+
+test "silence is noticed without any input, even if the clock is set back" with scenarios {
+  with_tool(() => {
+    plow = start_command("dispatch elm.map --silence 2m --give-up 3m")
+    say(plow, "Ada ready Yard 500\nBo ready Mill 500", ada_sets_out)
+    move_clock(-1h)
+    wait(118s)
+    expect not plow.stdout().contains("stop")
+    wait(3s)
+    expect plow.stdout()
+      .ends_with("Ada stop: fell silent\nBo job from Mill: plow Elm to Yard, plow Elm to Mill\n")
+    expect plow.wait_for_exit(6m) == 1
+    expect plow.stdout().contains("The pass ended: no truck could do what remains.")
+  })
+}
+
+test "a waiting truck is freed, and the pair goes once both have arrived" with scenarios {
+  with_tool(() => {
+    plow = start_command("dispatch high.map --wait 2m --stretch 500")
+    say(
+      plow,
+      "Ada ready Yard 500\nBo ready Yard 500\nAda arrived Yard",
+      "meet Ada for High to Mill",
+    )
+    wait(121s)
+    expect plow.stdout().ends_with("Ada stop: partner is late\nBo stop: partner is not coming\n")
+
+    say(plow, "Ada ready Yard 500\nBo ready Yard 500\nBo arrived Yard", "meet Ada for High to Mill")
+    expect not plow.stdout().contains(" go ")
+    say(plow, "Ada arrived Yard", "Ada go High to Mill with Bo\nBo go High to Mill with Ada")
+  })
+}
+
+test "a pass that's cut short still gives its account" with scenarios {
+  with_tool(() => {
+    plow = start_command("dispatch elm.map")
+    say(plow, "Ada ready Yard 500\nAda cleared Elm to Mill 450", ada_sets_out)
+    is_signal = each(true, false)
+    if is_signal { plow.signal(each(:int, :term)) } else { plow.close_input() }
+    expect plow.wait_for_exit(1s) == 1
+    why = if is_signal { "it was interrupted" } else { "the radio closed" }
+    expect plow.stdout().contains("all done\n\nThe pass ended: {why}.")
+    expect plow.stdout().contains("Cleared: 1 lane, 0.500 km")
+  })
+}
+
+test "the account's file is kept current, and an earlier one is never replaced" with scenarios {
+  with_tool(() => {
+    plow = start_command("dispatch elm.map --account tonight")
+    say(plow, "Ada ready Yard 500\nAda cleared Elm to Mill 450", ada_sets_out)
+    wait(61s)
+    plow.signal(:kill)
+    saved = read_file("tonight") else ""
+    expect saved.starts_with("The pass is still going.") and saved.contains("Cleared: 1 lane,")
+
+    expect run_command("dispatch elm.map --account {each("tonight", "elm.map")}").exit_code == 2
+    expect read_file("tonight") == saved and read_file("elm.map") == elm
+    expect run_command("dispatch elm.map --account next", input: ada_does_it_all)
+      == CommandResult { stdout: "{ada_sets_out}\nall done\n" }
+    expect (read_file("next") else "").contains("Cleared: 2 lanes,")
+  })
+}
+
+test "the plows go on when the disk is full, and the account goes to standard error"
+    with scenarios {
+  with_tool(() => {
+    plow = start_command("dispatch elm.map --account tonight")
+    say(plow, "Ada ready Yard 500", ada_sets_out)
+    set_disk_fault(:full)
+    wait(61s)
+    say(plow, "Ada cleared Elm to Mill 450\nAda cleared Elm to Yard 400", "all done")
+    expect plow.wait_for_exit(1s) == 3
+    expect plow.stderr().contains("Cleared: 2 lanes,")
+  })
+}
+
+test "the pass ends if its orders can't be sent" with scenarios {
+  with_tool(() => {
+    plow = start_command("dispatch elm.map")
+    plow.close_output()
+    plow.type_text("Ada ready Yard 500\n")
+    expect plow.wait_for_exit(1s) == 3
+    expect plow.stderr().contains("The pass ended: the radio closed.")
+  })
+}
+
+test "a limit of nothing is refused" with scenarios {
+  with_tool(() => {
+    expect run_command("dispatch elm.map {each("--wait 0s", "--stretch 0")}").exit_code == 2
   })
 }

@@ -1,0 +1,138 @@
+// Runs a pass against real trucks. One task listens, one transmits and one dispatches, so reports
+// and deadlines are still handled while nobody is reading the orders.
+import io
+import queue
+import sockets
+import system
+import tasks
+import ./account
+import ./board { Message }
+import ./county { County }
+import ./pass { Pass, Settings }
+import ./radio
+
+const save_interval = 1m
+
+shared port Inbox = queue.Queue<Message> { handle }
+shared port Outbox = queue.Queue<Text> { handle }
+
+fn inbox(take request: queue.Request<Message>) -> queue.Response<Message> { Inbox.handle(request) }
+
+fn outbox(take request: queue.Request<Text>) -> queue.Response<Text> { Outbox.handle(request) }
+
+// The time of day, as it was at the start plus the time since. Setting the clock moves no deadline.
+type SteadyClock { start: Moment, start_reading: MonotonicTime }
+
+fn SteadyClock.now(self) -> Moment { @start + (Clock.monotonic() - @start_reading) }
+
+pub data Outcome { is_complete: Bool, was_output_lost: Bool }
+
+// Fails, before it sends any order, if it can't create the account's file.
+pub fn run(county: County, settings: Settings, account_file: Path?) -> Outcome {
+  clock = SteadyClock { start: Clock.now(), start_reading: Clock.monotonic() }
+  var pass = Pass.new(county, settings, clock.now())
+
+  // A file that's there already may be the only record of an earlier pass.
+  if account_file is some(path) { io.save_new(path, account.write(county, pass, clock.now())) }
+
+  with Inbox = queue.Queue<Message>.new(1024), Outbox = queue.Queue<Text>.new(system.no_limit) {
+    ((text, was_saved), was_sent) = tasks.all(() => {
+      _ = sockets.until_signal([:int, :term, :hup], 5s, () => {
+        tasks.cancel_when(
+          () => dispatch(county, edit pass, clock, account_file),
+          () => listen(county),
+        )
+      })
+
+      sign_off(account.write(county, pass, clock.now()), account_file)
+    }, transmit)
+
+    // Standard error is the last place that the account can go.
+    if not was_saved and (account_file is not none or not was_sent) { io.print_error(text) }
+    Outcome {
+      is_complete: pass.ending == :all_cleared,
+      was_output_lost: not was_sent or account_file is not none and not was_saved,
+    }
+  }
+}
+
+fn dispatch(county: County, edit pass: Pass, clock: SteadyClock, account_file: Path?) {
+  var next_save = clock.now() + save_interval
+  while pass.ending is none {
+    deadline = min(pass.next_deadline(), next_save)
+    heard = tasks.limit_waits(deadline - clock.now(), () => queue.pop(inbox))
+    now = clock.now()
+    orders = match heard {
+      :ok(message) => pass.hear(county, message, now)
+      _ if tasks.is_canceled() => return pass.end(:interrupted)
+      :done => return pass.end(:radio_closed)
+      :not_yet => []
+    }
+
+    for order in orders { send(radio.order_text(county, order)) }
+    if pass.ending is none and now >= pass.next_deadline() {
+      for order in pass.wake(county, now) { send(radio.order_text(county, order)) }
+    }
+
+    if now >= next_save {
+      if account_file is some(path) { _ = save(path, account.write(county, pass, now)) }
+      next_save = now + save_interval
+    }
+  }
+}
+
+// It returns only when it's canceled, so that the last reports are handled after the input ends.
+fn listen(county: County) {
+  var line_number = 0
+  io.each_stdin_line(line => {
+    line_number += 1
+    parsed = radio.parse(county, line) catch refusal {
+      Log.line("plow: ignored line {line_number}: {system.unquoted_line(refusal.message)}")
+      none
+    }
+
+    if parsed is some(message) { _ = queue.put(inbox, message) }
+  }) catch e {
+    if not tasks.is_canceled() { Log.line("plow: can't read the reports: {e}") }
+  }
+
+  queue.close(inbox)
+  _ = tasks.sleep(forever)
+}
+
+// The outbox has no limit, and stays open until the sign-off, so this never waits or fails.
+fn send(take text: Text) {
+  if not queue.try_put(outbox, text) { panic("the outbox is open") }
+}
+
+// Returns whether everything was written. If it can't reach the trucks, the pass has to end.
+fn transmit() -> Bool {
+  while queue.pop(outbox) is :ok(text) {
+    io.write_stdout(text) catch e {
+      Log.line("plow: can't send the orders: {e}")
+      queue.close(inbox)
+      return false
+    }
+  }
+
+  true
+}
+
+// Returns the account, and whether it's in its file.
+fn sign_off(take text: Text, account_file: Path?) -> (Text, Bool) {
+  was_saved = account_file is some(path) and save(path, text)
+  send(radio.sign_off)
+  if account_file is none { send("\n" + text) }
+  queue.close(outbox)
+  (text, was_saved)
+}
+
+// A disk that fails is no reason to stop the plows.
+fn save(path: Path, text: Str) -> Bool {
+  io.save(path, text) catch e {
+    Log.line("plow: can't save the account: {e}")
+    return false
+  }
+
+  true
+}
