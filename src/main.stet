@@ -2,11 +2,15 @@
 import cli
 import io
 import system
+import ./account
 import ./board { Patience }
 import ./county { County, Metres }
+import ./driver { Trouble }
 import ./live
 import ./map_file
 import ./pass { Settings }
+import ./radio
+import ./rehearsal
 
 // Dispatches snowplows until every lane is cleared.
 data Options {
@@ -20,15 +24,23 @@ data Options {
 type Command =
   | check(map: cli.File)               // read a map and say what's in it
   | dispatch(map: cli.File, Dispatch)  // hear reports on standard input, and print orders
+  | rehearse(map: cli.File, Rehearse)  // run a pass with made-up drivers, without waiting
 
 data Dispatch {
   account: cli.File?,  // keep the account in this new file
+}
+
+data Rehearse {
+  seed: Int = 1,         // the same seed gives the same mishaps
+  trouble: Trouble = 3,  // the chance of a mishap at each step
+  radio: Bool,           // print each report and order
 }
 
 type Timeout = Duration where it > 0s, "has to be more than 0"
 
 Options is cli.Cli { stretch as "--stretch METRES", command as "COMMAND" }
 Dispatch is cli.Cli { account as "--account FILE" }
+Rehearse is cli.Cli { trouble as "--trouble PERCENT" }
 
 fn Options.settings(self) -> Settings {
   patience = Patience { silence: @silence, wait: @wait }
@@ -54,18 +66,51 @@ fn check_map(county: County) -> u8 {
   0
 }
 
-fn dispatch(county: County, settings: Settings, account: cli.File?) -> u8 {
-  outcome = live.run(county, settings, account?.path()) catch e {
+fn dispatch(county: County, settings: Settings, account_file: cli.File?) -> u8 {
+  outcome = live.run(county, settings, account_file?.path()) catch e {
     fail CannotStart { message: "can't create the account: {e}" }
   }
 
   if outcome.was_output_lost { 3 } else if outcome.is_complete { 0 } else { 1 }
 }
 
+fn rehearse(county: County, settings: Settings, options: Rehearse) -> u8 {
+  if min(settings.patience.silence, settings.patience.wait) < rehearsal.least_patience {
+    fail CannotStart {
+      message: "a rehearsal needs --silence and --wait of {rehearsal.least_patience} or more",
+    }
+  }
+
+  (pass, end) = rehearsal.run(
+    county,
+    settings,
+    options.seed,
+    options.trouble,
+    Clock.now(),
+    (now, call) => {
+      if options.radio { print_call(county, now, call) }
+    },
+  )
+
+  if options.radio { Console.print("") }
+  Console.print(account.write(county, pass, end).trim_end())
+  if pass.ending == :all_cleared { 0 } else { 1 }
+}
+
+fn print_call(county: County, now: Moment, call: rehearsal.Call) {
+  (arrow, text) = match call {
+    :heard(message) => ("<", radio.message_text(county, message))
+    :ordered(order) => (">", radio.order_text(county, order))
+  }
+
+  for line in text.lines() { Console.print("{account.timestamp(now)} {arrow} {line}") }
+}
+
 fn run(options: Options) -> u8 {
   match options.command {
     :check(map) => check_map(read_map(map))
     :dispatch(map, more) => dispatch(read_map(map), options.settings(), more.account)
+    :rehearse(map, more) => rehearse(read_map(map), options.settings(), more)
   }
 }
 

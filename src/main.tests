@@ -142,3 +142,13 @@ test "a limit of nothing is refused" with scenarios {
     expect run_command("dispatch elm.map {each("--wait 0s", "--stretch 0")}").exit_code == 2
   })
 }
+
+test "a rehearsal clears the valley, and can show its radio traffic" with scenarios {
+  with_tool(() => {
+    result = run_command("rehearse valley.map --seed {each(1..4)} --trouble 10 --radio")
+    expect result.exit_code == 0 and result.stdout.contains("Cleared: 17 lanes, 22.750 km")
+    expect result.stdout.contains("Z < Ada ready Yard 600\n")
+      and result.stdout.contains("Z > Ada go ")
+    expect run_command("rehearse valley.map --silence 59s").exit_code == 2
+  })
+}

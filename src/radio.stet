@@ -70,6 +70,31 @@ fn salt_on(county: County, id: TruckId, word: Str) -> Kilograms {
   salt
 }
 
+// The line that `parse` reads as this message.
+pub fn message_text(county: County, message: Message) -> Text {
+  match message {
+    :report(id, report) => "{county.fleet[id].name} {report_text(county, report)}\n"
+    :blocked(road, by) => "{sender_name(county, by)} blocked {county.roads[road].name}\n"
+    :open(road, by) => "{sender_name(county, by)} open {county.roads[road].name}\n"
+  }
+}
+
+fn sender_name(county: County, by: TruckId?) -> Str {
+  if by is some(id) { county.fleet[id].name } else { "office" }
+}
+
+fn report_text(county: County, report: Report) -> Text {
+  match report {
+    :ready(at, salt) => "ready {county.junctions[at].name} {salt}"
+    :drove(lane) => "drove {county.lane_name(lane)}"
+    :cleared(lane, salt) => "cleared {county.lane_name(lane)} {salt}"
+    :arrived(at) => "arrived {county.junctions[at].name}"
+    :refilled(salt) => "refilled {salt}"
+    :ping => "ping"
+    :down => "down"
+  }
+}
+
 pub const sign_off = "all done\n"
 
 // A line for each truck that the order is for.

@@ -38,3 +38,19 @@ test "each kind of order is written" {
   expect order_text(town, :go(high, ada, bo))
     == "Ada go High to Pond with Bo\nBo go High to Pond with Ada\n"
 }
+
+test "a message is written as it was read" {
+  line = each(
+    "Bo ready Mill 500\n",
+    "Bo drove Elm to Mill\n",
+    "Bo cleared Elm to Yard 0\n",
+    "Bo arrived Mill\n",
+    "Bo refilled 450\n",
+    "Bo ping\n",
+    "Bo down\n",
+    "Bo blocked Elm\n",
+    "office open Elm\n",
+  )
+
+  expect parse(town, line) is some(message) and message_text(town, message) == line
+}
