@@ -68,7 +68,7 @@ pub fn Board.hear(edit self, message: Message, now: Moment) -> List<Order> {
   }
 
   orders += @review(now)
-  if message is :report(id, :arrived(_)) and @start_pair(id) is some(go) { orders.push(go) }
+  if message is :report(id, :arrived(_)) and @start_pair(id, now) is some(go) { orders.push(go) }
   orders
 }
 
@@ -80,11 +80,11 @@ fn Board.pass_on(edit self, id: TruckId, report: Report, now: Moment) -> List<Or
   }
 }
 
-fn Board.start_pair(edit self, id: TruckId) -> Order? {
+fn Board.start_pair(edit self, id: TruckId, now: Moment) -> Order? {
   (lane, partner) = try @trucks[id].awaited()
   if partner == id or @trucks[partner].awaited() != (lane, id) { return none }
-  @trucks[id].go()
-  @trucks[partner].go()
+  @trucks[id].go(now)
+  @trucks[partner].go(now)
   @ledger.start_pair(lane.id, id, partner)
   :go(lane, id, partner)
 }
@@ -129,7 +129,7 @@ fn fault_in(step: Step, ledger: Ledger, blocked: Set<RoadId>) -> Reason? {
 // A truck that's partway along a wide lane finishes it first, and its partner may be done already.
 fn Board.has_lost_partner(self, id: TruckId) -> Bool {
   truck = @trucks[id]
-  truck.status is not :side_by_side
+  truck.status is not :side_by_side(_)
     and truck.steps.last() is some(:plow_with(lane, partner))
     and not @trucks[partner].steps.has(:plow_with(lane, id))
 }

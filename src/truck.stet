@@ -2,6 +2,9 @@
 import ./county { JunctionId, Kilograms, Lane, TruckId }
 import ./route { Step, is_connected, never_plows_wide_alone, salt_needed }
 
+// For this long after a go, a repeated arrival is taken to have crossed it on the air.
+const crossing_time = 30s
+
 // An amount of salt is what the truck has left.
 pub type Report =
   | ready(JunctionId, Kilograms)
@@ -28,8 +31,8 @@ pub table Reason  | description: Str {
 pub type Status =
   | out(Reason)
   | in_service
-  | waiting(since: Moment)  // It's at the start of a wide lane.
-  | side_by_side            // It was told to go, and hasn't finished that lane.
+  | waiting(since: Moment)       // It's at the start of a wide lane.
+  | side_by_side(since: Moment)  // It was told to go, and hasn't finished that lane.
 
 pub type Reply = carry_on | stop(Reason) | repeat_job
 
@@ -55,7 +58,7 @@ pub type Truck {
   // A truck that's out holds no work.
   claim if @status is :out(_) { @steps.is_empty() }
 
-  claim if @status is :waiting(_) | :side_by_side {
+  claim if @status is :waiting(_) | :side_by_side(_) {
     @steps.size > 0 and @steps[0] is :plow_with(_, _)
   }
 
@@ -83,7 +86,7 @@ pub fn Truck.awaited(self) -> (Lane, TruckId)? {
 // Whether it may be booked for a wide lane after its job. A truck has one meeting ahead of it at a
 // time, so no ring of trucks can wait for each other.
 pub fn Truck.is_bookable(self) -> Bool {
-  ahead = if @status is :side_by_side { @steps[1..] } else { @steps[..] }
+  ahead = if @status is :side_by_side(_) { @steps[1..] } else { @steps[..] }
   @status is not :out(_) and ahead.all(step => step is :drive(_) | :plow(_))
 }
 
@@ -113,11 +116,11 @@ pub fn Truck.take_back(edit self, reason: Reason) {
   if reason is :partner_late { @was_stood_up = true }
 }
 
-pub fn Truck.go(edit self) {
+pub fn Truck.go(edit self, now: Moment) {
   require @status is :waiting(_)
-  claim @status is :side_by_side and @steps == old @steps
+  claim @status is :side_by_side(_) and @steps == old @steps
 
-  @status = :side_by_side
+  @status = :side_by_side(now)
 }
 
 pub fn Truck.hear(edit self, report: Report, now: Moment) -> Reply {
@@ -130,7 +133,7 @@ pub fn Truck.hear(edit self, report: Report, now: Moment) -> Reply {
     }
   }
 
-  claim if @status is :side_by_side { old @status is :side_by_side }
+  claim if @status is :side_by_side(_) { old @status is :side_by_side(_) }
 
   @quiet_since = now
 
@@ -184,6 +187,7 @@ fn Truck.check_in(edit self, at: JunctionId, salt: Kilograms) -> Reply {
 // Moves the truck along its assignment, or takes the assignment back if the report doesn't fit it.
 fn Truck.follow(edit self, report: Report, now: Moment) -> Reply {
   if @status is :out(_) { return @stop_again() }
+  if @crosses_go(report, now) { return :carry_on }
   index = @reported_step(report) else return @stop(:off_route)
   if report is :arrived(_) and @status is :waiting(_) { return :carry_on }
   @idle_metres += @steps[..index].sum(step => step.length())
@@ -209,6 +213,10 @@ fn Truck.follow(edit self, report: Report, now: Moment) -> Reply {
   :carry_on
 }
 
+fn Truck.crosses_go(self, report: Report, now: Moment) -> Bool {
+  @status is :side_by_side(since) and report == :arrived(@at) and now < since + crossing_time
+}
+
 // A report may skip the driving that came before it, but never any plowing.
 fn Truck.reported_step(self, report: Report) -> Size? {
   claim if result is some(index) { index < @steps.size and fits(report, @steps[index], @status) }
@@ -225,10 +233,10 @@ fn fits(report: Report, step: Step, status: Status) -> Bool {
   match (report, step) {
     (:drove(lane), :drive(next)) => lane.id == next.id
     (:cleared(lane, _), :drive(next) | :plow(next)) => lane.id == next.id
-    (:cleared(lane, _), :plow_with(next, _)) => lane.id == next.id and status is :side_by_side
+    (:cleared(lane, _), :plow_with(next, _)) => lane.id == next.id and status is :side_by_side(_)
     // A truck that missed its go is too late to follow the other one.
     (:arrived(junction), :plow_with(next, _)) =>
-      junction == next.from and status is not :side_by_side
+      junction == next.from and status is not :side_by_side(_)
     (:refilled(_), :refill(_)) => true
     else => false
   }

@@ -65,9 +65,10 @@ test "a wait runs from the first arrival, and only a go ends it well" {
 
   var (early, deaf) = (copy truck, copy truck)
   expect early.hear(:cleared(high, 410), minute(5)) == :stop(:off_route)
-  deaf.go()
+  deaf.go(minute(4))
   expect deaf.hear(:arrived(pond), minute(5)) == :stop(:off_route)
-  truck.go()
+  truck.go(minute(4))
+  expect truck.hear(:arrived(pond), minute(4) + 29s) == :carry_on
   expect truck.hear(:cleared(high, 410), minute(5)) == :carry_on
   expect truck.is_free()
 }
