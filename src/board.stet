@@ -19,6 +19,10 @@ pub type Order =
 // How long a truck with a job may be silent, and how long it may wait for its partner.
 pub data Patience { silence: Duration, wait: Duration }
 
+// A truck waits longer after each wait in vain. With a fixed limit, partners who are further off
+// than that could be turned back forever.
+fn Patience.wait_limit(self, truck: Truck) -> Duration { @wait * (1 + truck.missed_meetings) }
+
 pub type Board {
   pub readonly patience: Patience,
   pub readonly trucks: SideTable<TruckId, Truck>,
@@ -111,7 +115,10 @@ pub fn Board.review(edit self, now: Moment) -> List<Order> {
 }
 
 fn Board.fault_of(self, truck: Truck, now: Moment) -> Reason? {
-  if truck.status is :waiting(since) and now >= since + @patience.wait { return :partner_late }
+  if truck.status is :waiting(since) and now >= since + @patience.wait_limit(truck) {
+    return :partner_late
+  }
+
   if truck.has_job() and now >= truck.quiet_since + @patience.silence { return :silent }
   for step in truck.steps {
     if fault_in(step, @ledger, @blocked) is some(reason) { return reason }
@@ -126,10 +133,12 @@ fn fault_in(step: Step, ledger: Ledger, blocked: Set<RoadId>) -> Reason? {
   none
 }
 
-// A truck that's partway along a wide lane finishes it first, and its partner may be done already.
+// A truck first finishes the wide lane that it's on, and any plowing of its own. Otherwise two
+// trucks that keep missing each other would cancel each other's work forever.
 fn Board.has_lost_partner(self, id: TruckId) -> Bool {
   truck = @trucks[id]
   truck.status is not :side_by_side(_)
+    and not truck.steps.any(step => step is :plow(_))
     and truck.steps.last() is some(:plow_with(lane, partner))
     and not @trucks[partner].steps.has(:plow_with(lane, id))
 }
@@ -142,5 +151,9 @@ pub fn Board.next_deadline(self) -> Moment? {
 fn Board.deadline_of(self, truck: Truck) -> Moment? {
   if not truck.has_job() { return none }
   silent_at = truck.quiet_since + @patience.silence
-  if truck.status is :waiting(since) { min(silent_at, since + @patience.wait) } else { silent_at }
+  if truck.status is :waiting(since) {
+    min(silent_at, since + @patience.wait_limit(truck))
+  } else {
+    silent_at
+  }
 }

@@ -89,3 +89,26 @@ test "a wide lane that only one truck finishes has to be done again" {
   expect board.hear(:report(ada, :cleared(high, 410)), minute(4)) == [:stop(ada, :partner_lost)]
   expect board.allows(cy, :plow_with(high, ada))
 }
+
+test "a truck that loses its partner finishes its own stretch first" {
+  var board = all_at_the_yard()
+  way_back = lane_named(town, "Elm to Yard")
+  _ = board.assign(ada, [:plow_with(high, bo)], minute(0))
+  _ = board.assign(bo, [:plow(elm), :drive(way_back), :plow_with(high, ada)], minute(0))
+  expect board.hear(:report(ada, :down), minute(1)) == [:stop(ada, :down)]
+  expect board.hear(:report(bo, :cleared(elm, 450)), minute(2)) == [:stop(bo, :partner_lost)]
+}
+
+test "a truck's second wait in a row may last twice as long" {
+  var board = ada_waiting()
+  _ = board.review(minute(16))
+  for id in [ada, bo] { _ = board.hear(:report(id, :ready(yard, 500)), minute(20)) }
+  _ = board.assign(ada, [:plow_with(high, bo)], minute(20))
+  _ = board.assign(bo, [:plow_with(high, ada)], minute(20))
+  for time in 20..50 {
+    expect board.hear(:report(ada, :arrived(yard)), minute(time)).is_empty()
+    expect board.hear(:report(bo, :ping), minute(time)).is_empty()
+  }
+
+  expect board.review(minute(50)).has(:stop(ada, :partner_late))
+}

@@ -48,6 +48,8 @@ pub type Truck {
   pub readonly is_topped_up: Bool = false,
   // Its last assignment ended in a wait for a partner who didn't come.
   pub readonly was_stood_up: Bool = false,
+  // How many such waits it has had since its last go.
+  pub readonly missed_meetings: Size = 0,
   last_report: Report = :ping,
 }
   // No assignment needs more salt than the truck carries.
@@ -113,7 +115,10 @@ pub fn Truck.take_back(edit self, reason: Reason) {
 
   @steps.clear()
   @status = :out(reason)
-  if reason is :partner_late { @was_stood_up = true }
+  if reason is :partner_late {
+    @was_stood_up = true
+    @missed_meetings += 1
+  }
 }
 
 pub fn Truck.go(edit self, now: Moment) {
@@ -121,6 +126,7 @@ pub fn Truck.go(edit self, now: Moment) {
   claim @status is :side_by_side(_) and @steps == old @steps
 
   @status = :side_by_side(now)
+  @missed_meetings = 0
 }
 
 pub fn Truck.hear(edit self, report: Report, now: Moment) -> Reply {
