@@ -1,7 +1,7 @@
 // The dispatcher's board: every truck, the ledger and the blocked roads. It enforces the rules, and
 // leaves the choice of work to the planner.
 import ./county { County, JunctionId, Lane, RoadId, TruckId }
-import ./ledger { Ledger }
+import ./ledger { Ledger, after_finish }
 import ./route { Step }
 import ./truck { Reason, Report, Truck }
 
@@ -29,6 +29,8 @@ pub type Board {
   pub readonly ledger: Ledger,
   pub readonly blocked: Set<RoadId> = Set(),
 }
+  // Nothing but a message clears a lane.
+  claim every pub method except [hear] { identical(@ledger, old @ledger) }
 
 pub fn Board.new(county: County, patience: Patience) -> Board {
   trucks = SideTable<TruckId, Truck>.filled(county.fleet, Truck.new(JunctionId(0)))
@@ -39,6 +41,11 @@ pub fn Board.has_jobs(self) -> Bool { @trucks.items.any(truck => truck.has_job()
 
 pub fn Board.assign(edit self, id: TruckId, steps: [Step], now: Moment) -> Order {
   require not steps.is_empty() and steps.all(step => @allows(id, step))
+
+  // What's sent is what the truck holds, so the claims on Truck apply to it.
+  claim result is :job(to, sent) | :then(to, sent)
+    and to == id
+    and @trucks[id].steps == old @trucks[id].steps + sent
 
   had_job = @trucks[id].has_job()
   @trucks[id].assign(steps, now)
@@ -58,6 +65,36 @@ pub fn Board.allows(self, id: TruckId, step: Step) -> Bool {
 }
 
 pub fn Board.hear(edit self, message: Message, now: Moment) -> List<Order> {
+  // A report of finishing a lane affects that lane alone, and no other message clears anything.
+  claim if message is :report(id, :cleared(lane, _)) {
+    @ledger.lanes.items.size == old @ledger.lanes.items.size
+      and every i in 0..@ledger.lanes.items.size {
+        before = (old @ledger).lanes.items[i]
+        @ledger.lanes.items[i]
+          == if i == Int(lane.id) { after_finish(before, lane.is_wide, id, now) } else { before }
+      }
+  } else {
+    @ledger.has_same_clearings(old @ledger)
+  }
+
+  // A go answers one truck's arrival at the lane, where the other was already waiting for it.
+  claim every order in result {
+    if order is :go(lane, one, other) {
+      one != other
+        and message == :report(one, :arrived(lane.from))
+        and (old @trucks)[other].awaited() == (lane, one)
+    }
+  }
+
+  // A truck counts as waiting only once it has said that it's at the start of its lane.
+  claim every i in 0..@trucks.items.size {
+    if @trucks.items[i].status is :waiting(_) and (old @trucks).items[i].status is not :waiting(_) {
+      message is :report(id, :arrived(at))
+        and Int(id) == i
+        and at == @trucks.items[i].steps[0].start()
+    }
+  }
+
   var orders = List<Order>()
   match message {
     :report(id, report) => {
@@ -77,6 +114,8 @@ pub fn Board.hear(edit self, message: Message, now: Moment) -> List<Order> {
 }
 
 fn Board.pass_on(edit self, id: TruckId, report: Report, now: Moment) -> List<Order> {
+  claim every order in result { order is not :go(_, _, _) }
+
   match @trucks[id].hear(report, now) {
     :carry_on => []
     :stop(reason) => [:stop(id, reason)]
@@ -85,6 +124,14 @@ fn Board.pass_on(edit self, id: TruckId, report: Report, now: Moment) -> List<Or
 }
 
 fn Board.start_pair(edit self, id: TruckId, now: Moment) -> Order? {
+  claim if result is some(order) {
+    order is :go(lane, one, other)
+      and one == id
+      and other != id
+      and (old @trucks)[id].awaited() == (lane, other)
+      and (old @trucks)[other].awaited() == (lane, id)
+  }
+
   (lane, partner) = try @trucks[id].awaited()
   if partner == id or @trucks[partner].awaited() != (lane, id) { return none }
   @trucks[id].go(now)
@@ -95,6 +142,32 @@ fn Board.start_pair(edit self, id: TruckId, now: Moment) -> Order? {
 
 // Takes back every job that shouldn't go on.
 pub fn Board.review(edit self, now: Moment) -> List<Order> {
+  claim every order in result { order is :stop(_, _) }
+  claim @trucks.items.size == old @trucks.items.size
+
+  // A truck is left as it was, or else its work is taken back and it's told to stop.
+  claim every i in 0..@trucks.items.size {
+    @trucks.items[i] == (old @trucks).items[i]
+      or @trucks.items[i].status is :out(reason) and result.has(:stop(TruckId(i), reason))
+  }
+
+  // Afterward no truck has waited or been silent past its limit, or is bound for a blocked road.
+  claim every truck in @trucks.items {
+    if truck.status is :waiting(since) {
+      now < since + @patience.wait * (1 + truck.missed_meetings)
+    }
+  }
+
+  claim every truck in @trucks.items {
+    if truck.steps.size > 0 { now < truck.quiet_since + @patience.silence }
+  }
+
+  claim every truck in @trucks.items {
+    every step in truck.steps {
+      if step.lane() is some(lane) { not @blocked.has(lane.road) }
+    }
+  }
+
   var orders = List<Order>()
   for index in 0..@trucks.items.size {
     id = TruckId(index)
@@ -145,6 +218,12 @@ fn Board.has_lost_partner(self, id: TruckId) -> Bool {
 
 // The next time that `review` would find something, if no message comes first.
 pub fn Board.next_deadline(self) -> Moment? {
+  claim every truck in @trucks.items {
+    if truck.status is :waiting(since) {
+      result is some(deadline) and deadline <= since + @patience.wait * (1 + truck.missed_meetings)
+    }
+  }
+
   @trucks.items.filter_map(truck => @deadline_of(truck)).min()
 }
 

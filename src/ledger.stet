@@ -23,8 +23,18 @@ pub fn Ledger.is_cleared(self, lane: LaneId) -> Bool { @lanes[lane] is :cleared(
 
 pub fn Ledger.is_complete(self) -> Bool { @lanes.items.all(progress => progress is :cleared(_)) }
 
+pub spec fn Ledger.has_same_clearings(self, other: Ledger) -> Bool {
+  @lanes.items.size == other.lanes.items.size and every i in 0..@lanes.items.size {
+    if @lanes.items[i] is :cleared(_) or other.lanes.items[i] is :cleared(_) {
+      @lanes.items[i] == other.lanes.items[i]
+    }
+  }
+}
+
 // Notes that two trucks were told to go. Reports from an earlier pair no longer count.
 pub fn Ledger.start_pair(edit self, lane: LaneId, one: TruckId, other: TruckId) {
+  claim @has_same_clearings(old self)
+
   if not @is_cleared(lane) { @lanes[lane] = :started(one, other) }
 }
 

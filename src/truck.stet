@@ -139,6 +139,7 @@ pub fn Truck.hear(edit self, report: Report, now: Moment) -> Reply {
     }
   }
 
+  claim if report is :arrived(junction) and @status is :waiting(_) { junction == @steps[0].start() }
   claim if @status is :side_by_side(_) { old @status is :side_by_side(_) }
 
   @quiet_since = now
