@@ -1,0 +1,49 @@
+#!/usr/bin/env python3
+"""Rehearses a county of some 22,000 lanes and 60 trucks. An argument sets the grid's side."""
+import os
+import random
+import subprocess
+import sys
+
+side = int(sys.argv[1]) if len(sys.argv) > 1 else 80
+rng = random.Random(1)
+lines = ["salt 60"]
+lanes = 0
+
+
+def add_road(start, end, street):
+    """Every 20th street is a wide highway, every 5th a main road, and a few others are one-way."""
+    global lanes
+    kind = "1 wide" if street % 20 == 10 else "2" if street % 5 == 0 else "3"
+    if kind == "3" and street % 4 == 2 and street < side - 1:
+        kind += " one-way"
+        if street % 8 == 2:
+            start, end = end, start
+    lanes += 1 if "one-way" in kind else 2
+    lines.append(f"road R{len(lines)} {start} {end} {rng.randint(100, 600)} {kind}")
+
+
+for a in range(side):
+    for b in range(side - 1):
+        add_road(f"J{a}_{b}", f"J{a}_{b + 1}", a)
+        add_road(f"J{b}_{a}", f"J{b + 1}_{a}", a)
+
+quarters = (side // 4, 3 * side // 4)
+lines += [f"depot J{a}_{b}" for a in quarters for b in quarters]
+lines += [f"truck T{n} {rng.choice((3000, 6000))}" for n in range(3 * side // 4)]
+with open("large.map", "w") as file:
+    file.write("\n".join(lines))
+
+command = [os.environ["PROGRAM"], "rehearse", "large.map", "--trouble", "1"]
+account = subprocess.run(command, check=True, capture_output=True, text=True).stdout.splitlines()
+print("\n".join(account[:5]))
+assert account[2].startswith(f"Cleared: {lanes:,} lanes"), account[2]
+
+cleared_km, idle_km = (float(account[n].split()[-2]) for n in (2, 4))
+# This only catches a regression: at the usual size, seeds 1 to 8 give 1.06 to 1.33 times as far.
+assert side != 80 or idle_km < 1.4 * cleared_km, idle_km
+
+# The account lists lanes in the order that they were cleared.
+priorities = [int(row.split()[3]) for row in account[7 : 7 + lanes]]
+last = {priority: position for position, priority in enumerate(priorities)}
+assert last[1] < last[2] < last[3] and last[2] < lanes / 2, last
