@@ -1,22 +1,9 @@
 // Trips that a truck can't come back from, such as down a one-way street that leaves the county.
 part of planner
 
-// The free trucks that would leave nothing behind.
-fn Planner.free_to_leave(
-  self,
-  county: County,
-  board: Board,
-  is_last_chance: Bool,
-) -> List<TruckId> {
-  var leavers = List<TruckId>(), has_work = Map<District, Bool>()
-  for id: TruckId, _ in county.fleet {
-    if not board.trucks[id].is_free() { continue }
-    district = @roads.district(board.trucks[id].at)
-    is_needed = has_work.get_or_insert_by(district, () => @has_work_in(county, board, district))
-    if is_last_chance or not is_needed { leavers.push(id) }
-  }
-
-  leavers
+fn Planner.can_reach_work(self, county: County, board: Board, from: JunctionId) -> Bool {
+  is_reached = @roads.reached_from([from])
+  @uncleared.any(id => is_reached[county.lanes[id].from] and @needs_truck(board, county.lanes[id]))
 }
 
 // A held lane counts because it may be taken back, and a blocked one because it may open.

@@ -44,18 +44,39 @@ pub fn Planner.hand_out(
   if not board.trucks.items.any(truck => truck.is_free()) { return orders }
   @catch_up(county, board)
 
-  for id: TruckId, _ in county.fleet {
-    if not board.trucks[id].is_free() { continue }
-    orders += @assign(edit board, @next_job(county, board, id) else continue, now)
+  // Asking once for each district keeps trucks that have finished theirs from slowing every round.
+  var leavers = List<TruckId>()
+  for _, trucks in @free_trucks_by_district(county, board) {
+    at = board.trucks[trucks[0]].at
+    has_work = @has_work_in(county, board, @roads.district(at))
+    for id in trucks {
+      if not has_work or not board.trucks[id].is_free() { continue }
+      orders += @assign(edit board, @next_job(county, board, id) else continue, now)
+    }
+
+    if (is_last_chance or not has_work) and @can_reach_work(county, board, at) { leavers += trucks }
   }
 
-  leavers = @free_to_leave(county, board, is_last_chance)
   for id in leavers {
     if not board.trucks[id].is_free() { continue }
     orders += @assign(edit board, @job_elsewhere(county, board, id, leavers) else continue, now)
   }
 
   orders
+}
+
+fn Planner.free_trucks_by_district(
+  self,
+  county: County,
+  board: Board,
+) -> Map<District, List<TruckId>> {
+  var groups = Map<District, List<TruckId>>()
+  for id: TruckId, _ in county.fleet {
+    truck = board.trucks[id]
+    if truck.is_free() { groups.get_or_insert(@roads.district(truck.at), []).push(id) }
+  }
+
+  groups
 }
 
 fn Planner.assign(edit self, edit board: Board, job: [Assignment], now: Moment) -> List<Order> {

@@ -47,3 +47,11 @@ assert side != 80 or idle_km < 1.4 * cleared_km, idle_km
 priorities = [int(row.split()[3]) for row in account[7 : 7 + lanes]]
 last = {priority: position for position, priority in enumerate(priorities)}
 assert last[1] < last[2] < last[3] and last[2] < lanes / 2, last
+
+# Here 20 more trucks are on an island that's soon done, and stand by while the rest works.
+if side == 80:
+    lines += ["road Causeway Pier Light 100 1", "depot Pier"]
+    lines += [f"truck U{n} 3000" for n in range(20)]
+    with open("large.map", "w") as file:
+        file.write("\n".join(lines))
+    subprocess.run(command, check=True, stdout=subprocess.DEVNULL, timeout=120)
