@@ -1,0 +1,104 @@
+#!/usr/bin/env python3
+"""Runs `dispatch` on real pipes, a real clock and real signals."""
+import os
+import queue
+import signal
+import subprocess
+import threading
+import time
+
+
+def start(map_lines, *options):
+    with open("county.map", "w") as file:
+        file.write("\n".join(["salt 100", *map_lines]))
+    command = [os.environ["PROGRAM"], "dispatch", "county.map", *options]
+    plow = subprocess.Popen(command, stdin=subprocess.PIPE, stdout=subprocess.PIPE, text=True)
+    watchdog = threading.Timer(60, plow.kill)
+    watchdog.daemon = True
+    watchdog.start()
+    return plow
+
+
+def trucks_at_work_together():
+    """Four trucks, each in a thread of its own. T0 vanishes once it has a job."""
+    roads = [f"road R{n} J{n} J{(n + 1) % 12} 1000 {1 + n % 3}" for n in range(12)]
+    roads = [road + " wide" * (n % 4 == 1) for n, road in enumerate(roads)]
+    radios = {f"T{n}": queue.Queue() for n in range(4)}
+    plow = start([*roads, "depot J0", *(f"truck {name} 400" for name in radios)], "--silence", "1s")
+    microphone = threading.Lock()
+
+    def drive(name):
+        def say(report):
+            with microphone:
+                try:
+                    os.write(plow.stdin.fileno(), f"{name} {report}\n".encode())
+                except BrokenPipeError:
+                    pass  # The pass has ended.
+
+        at, salt, steps, is_waiting = "J0", 400, [], False
+        say(f"ready {at} {salt}")
+        while name != "T0":
+            can_move = steps and not is_waiting
+            try:
+                kind, _, rest = radios[name].get(timeout=0.005 if can_move else 0.2).partition(" ")
+            except queue.Empty:
+                kind = "move" if can_move else "call"
+
+            if kind == "done":
+                return
+            if kind == "stop:":
+                steps, is_waiting = [], False
+            if kind in ("job", "then"):
+                origin, route = rest.removeprefix("from ").split(": ")
+                if origin == (steps[-1][-1] if steps else at) and not (kind == "job" and steps):
+                    steps += [step.split() for step in route.split(", ")]
+            elif kind == "move" and steps[0][0] == "meet":
+                is_waiting = True
+                say(f"arrived {at}")
+            elif kind == "move" or kind == "go" and is_waiting:
+                step, is_waiting = steps.pop(0), False
+                at, lane = step[-1], " ".join(step[-3:])
+                salt = {"drive": salt, "refill": 400}.get(step[0], salt - 100)
+                assert salt >= 0
+                reports = {"drive": f"drove {lane}", "refill": f"refilled {salt}"}
+                say(reports.get(step[0], f"cleared {lane} {salt}"))
+            else:
+                say(f"arrived {at}" if is_waiting else f"ready {at} {salt}")
+
+    drive("T0")
+    drivers = [threading.Thread(target=drive, args=[name], daemon=True) for name in list(radios)[1:]]
+    for driver in drivers:
+        driver.start()
+
+    orders = []
+    for line in plow.stdout:
+        orders.append(line.strip())
+        name, _, order = orders[-1].partition(" ")
+        for radio in radios.values() if name == "all" else [radios[name]]:
+            radio.put(order)
+        if name == "all":
+            break
+
+    account = plow.stdout.read()
+    assert plow.wait() == 0 and "Cleared: 24 lanes, 24.000 km" in account, account
+    assert "T0 stop: fell silent" in orders
+    assert sum(" and " in row for row in account.splitlines()) == 6, account
+
+
+def nobody_reads_the_orders():
+    """Far more orders than a pipe holds pile up, while reports and a signal are still handled."""
+    plow = start(["road Elm Yard Mill 500 1", "depot Yard", "truck Ada 500"], "--account", "account")
+    plow.stdin.write("Ada ready Yard 500\nAda cleared Elm to Mill 450\n")
+    plow.stdin.write("Ada ready Mill 450\n" * 50_000)  # Each has the job sent again.
+    plow.stdin.flush()
+    plow.send_signal(signal.SIGTERM)
+
+    while "it was interrupted" not in open("account").read():
+        assert plow.poll() is None
+        time.sleep(0.05)
+    assert "Cleared: 1 lane," in open("account").read()
+    assert plow.stdout.read().endswith("plow Elm to Yard\nall done\n") and plow.wait() == 1
+
+
+trucks_at_work_together()
+nobody_reads_the_orders()
