@@ -53,12 +53,13 @@ direction is a lane, such as `High to Mill`. On a wide lane, both trucks spread 
 ## What's proved
 These are about the reports as they were read, and the orders before they're turned into text.
 - A lane is cleared only by a report of finishing that lane, and then keeps its time. A wide lane
-  takes a report from both trucks of its pair.
-- The work that a truck holds never needs more salt than the dispatcher has on record for it. It's
-  connected, and has no wide lane to plow alone. This holds because each new assignment is checked
-  as it's made, and a bad one would stop the program.
-- `go` is sent only when one truck reports arriving at the lane, and the other has already done so
-  and is still waiting for it.
+  takes a report from both trucks that are on record as having started it.
+- The work that a truck holds never needs more salt than is on record for it, and each new reading
+  that it reports goes on record unless the truck is stopped. Its work is connected, and has no wide
+  lane to plow alone. New assignments are checked for this as they're made, and a bad one would stop
+  the program.
+- A report is answered with `go` only if it says that one truck has arrived at the lane, and the
+  other has already said so and is still waiting for it.
 - After each review of the fleet, no truck has waited or been silent on a job past its limit, or has
   a blocked road ahead of it. A truck that loses its work in a review is told to stop, and the next
   review is due no later than any waiting truck's limit. That reviews happen on time is only tested.
@@ -66,8 +67,8 @@ These are about the reports as they were read, and the orders before they're tur
 It's checked as each assignment is made that no other truck holds its lanes, apart from a partner.
 
 ## What's only tested
-Everything else: reading maps and reports, recording the salt that was reported, the choice of work,
-that `go` does get sent, that the pass finishes, the account, and the timers, pipes and signals.
+Everything else: reading maps and reports, the choice of work, that `go` does get sent and its pair
+put on record, that the pass finishes, the account, and the timers, pipes and signals.
 Rehearsals on generated maps are audited from their radio traffic, and have to clear every lane
 despite mishaps. The scripts in test/ use real pipes, and a county of 22,752 lanes.
 

@@ -32,6 +32,14 @@ pub type Board {
   // Nothing but a message clears a lane.
   claim every pub method except [hear] { identical(@ledger, old @ledger) }
 
+  // Nor does anything else make a truck count as waiting at a lane.
+  claim every pub method except [hear] {
+    every i in 0..@trucks.items.size {
+      @trucks.items[i].awaited() is none
+        or @trucks.items[i].awaited() == (old @trucks).items[i].awaited()
+    }
+  }
+
 pub fn Board.new(county: County, patience: Patience) -> Board {
   trucks = SideTable<TruckId, Truck>.filled(county.fleet, Truck.new(JunctionId(0)))
   Board { patience, trucks, ledger: Ledger.new(county) }
@@ -74,7 +82,7 @@ pub fn Board.hear(edit self, message: Message, now: Moment) -> List<Order> {
           == if i == Int(lane.id) { after_finish(before, lane.is_wide, id, now) } else { before }
       }
   } else {
-    @ledger.has_same_clearings(old @ledger)
+    @ledger.has_no_finish_since(old @ledger)
   }
 
   // A go answers one truck's arrival at the lane, where the other was already waiting for it.
@@ -88,10 +96,9 @@ pub fn Board.hear(edit self, message: Message, now: Moment) -> List<Order> {
 
   // A truck counts as waiting only once it has said that it's at the start of its lane.
   claim every i in 0..@trucks.items.size {
-    if @trucks.items[i].status is :waiting(_) and (old @trucks).items[i].status is not :waiting(_) {
-      message is :report(id, :arrived(at))
-        and Int(id) == i
-        and at == @trucks.items[i].steps[0].start()
+    if @trucks.items[i].awaited() is some((lane, partner)) {
+      (old @trucks).items[i].awaited() == (lane, partner)
+        or message == :report(TruckId(i), :arrived(lane.from))
     }
   }
 

@@ -23,17 +23,17 @@ pub fn Ledger.is_cleared(self, lane: LaneId) -> Bool { @lanes[lane] is :cleared(
 
 pub fn Ledger.is_complete(self) -> Bool { @lanes.items.all(progress => progress is :cleared(_)) }
 
-pub spec fn Ledger.has_same_clearings(self, other: Ledger) -> Bool {
-  @lanes.items.size == other.lanes.items.size and every i in 0..@lanes.items.size {
-    if @lanes.items[i] is :cleared(_) or other.lanes.items[i] is :cleared(_) {
-      @lanes.items[i] == other.lanes.items[i]
-    }
+// Nothing has been finished or undone since `before`, though pairs may have set off.
+pub spec fn Ledger.has_no_finish_since(self, before: Ledger) -> Bool {
+  @lanes.items.size == before.lanes.items.size and every i in 0..@lanes.items.size {
+    @lanes.items[i] == before.lanes.items[i]
+      or @lanes.items[i] is :started(_, _) and before.lanes.items[i] is not :cleared(_)
   }
 }
 
 // Notes that two trucks were told to go. Reports from an earlier pair no longer count.
 pub fn Ledger.start_pair(edit self, lane: LaneId, one: TruckId, other: TruckId) {
-  claim @has_same_clearings(old self)
+  claim @has_no_finish_since(old self)
 
   if not @is_cleared(lane) { @lanes[lane] = :started(one, other) }
 }
@@ -55,6 +55,7 @@ pub fn after_finish(before: Progress, is_wide: Bool, truck: TruckId, now: Moment
     (result is :cleared(_)) == (before is :half_done(_, awaited) and awaited == truck)
   }
 
+  claim if result is :snowed | :started(_, _) { result == before }
   claim if result != before and result is :half_done(finished, awaited) {
     finished == truck and (before == :started(truck, awaited) or before == :started(awaited, truck))
   }

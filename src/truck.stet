@@ -130,6 +130,12 @@ pub fn Truck.go(edit self, now: Moment) {
 }
 
 pub fn Truck.hear(edit self, report: Report, now: Moment) -> Reply {
+  // A truck keeps its work only if the salt that it has just reported covers that work.
+  claim if report is :ready(_, salt) { @salt == salt }
+  claim if report is :cleared(_, salt) | :refilled(salt) and report != old @last_report {
+    @steps.sum(step => step.salt()) <= salt and (@status is :out(_) or @salt == salt)
+  }
+
   // A wait begins only when the truck says that it has arrived, and nothing it says extends one.
   claim if @status is :waiting(since) {
     if old @status is :waiting(began) {
