@@ -84,6 +84,28 @@ test "a waiting truck is freed, and the pair goes once both have arrived" with s
   })
 }
 
+// The command also wakes each minute to save the account, which would hide a missed deadline.
+test "each limit is kept to the second, though it falls between two saves" with scenarios {
+  with_tool(() => {
+    (option, order) =
+      each(("--wait", "Ada stop: partner is late"), ("--silence", "Ada stop: fell silent"))
+
+    plow = start_command("dispatch high.map {option} 80s --give-up 15s --stretch 500")
+    say(
+      plow,
+      "Ada ready Yard 500\nBo ready Yard 500\nAda arrived Yard",
+      "meet Ada for High to Mill",
+    )
+    wait(79s)
+    expect not plow.stdout().contains("stop")
+    wait(2s)
+    expect plow.stdout().contains(order)
+    wait(13s)
+    expect not plow.stdout().contains("all done")
+    expect plow.wait_for_exit(2s) == 1
+  })
+}
+
 test "a pass that's cut short still gives its account" with scenarios {
   with_tool(() => {
     plow = start_command("dispatch elm.map")

@@ -72,3 +72,64 @@ test "before it gives up, the pass tries the streets with no way back" {
   expect office.hear(32, "Ada cleared Out to Border 450").is_empty()
   expect office.wake_at(62).is_empty() and office.pass.ending == :stalled
 }
+
+// Nobody repeats `ready` from here on, so work that isn't handed out at once is missed.
+
+const bo_takes_elm = "Bo job from Yard: plow Elm to Mill, plow Elm to Yard"
+
+fn ada_busy_and_bo_free() -> Office {
+  var office = Office.new("road Elm Yard Mill 500 1")
+  _ = office.hear(0, "Ada ready Yard 500")
+  expect office.hear(0, "Bo ready Yard 500").is_empty()
+  office
+}
+
+test "a stopped truck's work goes to a free one in the same answer" {
+  (report, reason) = each(
+    ("drove Elm to Yard", "off its route"),
+    ("arrived Mill", "off its route"),
+    ("refilled 500", "off its route"),
+    ("down", "broke down"),
+  )
+
+  expect ada_busy_and_bo_free().hear(1, "Ada {report}") == ["Ada stop: {reason}", bo_takes_elm]
+}
+
+test "so does work that a truck lacks the salt to finish" {
+  expect ada_busy_and_bo_free().hear(1, "Ada cleared Elm to Mill 49")
+    == ["Ada stop: low on salt", "Bo job from Yard: drive Elm to Mill, plow Elm to Yard"]
+}
+
+test "so does a silent truck's, when another's message comes just before the timer" {
+  expect ada_busy_and_bo_free().hear(10, each("Bo ping", "Bo ready Yard 500", "office open Elm"))
+    == ["Ada stop: fell silent", bo_takes_elm]
+}
+
+test "a truck gets work as soon as it has refilled" {
+  var office = Office.new("road Elm Yard Mill 500 1")
+  expect office.hear(0, "Bo ready Yard 10") == ["Bo job from Yard: refill at Yard"]
+  expect office.hear(8, "Bo refilled 500") == [bo_takes_elm]
+}
+
+test "a truck is booked as soon as its go leaves it with no meeting ahead" {
+  var office = Office.new("road High Yard Mill 1600 1 wide")
+  for line in ["Ada ready Yard 500", "Bo ready Yard 200", "Cy ready Mill 500", "Ada arrived Yard"] {
+    _ = office.hear(0, line)
+  }
+
+  expect office.hear(1, "Bo arrived Yard") == [
+    "Bo go High to Mill with Ada\nAda go High to Mill with Bo",
+    "Cy job from Mill: meet Ada for High to Yard",
+    "Ada then from Mill: meet Cy for High to Yard",
+  ]
+}
+
+test "news of a road counts as hearing from the truck that gives it, and from no other" {
+  var office = Office.new("road Elm Yard Mill 500 1\nroad Oak Yard Pond 500 2")
+  _ = office.hear(0, "Ada ready Yard 500")
+  news = each("blocked Oak", "open Oak")
+  expect office.hear(7, "Ada {news}").is_empty()
+  expect office.hear(9, "office {news}").is_empty()
+  expect office.wake_at(17) == ["Ada stop: fell silent"]
+  expect office.hear(18, "Ada {news}") == ["Ada stop: fell silent"]
+}
