@@ -1,6 +1,9 @@
 // What the tests of several modules share.
-import ./county { County, JunctionId, Lane, TruckId }
+import random
+import ./board { Patience }
+import ./county { County, JunctionId, Lane, Metres, TruckId }
 import ./map_file
+import ./pass { Settings }
 
 pub const ada = TruckId(0)
 pub const bo = TruckId(1)
@@ -20,3 +23,33 @@ pub fn lane_named(county: County, name: Str) -> Lane {
 }
 
 pub fn minute(count: Int) -> Moment { Moment.epoch() + 1m * count }
+
+pub type Few = Int where 1 <= it <= 4
+
+// A ring of one-way streets keeps every junction in reach. Without it, some may be traps.
+pub fn random_map(seed: Int, trucks: Int, has_ring: Bool) -> Text {
+  var rng = random.new(seed), map = "salt 100\n"
+  junctions = rng.between(2, 9)
+  for index in 0..junctions + rng.below(8) {
+    is_ring = has_ring and index < junctions
+    from = index % junctions
+    to = (from + if is_ring { 1 } else { rng.between(1, junctions - 1) }) % junctions
+    map += "road R{index} J{from} J{to} {rng.between(50, 2500)} {rng.between(1, 3)}"
+    if rng.chance(0.4) { map += " one-way" }
+    map += if rng.chance(0.35) { " wide\n" } else { "\n" }
+  }
+
+  map += if rng.chance(0.5) { "depot J0\n" } else { "depot J0\ndepot J1\n" }
+  for index in 0..trucks {
+    // The first two trucks can carry enough for any lane.
+    map += "truck T{index} {rng.between(if index < 2 { 250 } else { 0 }, 700)}\n"
+  }
+
+  map
+}
+
+pub fn random_settings(seed: Int, give_up: Duration) -> Settings {
+  var rng = random.stream(seed, 1)
+  patience = Patience { silence: 1m * rng.between(1, 12), wait: 1m * rng.between(1, 20) }
+  Settings { stretch: Metres(rng.between(1, 6000)), patience, give_up }
+}
