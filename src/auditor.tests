@@ -1,27 +1,66 @@
 // Listens to the radio and checks each order against the rules, from its own notes and with nothing
 // of the dispatcher's.
+import ./board { Message, Order }
 import ./county { County, JunctionId, Lane, LaneId, RoadId, TruckId }
 import ./pass { Pass, Settings }
 import ./rehearsal { Call }
 import ./route { Step }
-import ./truck { Report }
+import ./truck { Reason, Report }
 
 // A rehearsal looks at its clock, and delivers its orders, this often.
 const lag = 5s
 
 pub data TruckNotes {
+  is_in_service: Bool = false,
+  is_down: Bool = false,
   salt: Int = 0,
-  at: JunctionId? = none,
-  job: List<Step> = [],
+  at: JunctionId = JunctionId(0),
+  job: List<Step> = [],  // what's left of it
+  last_report: Report = :ping,
   arrived: Moment? = none,
   told_to_go: Moment? = none,  // until it finishes that lane
   waits_in_vain: Int = 0,
+  was_stood_up: Bool = false,
+  refills: List<Int> = [],  // what it had after each
+}
+
+fn TruckNotes.destination(self) -> JunctionId {
+  match @job.last() else return @at {
+    :drive(lane) | :plow(lane) | :plow_with(lane, _) => lane.to
+    :refill(depot) => depot
+  }
+}
+
+fn TruckNotes.spare_salt(self) -> Int { @salt - @job.filter_map(plowed).sum(lane => lane.salt) }
+
+fn TruckNotes.is_free(self) -> Bool { @is_in_service and @job.is_empty() }
+
+fn TruckNotes.can_be_partner(self) -> Bool {
+  under_way = if @told_to_go is none { 0 } else { 1 }
+  @is_in_service and @job[under_way..].all(step => step is :drive(_) | :plow(_))
+}
+
+// Ticks off the step that a report is about and the driving before it. If there's no such step, the
+// truck is about to be stopped.
+fn TruckNotes.tick_off(edit self, is_reported: fn(Step) -> Bool) -> Step? {
+  index = try @job.find_where(step => is_reported(step) or step is not :drive(_))
+  step = @job[index]
+  if not is_reported(step) { return none }
+  @job.remove_range(0, index + 1)
+  step
+}
+
+fn plowed(step: Step) -> Lane? {
+  if step is :plow(lane) | :plow_with(lane, _) { lane } else { none }
 }
 
 pub data Auditor {
   county: County,
   settings: Settings,
-  trucks: Map<TruckId, TruckNotes> = Map(),
+  last_busy: Moment,  // when a truck was last known to have a job
+  trucks: SideTable<TruckId, TruckNotes>,
+  reachable: SideTable<JunctionId, Set<JunctionId>>,
+  last_heard: Message? = none,
   blocked: Set<RoadId> = Set(),
   yet_to_finish: Map<LaneId, List<TruckId>> = Map(),  // for wide lanes that were started
   cleared: Map<LaneId, Moment> = Map(),
@@ -29,29 +68,48 @@ pub data Auditor {
   repeat_passes: Int = 0,
 }
 
+pub fn Auditor.new(county: County, settings: Settings, start: Moment) -> Auditor {
+  trucks = SideTable<TruckId, TruckNotes>.filled(county.fleet, TruckNotes {})
+  Auditor { county, settings, last_busy: start, trucks, reachable: reachable(county, Set()) }
+}
+
+// The junctions that can be reached from each one.
+fn reachable(county: County, blocked: Set<RoadId>) -> SideTable<JunctionId, Set<JunctionId>> {
+  var reached = SideTable<JunctionId, Set<JunctionId>>.new()
+  for id: JunctionId, _ in county.junctions {
+    var seen = Set.of([id])
+    for _ in county.junctions {
+      for lane in county.lanes {
+        if seen.has(lane.from) and not blocked.has(lane.road) { seen.add(lane.to) }
+      }
+    }
+
+    reached.push(seen)
+  }
+
+  reached
+}
+
 pub fn Auditor.listen(edit self, now: Moment, call: Call) {
-  for _, notes in @trucks {
+  for notes in @trucks.items {
     limit = @settings.patience.wait * (1 + notes.waits_in_vain)
     if notes.arrived is some(since) { expect now <= since + limit + lag }
   }
 
+  if call is :heard(_) | :ordered(:stop(_, _)) and @has_jobs() { @last_busy = now }
   match call {
-    :heard(:blocked(road, _)) => @blocked.add(road)
-    :heard(:open(road, _)) => @blocked.swap_remove(road)
-    :heard(:report(id, report)) => @note_report(id, report, now)
-    :ordered(:stop(id, reason)) => {
-      if reason is :partner_late and not @trucks[id].job.is_empty() {
-        @trucks[id].waits_in_vain += 1
-      }
-
-      @trucks[id].job = []
-      @trucks[id].arrived = none
+    :heard(message) => {
+      // Everything that the last message called for has been ordered by now.
+      @check_nobody_is_left_idle()
+      @note_message(message, now)
     }
-    :ordered(:job(id, steps)) => {
-      @trucks[id].job = []
+    :ordered(:stop(id, reason)) => @note_stop(id, reason)
+    :ordered(:job(id, steps)) if not @trucks[id].job.is_empty() => expect steps == @trucks[id].job
+    :ordered(:job(id, steps) | :then(id, steps)) => {
+      expect (call is :ordered(:job(_, _))) == @trucks[id].job.is_empty()
+      @check_choice(id, steps, now)
       @check_assignment(id, steps)
     }
-    :ordered(:then(id, steps)) => @check_assignment(id, steps)
     :ordered(:go(lane, one, other)) => {
       expect one != other and lane.is_wide
       for id in [one, other] {
@@ -66,35 +124,75 @@ pub fn Auditor.listen(edit self, now: Moment, call: Call) {
   }
 }
 
+fn Auditor.has_jobs(self) -> Bool { @trucks.items.any(notes => not notes.job.is_empty()) }
+
+fn Auditor.note_message(edit self, message: Message, now: Moment) {
+  @last_heard = message
+  match message {
+    :report(id, report) => return @note_report(id, report, now)
+    :blocked(road, _) => @blocked.add(road)
+    :open(road, _) => @blocked.swap_remove(road)
+  }
+
+  @reachable = reachable(@county, @blocked)
+}
+
+fn Auditor.note_stop(edit self, id: TruckId, reason: Reason) {
+  // A truck that's stopped for what it said in its `ready` needn't say that again.
+  is_ready =
+    reason is :low_salt | :off_route and @last_heard is some(:report(by, :ready(_, _))) and by == id
+
+  edit notes = @trucks[id]
+  if reason is :partner_late and not notes.job.is_empty() {
+    notes.waits_in_vain += 1
+    notes.was_stood_up = true
+  }
+
+  notes.is_in_service = is_ready
+  notes.job = []
+  notes.arrived = none
+  notes.told_to_go = none
+}
+
 fn Auditor.note_report(edit self, id: TruckId, report: Report, now: Moment) {
-  edit notes = @trucks.get_or_insert(id, TruckNotes {})
+  if report is :cleared(lane, _) { @note_finish(id, lane, now) }
+  if report is :drove(lane) { @reported_idle += lane.length }
+
+  edit notes = @trucks[id]
+  is_repeat = report is :drove(_) | :cleared(_, _) | :refilled(_) and report == notes.last_report
+  if is_repeat or report is :ping { return }
+  notes.last_report = report
   if report is :ready(_, salt) | :cleared(_, salt) | :refilled(salt) { notes.salt = salt }
   match report {
-    :ready(at, _) => notes.at = at
+    :ready(at, _) => {
+      notes.at = at
+      notes.is_in_service = true
+      notes.is_down = false
+    }
     :arrived(at) => {
       notes.at = at
       has_crossed_go = notes.told_to_go is some(told) and now <= told + lag
-      if notes.arrived is none and not has_crossed_go { notes.arrived = now }
+      if notes.arrived is not none or has_crossed_go or notes.is_down { return }
+      notes.arrived = now
+      meeting = notes.tick_off(step => step is :plow_with(lane, _) and lane.from == at)
+      if meeting is some(step) { notes.job.insert(0, step) }
     }
     :drove(lane) => {
       notes.at = lane.to
-      @reported_idle += lane.length
+      _ = notes.tick_off(step => step == :drive(lane))
     }
-    :refilled(_) => if notes.job.last() is some(:refill(depot)) {
-      notes.at = depot
-      notes.job = []
+    :refilled(salt) => {
+      notes.refills.push(salt)
+      if notes.tick_off(step => step is :refill(_)) is some(:refill(depot)) { notes.at = depot }
     }
     :cleared(lane, _) => {
       notes.at = lane.to
+      _ = notes.tick_off(step => step == :drive(lane) or plowed(step) == lane)
       notes.arrived = none
       notes.told_to_go = none
-      if notes.job.find_where(step => plowed(step) == lane) is some(index) {
-        notes.job.remove_range(0, index + 1)
-      }
-
-      @note_finish(id, lane, now)
     }
-    :ping | :down => {}
+    :down => notes.is_down = true
+    :ping => {}
   }
 }
 
@@ -113,13 +211,9 @@ fn Auditor.note_finish(edit self, id: TruckId, lane: Lane, now: Moment) {
   @cleared[lane.id] = now
 }
 
-fn plowed(step: Step) -> Lane? {
-  if step is :plow(lane) | :plow_with(lane, _) { lane } else { none }
-}
-
 fn Auditor.check_assignment(edit self, id: TruckId, steps: [Step]) {
-  var at = @trucks[id].at
-  if @trucks[id].job.last() is some(:plow(lane) | :plow_with(lane, _)) { at = lane.to }
+  expect @trucks[id].is_in_service
+  var at = @trucks[id].destination()
   for step in steps {
     :drive(lane) | :plow(lane) | :plow_with(lane, _) = step else {
       expect step is :refill(depot) and at == depot and @county.junctions[depot].is_depot
@@ -130,22 +224,105 @@ fn Auditor.check_assignment(edit self, id: TruckId, steps: [Step]) {
     at = lane.to
     if step is :drive(_) { continue }
     expect (step is :plow_with(_, _)) == lane.is_wide and not @cleared.has(lane.id)
-    for other, notes in @trucks {
-      if notes.job.any(theirs => plowed(theirs) == lane) { expect step == :plow_with(lane, other) }
+    for other, notes in @trucks.items {
+      if notes.job.any(theirs => plowed(theirs) == lane) {
+        expect step == :plow_with(lane, TruckId(other))
+      }
     }
   }
 
-  // A job that's sent again may have the truck's own stretch, and then one with a partner.
-  for is_wide in [false, true] {
-    stretch = steps.filter_map(plowed).filter(lane => lane.is_wide == is_wide)
-    expect stretch.size <= 1 or stretch.sum(lane => lane.length) <= @settings.stretch
-  }
+  stretch = steps.filter_map(plowed)
+  expect stretch.size <= 1 or stretch.sum(lane => lane.length) <= @settings.stretch
+  expect Set.of(stretch.map(lane => lane.id)).size == stretch.size
 
   @trucks[id].job.extend(steps)
-  expect @trucks[id].job.filter_map(plowed).sum(lane => lane.salt) <= @trucks[id].salt
+  @trucks[id].was_stood_up = false
+  expect @trucks[id].spare_salt() >= 0
 }
 
-pub fn Auditor.check_ending(self, pass: Pass) {
+fn Auditor.is_round_trip(self, from: JunctionId, to: JunctionId) -> Bool {
+  @reachable[from].has(to) and @reachable[to].has(from)
+}
+
+// The open lanes that aren't cleared, and that no truck holds.
+fn Auditor.unclaimed(self) -> List<Lane> {
+  held = @trucks.items.flat_map(notes => notes.job.filter_map(plowed).map(lane => lane.id))
+  @county.lanes.filter(lane => {
+    not @cleared.has(lane.id) and not @blocked.has(lane.road) and not held.has(lane.id)
+  })
+}
+
+// Whether a truck that left this junction for good would leave work behind.
+fn Auditor.has_work_around(self, at: JunctionId) -> Bool {
+  @county.lanes.any(lane => {
+    not @cleared.has(lane.id)
+      and @is_round_trip(at, lane.from)
+      and (@is_round_trip(at, lane.to) or @blocked.has(lane.road))
+  })
+}
+
+// The lanes that a free truck could do and come back from: alone, if need be by way of a depot, or
+// with a partner and the salt that both have now.
+fn Auditor.choices(self, id: TruckId) -> List<Lane> {
+  notes = @trucks[id]
+  var most_salt = notes.salt, partner_salt = -1
+  for junction: JunctionId, place in @county.junctions {
+    is_worth_a_visit = place.is_depot and not notes.refills.has(notes.salt)
+    if is_worth_a_visit and @is_round_trip(notes.at, junction) {
+      most_salt = @county.fleet[id].capacity
+    }
+  }
+
+  for other, theirs in @trucks.items {
+    if other == Int(id) or not theirs.can_be_partner() { continue }
+    if @is_round_trip(notes.at, theirs.destination()) {
+      partner_salt = max(partner_salt, theirs.spare_salt())
+    }
+  }
+
+  @unclaimed().filter(lane => {
+    @is_round_trip(notes.at, lane.from)
+      and @is_round_trip(notes.at, lane.to)
+      and lane.salt <= if lane.is_wide { min(notes.salt, partner_salt) } else { most_salt }
+  })
+}
+
+fn Auditor.check_nobody_is_left_idle(self) {
+  for index, notes in @trucks.items {
+    if not notes.is_free() { continue }
+    expect @choices(TruckId(index)) == []
+    if @has_work_around(notes.at) { continue }
+    for lane in @unclaimed() {
+      expect lane.is_wide or lane.salt > notes.salt or not @reachable[notes.at].has(lane.from)
+    }
+  }
+}
+
+// No job passes over a better priority, or leaves work behind, except as NOTES.md allows.
+fn Auditor.check_choice(self, id: TruckId, steps: [Step], now: Moment) {
+  notes = @trucks[id]
+  start = notes.destination()
+  if not @is_round_trip(start, TruckNotes { ..notes, job: steps }.destination()) {
+    expect not @has_work_around(start) or now >= @last_busy + @settings.give_up
+  }
+
+  // A partner goes where it's needed. The choice was checked in the order for the other truck.
+  is_partner =
+    steps.last() is some(:plow_with(lane, lead)) and @trucks[lead].job.has(:plow_with(lane, id))
+  if is_partner { return }
+  expect notes.is_free()
+
+  var choices = @choices(id)
+  if notes.was_stood_up and choices.any(lane => not lane.is_wide) {
+    expect not steps.any(step => step is :plow_with(_, _))
+    choices.retain(lane => not lane.is_wide)
+  }
+
+  best = choices.map(lane => lane.priority).min() else return
+  for lane in steps.filter_map(plowed) { expect lane.priority <= best }
+}
+
+pub fn Auditor.check_ending(self, pass: Pass, now: Moment) {
   for lane in @county.lanes {
     when: Moment? = if pass.board.ledger.lanes[lane.id] is :cleared(clearing) {
       clearing.at
@@ -157,4 +334,9 @@ pub fn Auditor.check_ending(self, pass: Pass) {
   }
 
   expect (pass.ending == :all_cleared) == (@cleared.size == @county.lanes.size)
+  if pass.ending == :stalled {
+    expect not @has_jobs() and now >= @last_busy + @settings.give_up
+  }
+
+  @check_nobody_is_left_idle()
 }

@@ -15,6 +15,15 @@ fn Planner.has_work_in(self, county: County, board: Board, district: District) -
   })
 }
 
+fn Planner.first_trip(self, county: County, board: Board, leavers: [TruckId]) -> List<Assignment>? {
+  for id in leavers {
+    if not board.trucks[id].is_free() { continue }
+    if @job_elsewhere(county, board, id, leavers) is some(job) { return job }
+  }
+
+  none
+}
+
 // The nearest lane goes first here, whatever its priority, since the truck won't pass this way
 // again.
 fn Planner.job_elsewhere(

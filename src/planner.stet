@@ -44,8 +44,27 @@ pub fn Planner.hand_out(
   if not board.trucks.items.any(truck => truck.is_free()) { return orders }
   @catch_up(county, board)
 
+  // A truck that's sent elsewhere may be the partner that a free truck there was lacking, so
+  // everyone who's still free gets another turn.
+  loop {
+    (jobs, leavers) = @hand_out_at_home(county, edit board, now, is_last_chance)
+    orders += jobs
+    trip = @first_trip(county, board, leavers) else return orders
+    orders += @assign(edit board, trip, now)
+  }
+}
+
+// Gives trucks work in their own districts. Also returns the trucks that may leave theirs.
+fn Planner.hand_out_at_home(
+  edit self,
+  county: County,
+  edit board: Board,
+  now: Moment,
+  is_last_chance: Bool,
+) -> (List<Order>, List<TruckId>) {
+  var orders = List<Order>(), leavers = List<TruckId>()
+
   // Asking once for each district keeps trucks that have finished theirs from slowing every round.
-  var leavers = List<TruckId>()
   for _, trucks in @free_trucks_by_district(county, board) {
     at = board.trucks[trucks[0]].at
     has_work = @has_work_in(county, board, @roads.district(at))
@@ -57,12 +76,7 @@ pub fn Planner.hand_out(
     if (is_last_chance or not has_work) and @can_reach_work(county, board, at) { leavers += trucks }
   }
 
-  for id in leavers {
-    if not board.trucks[id].is_free() { continue }
-    orders += @assign(edit board, @job_elsewhere(county, board, id, leavers) else continue, now)
-  }
-
-  orders
+  (orders, leavers)
 }
 
 fn Planner.free_trucks_by_district(

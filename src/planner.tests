@@ -134,6 +134,16 @@ test "a truck plows its way in from outside, whatever the priority" {
   expect desk.ready(bo, "Garage", salt: 0) == "Bo: drive In to Yard, refill Yard"
 }
 
+test "a truck that's on its way in is booked at once by one that lacked a partner" {
+  var desk = Desk.new("road High Yard Mill 500 1 wide\nroad In Garage Yard 500 3 one-way")
+  expect desk.ready(ada, "Yard") == ""
+  expect desk.ready(bo, "Garage") == """
+    Bo: plow In to Yard
+    Ada: pair High to Mill, pair High to Yard
+    Bo: pair High to Mill, pair High to Yard
+    """
+}
+
 test "a wide road with no way back takes two trucks" {
   var desk = Desk.new("road Out Yard Border 500 1 one-way wide")
   expect desk.ready(ada, "Yard") == ""

@@ -6,13 +6,13 @@ import ./map_file
 
 fn audited_pass(map: Str, settings: Settings, seed: Int, trouble: Trouble) -> (Pass, Auditor) {
   county = map_file.parse(map)
-  var auditor = Auditor { county, settings }
-  (pass, _) = run(county, settings, seed, trouble, minute(0), (now, call) => {
+  var auditor = Auditor.new(county, settings, minute(0))
+  (pass, end) = run(county, settings, seed, trouble, minute(0), (now, call) => {
     expect now < minute(100_000)  // It isn't going round in circles.
     auditor.listen(now, call)
   })
 
-  auditor.check_ending(pass)
+  auditor.check_ending(pass, end)
   (pass, auditor)
 }
 
@@ -53,4 +53,10 @@ test "trucks that keep missing each other get there in the end" {
   (pass, _) =
     audited_pass(random_map(seed, trucks, has_ring: true), random_settings(seed, 2h), seed, 0)
   expect pass.ending == :all_cleared
+}
+
+test "a truck isn't left idle when a partner is sent its way" {
+  (seed, trucks, has_ring, trouble) =
+    each((1_157_523_793, 5, true, 8), (3_037_950_652, 2, false, 0))
+  _ = audited_pass(random_map(seed, trucks, has_ring), random_settings(seed, 2h), seed, trouble)
 }
