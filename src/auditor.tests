@@ -1,6 +1,8 @@
 // Listens to the radio and checks each order against the rules, from its own notes and with nothing
 // of the dispatcher's.
-import ./board { Message, Order }
+import time
+import ./account
+import ./board { Message }
 import ./county { County, JunctionId, Lane, LaneId, RoadId, TruckId }
 import ./pass { Pass, Settings }
 import ./rehearsal { Call }
@@ -22,6 +24,7 @@ pub data TruckNotes {
   waits_in_vain: Int = 0,
   was_stood_up: Bool = false,
   refills: List<Int> = [],  // what it had after each
+  idle_metres: Int = 0,
 }
 
 fn TruckNotes.destination(self) -> JunctionId {
@@ -46,6 +49,10 @@ fn TruckNotes.tick_off(edit self, is_reported: fn(Step) -> Bool) -> Step? {
   index = try @job.find_where(step => is_reported(step) or step is not :drive(_))
   step = @job[index]
   if not is_reported(step) { return none }
+  for skipped in @job[..index] {
+    if skipped is :drive(lane) { @idle_metres += lane.length }
+  }
+
   @job.remove_range(0, index + 1)
   step
 }
@@ -53,6 +60,8 @@ fn TruckNotes.tick_off(edit self, is_reported: fn(Step) -> Bool) -> Step? {
 fn plowed(step: Step) -> Lane? {
   if step is :plow(lane) | :plow_with(lane, _) { lane } else { none }
 }
+
+pub data Finish { at: Moment, by: List<TruckId> }
 
 pub data Auditor {
   county: County,
@@ -62,8 +71,9 @@ pub data Auditor {
   reachable: SideTable<JunctionId, Set<JunctionId>>,
   last_heard: Message? = none,
   blocked: Set<RoadId> = Set(),
-  yet_to_finish: Map<LaneId, List<TruckId>> = Map(),  // for wide lanes that were started
-  cleared: Map<LaneId, Moment> = Map(),
+  pairs: Map<LaneId, List<TruckId>> = Map(),      // the last that was told to go
+  finishers: Map<LaneId, List<TruckId>> = Map(),  // those of that pair that have reported
+  cleared: Map<LaneId, Finish> = Map(),
   reported_idle: Int = 0,
   repeat_passes: Int = 0,
 }
@@ -119,7 +129,8 @@ pub fn Auditor.listen(edit self, now: Moment, call: Call) {
         @trucks[id].waits_in_vain = 0
       }
 
-      @yet_to_finish[lane.id] = [one, other]
+      @pairs[lane.id] = [one, other]
+      @finishers[lane.id] = []
     }
   }
 }
@@ -179,6 +190,7 @@ fn Auditor.note_report(edit self, id: TruckId, report: Report, now: Moment) {
     }
     :drove(lane) => {
       notes.at = lane.to
+      notes.idle_metres += lane.length
       _ = notes.tick_off(step => step == :drive(lane))
     }
     :refilled(salt) => {
@@ -187,7 +199,8 @@ fn Auditor.note_report(edit self, id: TruckId, report: Report, now: Moment) {
     }
     :cleared(lane, _) => {
       notes.at = lane.to
-      _ = notes.tick_off(step => step == :drive(lane) or plowed(step) == lane)
+      may_plow = not lane.is_wide or notes.told_to_go is not none
+      _ = notes.tick_off(step => step == :drive(lane) or may_plow and plowed(step) == lane)
       notes.arrived = none
       notes.told_to_go = none
     }
@@ -202,13 +215,14 @@ fn Auditor.note_finish(edit self, id: TruckId, lane: Lane, now: Moment) {
     return
   }
 
-  if lane.is_wide {
-    edit pair = @yet_to_finish.get(lane.id) else return
-    pair.retain(truck => truck != id)
-    if not pair.is_empty() { return }
+  if not lane.is_wide {
+    @cleared[lane.id] = Finish { at: now, by: [id] }
+  } else if @pairs.get(lane.id) is some(pair) and pair.has(id) {
+    @finishers[lane.id].push_unique(id)
+    if @finishers[lane.id].size == 2 {
+      @cleared[lane.id] = Finish { at: now, by: @finishers[lane.id] }
+    }
   }
-
-  @cleared[lane.id] = now
 }
 
 fn Auditor.check_assignment(edit self, id: TruckId, steps: [Step]) {
@@ -330,7 +344,7 @@ pub fn Auditor.check_ending(self, pass: Pass, now: Moment) {
       none
     }
 
-    expect when == @cleared.get(lane.id)
+    expect when == @cleared.get(lane.id)?.at
   }
 
   expect (pass.ending == :all_cleared) == (@cleared.size == @county.lanes.size)
@@ -339,4 +353,57 @@ pub fn Auditor.check_ending(self, pass: Pass, now: Moment) {
   }
 
   @check_nobody_is_left_idle()
+  @check_account(account.write(@county, pass, now))
 }
+
+fn Auditor.check_account(self, text: Str) {
+  done = @county.lanes.filter(lane => @cleared.has(lane.id))
+  left = @county.lanes.filter(lane => not @cleared.has(lane.id))
+  expect text.lines()[2..5].map(line => "{line}") == [
+    "Cleared: {extent(done)}",
+    "Remaining: {extent(left)}",
+    "Driven idle: {km(@trucks.items.sum(notes => notes.idle_metres))}",
+  ]
+
+  expect rows_under("CLEARED", text) == done.sorted_by(lane => @cleared[lane.id].at).map(lane => {
+    finish = @cleared[lane.id]
+    names = finish.by.map(id => @county.fleet[id].name).join(" and ")
+    "{@lane_row(lane)} {time.format(finish.at).replace(".000", "")} {names}"
+  })
+
+  remaining = rows_under("REMAINING", text)
+  expect remaining.size == left.size
+  unclaimed = @unclaimed()
+  for index, lane in left.sorted_by(lane => lane.priority) {
+    row = remaining[index]
+    expect row.starts_with("{@lane_row(lane)} ")
+    expect row.ends_with(" is blocked") == @blocked.has(lane.road)
+    expect row.ends_with(" in hand") == not (@blocked.has(lane.road) or unclaimed.has(lane))
+  }
+
+  fleet = rows_under("TRUCK", text)
+  expect fleet.size == @county.fleet.size
+  for id: TruckId, vehicle in @county.fleet {
+    notes = @trucks[id]
+    lanes = @cleared.count((_, finish) => finish.by.has(id))
+    row = fleet[Int(id)]
+    expect row.starts_with("{vehicle.name} {lanes} {km(notes.idle_metres)} {notes.refills.size} ")
+    expect row.ends_with(" free at {@county.junctions[notes.at].name}") == notes.is_free()
+  }
+}
+
+// The rows of one of the account's tables, with single spaces between the words.
+fn rows_under(heading: Str, text: Str) -> List<Text> {
+  section = text.split_text("\n\n").first_where(part => part.starts_with(heading)) else return []
+  section.lines()[1..].map(row => row.words().list().join(" "))
+}
+
+fn Auditor.lane_row(self, lane: Lane) -> Text {
+  "{@county.roads[lane.road].name} to {@county.junctions[lane.to].name} {lane.priority}"
+}
+
+fn extent(lanes: [Lane]) -> Text {
+  "{lanes.size} {if lanes.size == 1 { "lane" } else { "lanes" }}, {km(lanes.sum(lane => lane.length))}"
+}
+
+fn km(metres: Int) -> Text { "{(F64(metres) / 1000.0).to_fixed(3)} km" }
