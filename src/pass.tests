@@ -1,5 +1,10 @@
-import ./fixtures { county_of, minute }
+import random { Rng }
+import ./auditor { Auditor }
+import ./county { Kilograms, TruckId }
+import ./fixtures { Few, county_of, minute, random_map, random_settings }
+import ./map_file
 import ./radio
+import ./truck { Report }
 
 const usual = Settings {
   stretch: 3000,
@@ -132,4 +137,125 @@ test "news of a road counts as hearing from the truck that gives it, and from no
   expect office.hear(9, "office {news}").is_empty()
   expect office.wake_at(17) == ["Ada stop: fell silent"]
   expect office.hear(18, "Ada {news}") == ["Ada stop: fell silent"]
+}
+
+// A pass whose trucks may say anything that the radio accepts, which a rehearsal's drivers never
+// do.
+type Night { county: County, pass: Pass, auditor: Auditor, now: Moment }
+
+fn Night.new(map: Str, settings: Settings) -> Night {
+  (county, now) = (map_file.parse(map), minute(0))
+  pass = Pass.new(county, settings, now)
+  Night { county, pass, auditor: Auditor.new(county, settings, now), now }
+}
+
+fn Night.hear(edit self, message: Message) {
+  if @pass.ending is not none { return }
+  @auditor.listen(@now, :heard(message))
+  for order in @pass.hear(@county, message, @now) { @auditor.listen(@now, :ordered(order)) }
+}
+
+// A deadline at the very end is left, so that the next message comes just before the timer.
+fn Night.wait(edit self, time: Duration) {
+  until = @now + time
+  while @pass.ending is none and @pass.next_deadline() < until {
+    @now = max(@now, @pass.next_deadline())
+    for order in @pass.wake(@county, @now) { @auditor.listen(@now, :ordered(order)) }
+    expect @pass.ending is not none or @pass.next_deadline() > @now  // or the command would spin
+  }
+
+  if @pass.ending is none { @now = until }
+}
+
+// What a truck that obeys would say next. A free or waiting one says nothing.
+fn Night.next_report(self, id: TruckId) -> Report? {
+  notes = @auditor.trucks[id]
+  if not notes.is_in_service { return :ready(notes.at, Kilograms(notes.salt)) }
+  match try notes.job.first() {
+    :drive(lane) => :drove(lane)
+    :plow_with(_, _) if notes.arrived is not none => none
+    :plow_with(lane, _) if notes.told_to_go is none => :arrived(lane.from)
+    :plow(lane) | :plow_with(lane, _) => :cleared(lane, Kilograms(notes.salt - lane.salt))
+    :refill(_) => :refilled(@county.fleet[id].capacity)
+  }
+}
+
+// It's most often about the truck's own job, where it's likeliest to be mistaken for progress.
+fn Night.odd_message(self, id: TruckId, edit rng: Rng) -> Message {
+  notes = @auditor.trucks[id]
+  own = notes.job.filter_map(step => step.lane())
+  lanes = if own.is_empty() or rng.chance(0.2) { @county.lanes } else { own }
+  lane = lanes[rng.below(lanes.size)]
+  at = if rng.chance(0.5) { notes.at } else { lane.from }
+  salt =
+    Kilograms(if rng.chance(0.5) { notes.salt } else { rng.between(0, @county.fleet[id].capacity) })
+  by: TruckId? = if rng.chance(0.5) { id } else { none }
+  match rng.below(10) {
+    0 => :report(id, :ready(at, salt))
+    1 => :report(id, :drove(lane))
+    2 => :report(id, :cleared(lane, salt))
+    3 => :report(id, :arrived(at))
+    4 => :report(id, :refilled(salt))
+    5 => :report(id, :ping)
+    6 => :report(id, :down)
+    7 => :report(id, notes.last_report)
+    8 => :blocked(lane.road, by)
+    else => :open(rng.choice(@auditor.blocked.keys()) else lane.road, by)
+  }
+}
+
+fn Night.run_badly(edit self, seed: Int) {
+  var rng = random.stream(seed, 2)
+  for _ in 0..rng.below(200) {
+    id = TruckId(rng.below(@county.fleet.size))
+    if rng.chance(0.15) { @wait(1m * rng.between(1, 4)) }
+    if rng.chance(0.3) {
+      @hear(@odd_message(id, edit rng))
+    } else if @next_report(id) is some(report) {
+      @hear(:report(id, report))
+    }
+  }
+}
+
+// No time passes here, and nothing is said twice, so only the answers keep the trucks going.
+fn Night.run_well(edit self) {
+  for road in @auditor.blocked.keys() { @hear(:open(road, none)) }
+  fleet = List.filled_by(@county.fleet.size, index => TruckId(index))
+  for id in fleet {
+    @hear(:report(id, :ready(@auditor.trucks[id].at, @county.fleet[id].capacity)))
+  }
+
+  for _ in 0..1000 {
+    if @pass.ending is not none { return }
+    for id in fleet {
+      if @next_report(id) is some(report) { @hear(:report(id, report)) }
+    }
+  }
+}
+
+test "whatever the trucks have said, every lane gets cleared once they behave" (
+  seed: u32,
+  more_trucks: Few,
+) {
+  map = random_map(seed, 1 + more_trucks, has_ring: true)
+  var night = Night.new(map, random_settings(seed, give_up: 24h))
+  night.run_badly(seed)
+  night.run_well()
+  expect night.pass.ending == :all_cleared
+  night.auditor.check_ending(night.pass, night.now)
+}
+
+test "whatever the trucks say on a map with traps, the rules hold and the account is right" (
+  seed: u32,
+  trucks: Few,
+  falls_silent: Bool,
+) {
+  var night = Night.new(random_map(seed, trucks, has_ring: false), random_settings(seed, 10m))
+  night.run_badly(seed)
+  if falls_silent {
+    night.wait(24h)
+    expect night.pass.ending is not none
+  }
+
+  night.auditor.check_ending(night.pass, night.now)
 }
