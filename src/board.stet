@@ -2,7 +2,7 @@
 // leaves the choice of work to the planner.
 import ./county { County, JunctionId, Lane, RoadId, TruckId }
 import ./ledger { Ledger, after_finish }
-import ./route { Step }
+import ./route { Step, is_beside, plow_same_lane }
 import ./truck { Reason, Report, Truck }
 
 pub type Message =
@@ -29,6 +29,17 @@ pub type Board {
   pub readonly ledger: Ledger,
   pub readonly blocked: Set<RoadId> = Set(),
 }
+  // No lane is in two trucks' hands, unless each is to plow it beside the other.
+  claim every i in 0..@trucks.items.size {
+    every j in 0..@trucks.items.size {
+      every mine in @trucks.items[i].steps {
+        every theirs in @trucks.items[j].steps {
+          if i != j and plow_same_lane(mine, theirs) { is_beside(mine, j) and is_beside(theirs, i) }
+        }
+      }
+    }
+  }
+
   // Nothing but a message clears a lane.
   claim every pub method except [hear] { identical(@ledger, old @ledger) }
 
@@ -65,8 +76,10 @@ pub fn Board.allows(self, id: TruckId, step: Step) -> Bool {
   if fault_in(step, @ledger, @blocked) is not none { return false }
   lane = step.plowed_lane() else return true
   for index, truck in @trucks.items {
-    held = truck.steps.first_where(theirs => theirs.plowed_lane()?.id == lane.id) else continue
-    if step != :plow_with(lane, TruckId(index)) or held != :plow_with(lane, id) { return false }
+    for held in truck.steps {
+      if held.plowed_lane()?.id != lane.id { continue }
+      if step != :plow_with(lane, TruckId(index)) or held != :plow_with(lane, id) { return false }
+    }
   }
 
   true

@@ -43,6 +43,16 @@ pub fn Step.length(self) -> Size {
   if @lane() is some(lane) { lane.length } else { 0 }
 }
 
+pub spec fn plow_same_lane(one: Step, other: Step) -> Bool {
+  one is :plow(mine) | :plow_with(mine, _)
+    and other is :plow(theirs) | :plow_with(theirs, _)
+    and mine.id == theirs.id
+}
+
+pub spec fn is_beside(step: Step, truck: Int) -> Bool {
+  step is :plow_with(_, partner) and Int(partner) == truck
+}
+
 // A refill earns no credit here, since nobody knows how much the depot will have.
 pub fn salt_needed(steps: [Step]) -> Int { steps.sum(step => step.salt()) }
 

@@ -148,6 +148,9 @@ pub fn Truck.hear(edit self, report: Report, now: Moment) -> Reply {
   claim if report is :arrived(junction) and @status is :waiting(_) { junction == @steps[0].start() }
   claim if @status is :side_by_side(_) { old @status is :side_by_side(_) }
 
+  // Nothing that it says gives it work.
+  claim every step in @steps { (old @steps).has(step) }
+
   @quiet_since = now
 
   // A driver who isn't sure of being heard says it again.
