@@ -61,10 +61,19 @@ pub fn Board.has_jobs(self) -> Bool { @trucks.items.any(truck => truck.has_job()
 pub fn Board.assign(edit self, id: TruckId, steps: [Step], now: Moment) -> Order {
   require not steps.is_empty() and steps.all(step => @allows(id, step))
 
+  // That check would end the pass. It can never fail over a lane that another truck holds.
+  proved require every step in steps { @has_no_rival(id, step) }
+
   // What's sent is what the truck holds, so the claims on Truck apply to it.
   claim result is :job(to, sent) | :then(to, sent)
     and to == id
     and @trucks[id].steps == old @trucks[id].steps + sent
+    and sent == steps
+
+  claim @trucks.items.size == old @trucks.items.size
+  claim every i in 0..@trucks.items.size {
+    if i != Int(id) { @trucks.items[i] == (old @trucks).items[i] }
+  }
 
   had_job = @trucks[id].has_job()
   @trucks[id].assign(steps, now)
@@ -73,16 +82,18 @@ pub fn Board.assign(edit self, id: TruckId, steps: [Step], now: Moment) -> Order
 
 // Whether the step's road is open, and any lane that it plows still needs this truck.
 pub fn Board.allows(self, id: TruckId, step: Step) -> Bool {
-  if fault_in(step, @ledger, @blocked) is not none { return false }
-  lane = step.plowed_lane() else return true
-  for index, truck in @trucks.items {
-    for held in truck.steps {
-      if held.plowed_lane()?.id != lane.id { continue }
-      if step != :plow_with(lane, TruckId(index)) or held != :plow_with(lane, id) { return false }
-    }
-  }
+  fault_in(step, @ledger, @blocked) is none and @has_no_rival(id, step)
+}
 
-  true
+// Whether nobody holds the lane that the step plows, apart from the partner that it names.
+pub fn Board.has_no_rival(self, id: TruckId, step: Step) -> Bool {
+  lane = step.plowed_lane() else return true
+  every index, truck in @trucks.items {
+    truck.steps.all(held => {
+      held.plowed_lane()?.id != lane.id
+        or step.partner() is some(partner) and Int(partner) == index and held.partner() == id
+    })
+  }
 }
 
 pub fn Board.hear(edit self, message: Message, now: Moment) -> List<Order> {

@@ -16,6 +16,8 @@ fn Planner.has_work_in(self, county: County, board: Board, district: District) -
 }
 
 fn Planner.first_trip(self, county: County, board: Board, leavers: [TruckId]) -> List<Assignment>? {
+  claim if result is some(job) { @is_new_work(job) }
+
   for id in leavers {
     if not board.trucks[id].is_free() { continue }
     if @job_elsewhere(county, board, id, leavers) is some(job) { return job }
@@ -33,6 +35,8 @@ fn Planner.job_elsewhere(
   id: TruckId,
   leavers: [TruckId],
 ) -> List<Assignment>? {
+  claim if result is some(job) { @is_new_work(job) }
+
   truck = board.trucks[id]
   can_refill = not truck.is_topped_up and @way_to_depot(county, truck.at) is not none
   max_salt = if can_refill { county.fleet[id].capacity } else { truck.salt }

@@ -3,7 +3,7 @@
 import ./board { Board, Order }
 import ./county { County, JunctionId, Lane, LaneId, Metres, TruckId }
 import ./roads { District, Roads }
-import ./route { Step }
+import ./route { Step, plow_same_lane }
 
 part leaving
 
@@ -16,6 +16,34 @@ pub type Planner {
 }
 
 data Assignment { truck: TruckId, steps: List<Step> }
+
+spec fn Planner.has_noted(self, steps: [Step]) -> Bool {
+  every step in steps {
+    if step is :plow(lane) | :plow_with(lane, _) { @held.has(lane.id) }
+  }
+}
+
+// `held` has every lane that a truck is to plow.
+spec fn Planner.knows_what_is_held(self, board: Board) -> Bool {
+  every truck in board.trucks.items { @has_noted(truck.steps) }
+}
+
+// The job takes no lane that's held, and two of its trucks share a lane only as partners.
+spec fn Planner.is_new_work(self, job: [Assignment]) -> Bool {
+  every i, one in job {
+    every step in one.steps {
+      if step is :plow(lane) | :plow_with(lane, _) {
+        not @held.has(lane.id) and every other in job[..i] {
+          every theirs in other.steps {
+            if plow_same_lane(step, theirs) {
+              step.partner() == other.truck and theirs.partner() == one.truck
+            }
+          }
+        }
+      }
+    }
+  }
+}
 
 // What limits one truck's choice of lanes.
 data Means {
@@ -62,6 +90,9 @@ fn Planner.hand_out_at_home(
   now: Moment,
   is_last_chance: Bool,
 ) -> (List<Order>, List<TruckId>) {
+  proved require @knows_what_is_held(board)
+  claim @knows_what_is_held(board)
+
   var orders = List<Order>(), leavers = List<TruckId>()
 
   // Asking once for each district keeps trucks that have finished theirs from slowing every round.
@@ -94,18 +125,40 @@ fn Planner.free_trucks_by_district(
 }
 
 fn Planner.assign(edit self, edit board: Board, job: [Assignment], now: Moment) -> List<Order> {
-  for assignment in job { @hold(assignment.steps) }
-  job.map(assignment => board.assign(assignment.truck, assignment.steps, now))
+  proved require @knows_what_is_held(board) and @is_new_work(job)
+  claim @knows_what_is_held(board)
+
+  var orders = List<Order>()
+  for done, assignment in job {
+    invariant @knows_what_is_held(board)
+    invariant every later in job[done..] {
+      every step in later.steps { board.has_no_rival(later.truck, step) }
+    }
+
+    @hold(assignment.steps)
+    orders.push(board.assign(assignment.truck, assignment.steps, now))
+  }
+
+  orders
 }
 
 fn Planner.catch_up(edit self, county: County, board: Board) {
+  claim @knows_what_is_held(board)
+
   if @roads.blocked != board.blocked { @roads = Roads.new(county, board.blocked) }
   @uncleared.retain(id => not board.ledger.is_cleared(id))
   @held.clear()
-  for truck in board.trucks.items { @hold(truck.steps) }
+  for done, truck in board.trucks.items {
+    invariant every earlier in board.trucks.items[..done] { @has_noted(earlier.steps) }
+
+    @hold(truck.steps)
+  }
 }
 
 fn Planner.hold(edit self, steps: [Step]) {
+  claim @has_noted(steps)
+  claim every lane in old @held { @held.has(lane) }
+
   for step in steps {
     if step.plowed_lane() is some(lane) { @held.add(lane.id) }
   }
@@ -119,6 +172,8 @@ fn Planner.needs_truck(self, board: Board, lane: Lane) -> Bool {
 
 // Sends the truck to the nearest lane of the best priority that it can do, or for salt first.
 fn Planner.next_job(self, county: County, board: Board, id: TruckId) -> List<Assignment>? {
+  claim if result is some(job) { @is_new_work(job) }
+
   truck = board.trucks[id]
   means = @means_of(county, board, id)
 
@@ -141,6 +196,8 @@ fn Planner.plowing_job(
   first: Lane,
   partners: [TruckId],
 ) -> List<Assignment>? {
+  claim if result is some(job) and not @held.has(first.id) { @is_new_work(job) }
+
   truck = board.trucks[id]
   if not first.is_wide {
     stretch = @stretch_from(county, board, first, truck.salt)
@@ -246,6 +303,8 @@ fn Planner.nearest_lane(
 
 // Follows lanes like the first for as long as they connect, and the salt lasts.
 fn Planner.stretch_from(self, county: County, board: Board, first: Lane, salt: Int) -> List<Lane> {
+  claim every lane in result { lane == first or not @held.has(lane.id) }
+
   var stretch: List<Lane> = [first], at = first.to
   var salt_left = salt - first.salt, metres_left = @stretch - first.length
   loop {

@@ -33,6 +33,10 @@ pub fn Step.plowed_lane(self) -> Lane? {
   if self is :drive(_) { none } else { @lane() }
 }
 
+pub fn Step.partner(self) -> TruckId? {
+  if self is :plow_with(_, partner) { partner } else { none }
+}
+
 pub fn Step.salt(self) -> Kilograms {
   claim if self is :plow(lane) | :plow_with(lane, _) { result == lane.salt }
 
