@@ -118,6 +118,17 @@ pub fn Board.hear(edit self, message: Message, now: Moment) -> List<Order> {
     }
   }
 
+  // The pair on record for a lane is the one that was last told to go.
+  claim every order in result {
+    if order is :go(lane, one, other) { @ledger.lanes[lane.id] == :started(one, other) }
+  }
+
+  claim every i in 0..@ledger.lanes.items.size {
+    @ledger.lanes.items[i] == (old @ledger).lanes.items[i]
+      or message is :report(_, :cleared(lane, _)) and Int(lane.id) == i
+      or result.last() is some(:go(started, _, _)) and Int(started.id) == i
+  }
+
   // A truck counts as waiting only once it has said that it's at the start of its lane.
   claim every i in 0..@trucks.items.size {
     if @trucks.items[i].awaited() is some((lane, partner)) {
@@ -182,7 +193,8 @@ pub fn Board.review(edit self, now: Moment) -> List<Order> {
       or @trucks.items[i].status is :out(reason) and result.has(:stop(TruckId(i), reason))
   }
 
-  // Afterward no truck has waited or been silent past its limit, or is bound for a blocked road.
+  // Afterward no truck has waited or been silent past its limit, or is bound for a blocked road or
+  // a lane that's cleared.
   claim every truck in @trucks.items {
     if truck.status is :waiting(since) {
       now < since + @patience.wait * (1 + truck.missed_meetings)
@@ -196,6 +208,12 @@ pub fn Board.review(edit self, now: Moment) -> List<Order> {
   claim every truck in @trucks.items {
     every step in truck.steps {
       if step.lane() is some(lane) { not @blocked.has(lane.road) }
+    }
+  }
+
+  claim every truck in @trucks.items {
+    every step in truck.steps {
+      if step is :plow(lane) | :plow_with(lane, _) { not @ledger.is_cleared(lane.id) }
     }
   }
 

@@ -34,6 +34,11 @@ pub spec fn Ledger.has_no_finish_since(self, before: Ledger) -> Bool {
 // Notes that two trucks were told to go. Reports from an earlier pair no longer count.
 pub fn Ledger.start_pair(edit self, lane: LaneId, one: TruckId, other: TruckId) {
   claim @has_no_finish_since(old self)
+  claim every i in 0..@lanes.items.size {
+    before = (old self).lanes.items[i]
+    @lanes.items[i]
+      == if i == Int(lane) and before is not :cleared(_) { :started(one, other) } else { before }
+  }
 
   if not @is_cleared(lane) { @lanes[lane] = :started(one, other) }
 }
@@ -58,6 +63,20 @@ pub fn after_finish(before: Progress, is_wide: Bool, truck: TruckId, now: Moment
   claim if result is :snowed | :started(_, _) { result == before }
   claim if result != before and result is :half_done(finished, awaited) {
     finished == truck and (before == :started(truck, awaited) or before == :started(awaited, truck))
+  }
+
+  // A report from the pair is never lost, and the account names who gave the two.
+  claim if is_wide and before is :started(one, other) and (truck == one or truck == other) {
+    result is :half_done(_, _)
+  }
+
+  claim if is_wide and before is :half_done(finished, awaited) {
+    result
+      == if truck == awaited {
+        :cleared(Clearing { at: now, by: truck, beside: finished })
+      } else {
+        before
+      }
   }
 
   match before {
