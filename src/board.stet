@@ -5,6 +5,8 @@ import ./ledger { Ledger, after_finish }
 import ./route { Step, is_beside, plow_same_lane }
 import ./truck { Reason, Report, Truck }
 
+part board_terms
+
 pub type Message =
   | report(TruckId, Report)
   | blocked(RoadId, by: TruckId?)  // `by` is none for the office.
@@ -187,10 +189,14 @@ pub fn Board.review(edit self, now: Moment) -> List<Order> {
   claim every order in result { order is :stop(_, _) }
   claim @trucks.items.size == old @trucks.items.size
 
-  // A truck is left as it was, or else its work is taken back and it's told to stop.
+  // A truck is left as it was, or else its work is taken back for cause and it's told to stop.
   claim every i in 0..@trucks.items.size {
-    @trucks.items[i] == (old @trucks).items[i]
-      or @trucks.items[i].status is :out(reason) and result.has(:stop(TruckId(i), reason))
+    @trucks.items[i] == (old @trucks).items[i] or @has_stopped(i, old self, result, now)
+  }
+
+  // No truck that's told to stop is left holding work.
+  claim every order in result {
+    if order is :stop(id, reason) { @trucks[id].status == :out(reason) }
   }
 
   // Afterward no truck has waited or been silent past its limit, or is bound for a blocked road or
