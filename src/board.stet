@@ -120,6 +120,21 @@ pub fn Board.hear(edit self, message: Message, now: Moment) -> List<Order> {
     }
   }
 
+  // Once both have arrived they're told to go, unless one of them has to be stopped.
+  claim every other: TruckId {
+    if message is :report(one, :arrived(at))
+        and one != other
+        and (old @trucks).get(other)?.awaited() is some((lane, partner))
+        and partner == one
+        and at == lane.from
+        and (old @trucks)[one].is_due_at(lane, other)
+        and @patience.leaves_time(now) {
+      result.has(:go(lane, one, other))
+        or @has_stopped(one, old self, result, now)
+        or @has_stopped(other, old self, result, now)
+    }
+  }
+
   // The pair on record for a lane is the one that was last told to go.
   claim every order in result {
     if order is :go(lane, one, other) { @ledger.lanes[lane.id] == :started(one, other) }
@@ -191,7 +206,7 @@ pub fn Board.review(edit self, now: Moment) -> List<Order> {
 
   // A truck is left as it was, or else its work is taken back for cause and it's told to stop.
   claim every i in 0..@trucks.items.size {
-    @trucks.items[i] == (old @trucks).items[i] or @has_stopped(i, old self, result, now)
+    @trucks.items[i] == (old @trucks).items[i] or @has_stopped(TruckId(i), old self, result, now)
   }
 
   // No truck that's told to stop is left holding work.

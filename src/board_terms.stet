@@ -2,7 +2,7 @@
 part of board
 
 // The truck's job can't go on, for this reason.
-spec fn Board.is_cause(self, reason: Reason, id: Int, truck: Truck, now: Moment) -> Bool {
+spec fn Board.is_cause(self, reason: Reason, id: TruckId, truck: Truck, now: Moment) -> Bool {
   match reason {
     :partner_late => truck.status is :waiting(since)
       and now >= since + @patience.wait * (1 + truck.missed_meetings)
@@ -16,15 +16,18 @@ spec fn Board.is_cause(self, reason: Reason, id: Int, truck: Truck, now: Moment)
     :partner_lost => truck.steps.last() is some(:plow_with(lane, partner))
       and @trucks.get(partner) is some(other)
       and every step in other.steps {
-        not (step is :plow_with(same, _) and same == lane and is_beside(step, id))
+        not (step is :plow_with(same, _) and same == lane and is_beside(step, Int(id)))
       }
     :not_checked_in | :down | :low_salt | :off_route => false
   }
 }
 
 // The truck has been stopped for good cause since `before`, and the orders tell it so.
-spec fn Board.has_stopped(self, id: Int, before: Board, orders: [Order], now: Moment) -> Bool {
-  @trucks.items[id].status is :out(reason)
-    and @is_cause(reason, id, before.trucks.items[id], now)
-    and orders.has(:stop(TruckId(id), reason))
+spec fn Board.has_stopped(self, id: TruckId, before: Board, orders: [Order], now: Moment) -> Bool {
+  @trucks[id].status is :out(reason)
+    and @is_cause(reason, id, before.trucks[id], now)
+    and orders.has(:stop(id, reason))
 }
+
+// Both limits are more than nothing, as the command line makes sure, and time hasn't run out.
+pub spec fn Patience.leaves_time(self, now: Moment) -> Bool { now < now + min(@silence, @wait) }

@@ -85,6 +85,12 @@ pub fn Truck.awaited(self) -> (Lane, TruckId)? {
   }
 }
 
+// Nothing but driving lies between it and the wide lane, and it hasn't been told to go.
+pub spec fn Truck.is_due_at(self, lane: Lane, partner: TruckId) -> Bool {
+  @status is :in_service | :waiting(_)
+    and @steps.first_where(step => step is not :drive(_)) == :plow_with(lane, partner)
+}
+
 // Whether it may be booked for a wide lane after its job. A truck has one meeting ahead of it at a
 // time, so no ring of trucks can wait for each other.
 pub fn Truck.is_bookable(self) -> Bool {
@@ -147,6 +153,17 @@ pub fn Truck.hear(edit self, report: Report, now: Moment) -> Reply {
 
   claim if report is :arrived(junction) and @status is :waiting(_) { junction == @steps[0].start() }
   claim if @status is :side_by_side(_) { old @status is :side_by_side(_) }
+
+  // An arrival where it's due always counts.
+  claim every lane: Lane {
+    every partner: TruckId {
+      if (old self).is_due_at(lane, partner) and report == :arrived(lane.from) {
+        result is :carry_on
+          and @awaited() == (lane, partner)
+          and @steps.last() == (old @steps).last()
+      }
+    }
+  }
 
   // Nothing that it says gives it work.
   claim every step in @steps { (old @steps).has(step) }
@@ -236,6 +253,13 @@ fn Truck.crosses_go(self, report: Report, now: Moment) -> Bool {
 // A report may skip the driving that came before it, but never any plowing.
 fn Truck.reported_step(self, report: Report) -> Size? {
   claim if result is some(index) { index < @steps.size and fits(report, @steps[index], @status) }
+  claim every i in 0..@steps.size {
+    if @steps[..i].all(step => step is :drive(_)) and fits(report, @steps[i], @status) {
+      result is some(index) and index <= i
+    }
+  }
+
+  claim if result is some(index) { @steps[..index].all(step => step is :drive(_)) }
 
   for index, step in @steps {
     if fits(report, step, @status) { return index }
