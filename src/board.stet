@@ -154,6 +154,28 @@ pub fn Board.hear(edit self, message: Message, now: Moment) -> List<Order> {
     }
   }
 
+  // News of a road goes on record, and nothing else changes that record.
+  claim @has_noted_roads(message, old self)
+
+  // Anything that a truck says counts as hearing from it, and from no other.
+  claim every i in 0..@trucks.items.size {
+    @trucks.items[i].quiet_since
+      == if is_from(message, i) { now } else { (old @trucks).items[i].quiet_since }
+  }
+
+  // A message takes work from the other trucks only for cause.
+  claim every i in 0..@trucks.items.size {
+    is_from(message, i)
+      or @trucks.items[i].steps == (old @trucks).items[i].steps
+      or @has_stopped(TruckId(i), old self, result, now)
+  }
+
+  claim @accounts_for_work(old self, message, result)
+
+  claim @has_released_stopped(result)
+
+  claim @is_up_to_date(now)
+
   var orders = List<Order>()
   match message {
     :report(id, report) => {
@@ -168,12 +190,14 @@ pub fn Board.hear(edit self, message: Message, now: Moment) -> List<Order> {
   }
 
   orders += @review(now)
+  prove @has_released_stopped(orders)
   if message is :report(id, :arrived(_)) and @start_pair(id, now) is some(go) { orders.push(go) }
   orders
 }
 
 fn Board.pass_on(edit self, id: TruckId, report: Report, now: Moment) -> List<Order> {
   claim every order in result { order is not :go(_, _, _) }
+  claim @has_released_stopped(result)
 
   match @trucks[id].hear(report, now) {
     :carry_on => []
@@ -209,34 +233,8 @@ pub fn Board.review(edit self, now: Moment) -> List<Order> {
     @trucks.items[i] == (old @trucks).items[i] or @has_stopped(TruckId(i), old self, result, now)
   }
 
-  // No truck that's told to stop is left holding work.
-  claim every order in result {
-    if order is :stop(id, reason) { @trucks[id].status == :out(reason) }
-  }
-
-  // Afterward no truck has waited or been silent past its limit, or is bound for a blocked road or
-  // a lane that's cleared.
-  claim every truck in @trucks.items {
-    if truck.status is :waiting(since) {
-      now < since + @patience.wait * (1 + truck.missed_meetings)
-    }
-  }
-
-  claim every truck in @trucks.items {
-    if truck.steps.size > 0 { now < truck.quiet_since + @patience.silence }
-  }
-
-  claim every truck in @trucks.items {
-    every step in truck.steps {
-      if step.lane() is some(lane) { not @blocked.has(lane.road) }
-    }
-  }
-
-  claim every truck in @trucks.items {
-    every step in truck.steps {
-      if step is :plow(lane) | :plow_with(lane, _) { not @ledger.is_cleared(lane.id) }
-    }
-  }
+  claim @has_released_stopped(result)
+  claim @is_up_to_date(now)
 
   var orders = List<Order>()
   for index in 0..@trucks.items.size {
@@ -291,6 +289,12 @@ pub fn Board.next_deadline(self) -> Moment? {
   claim every truck in @trucks.items {
     if truck.status is :waiting(since) {
       result is some(deadline) and deadline <= since + @patience.wait * (1 + truck.missed_meetings)
+    }
+  }
+
+  claim every truck in @trucks.items {
+    if truck.steps.size > 0 {
+      result is some(deadline) and deadline <= truck.quiet_since + @patience.silence
     }
   }
 

@@ -7,12 +7,8 @@ spec fn Board.is_cause(self, reason: Reason, id: TruckId, truck: Truck, now: Mom
     :partner_late => truck.status is :waiting(since)
       and now >= since + @patience.wait * (1 + truck.missed_meetings)
     :silent => truck.steps.size > 0 and now >= truck.quiet_since + @patience.silence
-    :road_blocked => any step in truck.steps {
-      step.lane() is some(lane) and @blocked.has(lane.road)
-    }
-    :already_cleared => any step in truck.steps {
-      step is :plow(lane) | :plow_with(lane, _) and @ledger.lanes.get(lane.id) is some(:cleared(_))
-    }
+    :road_blocked => any step in truck.steps { @is_blocked(step) }
+    :already_cleared => any step in truck.steps { @is_needless(step) }
     :partner_lost => truck.steps.last() is some(:plow_with(lane, partner))
       and @trucks.get(partner) is some(other)
       and every step in other.steps {
@@ -31,3 +27,64 @@ spec fn Board.has_stopped(self, id: TruckId, before: Board, orders: [Order], now
 
 // Both limits are more than nothing, as the command line makes sure, and time hasn't run out.
 pub spec fn Patience.leaves_time(self, now: Moment) -> Bool { now < now + min(@silence, @wait) }
+
+// No truck has waited or been silent past its limit, or is bound for a blocked road or a lane
+// that's cleared.
+pub spec fn Board.is_up_to_date(self, now: Moment) -> Bool {
+  every truck in @trucks.items {
+    (if truck.status is :waiting(since) {
+      now < since + @patience.wait * (1 + truck.missed_meetings)
+    })
+      and (if truck.steps.size > 0 { now < truck.quiet_since + @patience.silence })
+      and every step in truck.steps { not @is_blocked(step) and not @is_needless(step) }
+  }
+}
+
+spec fn Board.is_blocked(self, step: Step) -> Bool {
+  step is :drive(lane) | :plow(lane) | :plow_with(lane, _) and @blocked.has(lane.road)
+}
+
+spec fn Board.is_needless(self, step: Step) -> Bool {
+  step is :plow(lane) | :plow_with(lane, _) and @ledger.lanes.get(lane.id) is some(:cleared(_))
+}
+
+pub spec fn Board.has_noted_roads(self, message: Message, before: Board) -> Bool {
+  every road: RoadId {
+    @blocked.has(road) == match message {
+      :blocked(named, _) if named == road => true
+      :open(named, _) if named == road => false
+      else => before.blocked.has(road)
+    }
+  }
+}
+
+// Each lane that a truck held is still its own, unless it has reported that lane or is told to
+// stop.
+pub spec fn Board.accounts_for_work(
+  self,
+  before: Board,
+  message: Message?,
+  orders: [Order],
+) -> Bool {
+  @trucks.items.size == before.trucks.items.size and every i in 0..@trucks.items.size {
+    every step in before.trucks.items[i].steps {
+      if step is :plow(lane) | :plow_with(lane, _) {
+        @trucks.items[i].steps.has(step)
+          or message is some(:report(by, :cleared(done, _))) and Int(by) == i and done.id == lane.id
+          or any order in orders { order is :stop(id, _) and Int(id) == i }
+      }
+    }
+  }
+}
+
+// No truck that's told to stop is left holding work.
+spec fn Board.has_released_stopped(self, orders: [Order]) -> Bool {
+  every order in orders {
+    if order is :stop(id, _) { @trucks.get(id) is some(truck) and truck.steps.is_empty() }
+  }
+}
+
+spec fn is_from(message: Message, id: Int) -> Bool {
+  message is :report(sender, _) | :blocked(_, some(sender)) | :open(_, some(sender))
+    and Int(sender) == id
+}

@@ -165,6 +165,14 @@ pub fn Truck.hear(edit self, report: Report, now: Moment) -> Reply {
     }
   }
 
+  // It keeps all its plowing but the lane that it reports, unless it's stopped and keeps none.
+  claim if result is :stop(_) { @steps.is_empty() }
+  claim every step in old @steps {
+    if result is not :stop(_) and step is :plow(lane) | :plow_with(lane, _) {
+      @steps.has(step) or report is :cleared(done, _) and done.id == lane.id
+    }
+  }
+
   // Nothing that it says gives it work.
   claim every step in @steps { (old @steps).has(step) }
 
