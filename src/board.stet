@@ -72,7 +72,7 @@ pub fn Board.assign(edit self, id: TruckId, steps: [Step], now: Moment) -> Order
     and @trucks[id].steps == old @trucks[id].steps + sent
     and sent == steps
 
-  claim @trucks.items.size == old @trucks.items.size
+  claim @has_only_assigned(old self, [result], now)
   claim every i in 0..@trucks.items.size {
     if i != Int(id) { @trucks.items[i] == (old @trucks).items[i] }
   }

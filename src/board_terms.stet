@@ -88,3 +88,32 @@ spec fn is_from(message: Message, id: Int) -> Bool {
   message is :report(sender, _) | :blocked(_, some(sender)) | :open(_, some(sender))
     and Int(sender) == id
 }
+
+// Nothing has happened since `before` but that trucks were given steps, none of them blocked or
+// needless, and the orders are all assignments.
+pub spec fn Board.has_only_assigned(self, before: Board, orders: [Order], now: Moment) -> Bool {
+  identical(@ledger, before.ledger)
+    and identical(@blocked, before.blocked)
+    and @patience == before.patience
+    and @trucks.items.size == before.trucks.items.size
+    and (every order in orders { @is_assignment(order) })
+    and every i in 0..@trucks.items.size {
+      (truck, was) = (@trucks.items[i], before.trucks.items[i])
+      (truck.status, truck.salt, truck.missed_meetings)
+          == (was.status, was.salt, was.missed_meetings)
+        and (truck.quiet_since
+          == if was.steps.is_empty() and truck.steps.size > 0 { now } else { was.quiet_since })
+        and (every step in was.steps { truck.steps.has(step) })
+        and every step in truck.steps {
+          was.steps.has(step) or not @is_blocked(step) and not @is_needless(step)
+        }
+    }
+}
+
+// The order gives a truck steps that it holds, and has the salt for.
+spec fn Board.is_assignment(self, order: Order) -> Bool {
+  order is :job(id, steps) | :then(id, steps)
+    and @trucks.get(id) is some(truck)
+    and steps.sum(step => step.salt()) <= truck.salt
+    and every step in steps { truck.steps.has(step) }
+}

@@ -21,6 +21,10 @@ pub type Pass {
   give_up: Duration,
   last_busy: Moment,
 }
+  // The command never reports success while a lane is under snow.
+  claim if @ending == :all_cleared {
+    every progress in @board.ledger.lanes.items { progress is :cleared(_) }
+  }
 
 pub fn Pass.new(county: County, settings: Settings, now: Moment) -> Pass {
   Pass {
@@ -33,6 +37,22 @@ pub fn Pass.new(county: County, settings: Settings, now: Moment) -> Pass {
 }
 
 pub fn Pass.hear(edit self, county: County, message: Message, now: Moment) -> List<Order> {
+  // The board hears the message once, and its whole answer is sent, followed only by assignments.
+  // So the claims on `Board.hear` hold of the command's answer.
+  claim Board.hear.calls.size == 1
+  claim before Board.hear(board, heard, at) {
+    identical(board, old @board) and heard == message and at == now
+  }
+
+  claim every Board.hear(board, _, _) returned answer {
+    result.starts_with(answer) and @board.has_only_assigned(board, result[answer.size..], now)
+  }
+
+  claim @board.has_noted_roads(message, old @board)
+  claim @board.accounts_for_work(old @board, message, result)
+  claim if @board.patience.leaves_time(now) { @board.is_up_to_date(now) }
+  claim if @board.ledger.is_complete() { @ending == :all_cleared } else { @ending == old @ending }
+
   if @board.has_jobs() or shows_truck_at_work(@board, message) { @last_busy = now }
   orders = @board.hear(message, now)
   if @board.ledger.is_complete() {
@@ -53,9 +73,37 @@ fn shows_truck_at_work(board: Board, message: Message) -> Bool {
 }
 
 // When `wake` should be called, if no message comes first.
-pub fn Pass.next_deadline(self) -> Moment { @board.next_deadline() else (@last_busy + @give_up) }
+pub fn Pass.next_deadline(self) -> Moment {
+  // It's no later than any truck's limit for waiting or for silence.
+  claim every truck in @board.trucks.items {
+    if truck.status is :waiting(since) {
+      result <= since + @board.patience.wait * (1 + truck.missed_meetings)
+    }
+  }
+
+  claim every truck in @board.trucks.items {
+    if truck.steps.size > 0 { result <= truck.quiet_since + @board.patience.silence }
+  }
+
+  @board.next_deadline() else (@last_busy + @give_up)
+}
 
 pub fn Pass.wake(edit self, county: County, now: Moment) -> List<Order> {
+  // The board is reviewed once, and all its stops are sent, followed only by assignments.
+  claim Board.review.calls.size == 1
+  claim before Board.review(board, at) { identical(board, old @board) and at == now }
+  claim every Board.review(board, _) returned stops {
+    result.starts_with(stops) and @board.has_only_assigned(board, result[stops.size..], now)
+  }
+
+  claim @board.accounts_for_work(old @board, none, result)
+  claim if @board.patience.leaves_time(now) { @board.is_up_to_date(now) }
+
+  // The pass is never given up on a truck that has work, or before its time.
+  claim if @ending != old @ending {
+    @ending == :stalled and not @board.has_jobs() and now >= @last_busy + @give_up
+  }
+
   if @board.has_jobs() { @last_busy = now }
   is_last_chance = now >= @last_busy + @give_up
   stops = @board.review(now)

@@ -68,6 +68,8 @@ pub fn Planner.hand_out(
   now: Moment,
   is_last_chance: Bool = false,
 ) -> List<Order> {
+  claim board.has_only_assigned(old board, result, now)
+
   var orders = List<Order>()
   if not board.trucks.items.any(truck => truck.is_free()) { return orders }
   @catch_up(county, board)
@@ -75,6 +77,8 @@ pub fn Planner.hand_out(
   // A truck that's sent elsewhere may be the partner that a free truck there was lacking, so
   // everyone who's still free gets another turn.
   loop {
+    invariant board.has_only_assigned(old board, orders, now)
+
     (jobs, leavers) = @hand_out_at_home(county, edit board, now, is_last_chance)
     orders += jobs
     trip = @first_trip(county, board, leavers) else return orders
@@ -92,14 +96,19 @@ fn Planner.hand_out_at_home(
 ) -> (List<Order>, List<TruckId>) {
   proved require @knows_what_is_held(board)
   claim @knows_what_is_held(board)
+  claim board.has_only_assigned(old board, result.0, now)
 
   var orders = List<Order>(), leavers = List<TruckId>()
 
   // Asking once for each district keeps trucks that have finished theirs from slowing every round.
   for _, trucks in @free_trucks_by_district(county, board) {
+    invariant board.has_only_assigned(old board, orders, now)
+
     at = board.trucks[trucks[0]].at
     has_work = @has_work_in(county, board, @roads.district(at))
     for id in trucks {
+      invariant board.has_only_assigned(old board, orders, now)
+
       if not has_work or not board.trucks[id].is_free() { continue }
       orders += @assign(edit board, @next_job(county, board, id) else continue, now)
     }
@@ -127,9 +136,11 @@ fn Planner.free_trucks_by_district(
 fn Planner.assign(edit self, edit board: Board, job: [Assignment], now: Moment) -> List<Order> {
   proved require @knows_what_is_held(board) and @is_new_work(job)
   claim @knows_what_is_held(board)
+  claim board.has_only_assigned(old board, result, now)
 
   var orders = List<Order>()
   for done, assignment in job {
+    invariant board.has_only_assigned(old board, orders, now)
     invariant @knows_what_is_held(board)
     invariant every later in job[done..] {
       every step in later.steps { board.has_no_rival(later.truck, step) }
