@@ -170,6 +170,10 @@ pub fn Board.hear(edit self, message: Message, now: Moment) -> List<Order> {
       or @has_stopped(TruckId(i), old self, result, now)
   }
 
+  claim if message is :report(id, :ping | :drove(_)) and result.is_empty() {
+    @trucks[id].is_free() or @has_freed_nothing_since(old self)
+  }
+
   claim @accounts_for_work(old self, message, result)
 
   claim @has_released_stopped(result)

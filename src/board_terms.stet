@@ -117,3 +117,15 @@ spec fn Board.is_assignment(self, order: Order) -> Bool {
     and steps.sum(step => step.salt()) <= truck.salt
     and every step in steps { truck.steps.has(step) }
 }
+
+// No truck, lane or road has become available since `before`.
+pub spec fn Board.has_freed_nothing_since(self, before: Board) -> Bool {
+  @blocked == before.blocked
+    and @ledger == before.ledger
+    and @trucks.items.size == before.trucks.items.size
+    and every i in 0..@trucks.items.size {
+      (truck, was) = (@trucks.items[i], before.trucks.items[i])
+      (truck.status, truck.salt, truck.is_free()) == (was.status, was.salt, was.is_free())
+        and every step in was.steps { step is :drive(_) or truck.steps.has(step) }
+    }
+}

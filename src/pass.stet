@@ -48,6 +48,11 @@ pub fn Pass.hear(edit self, county: County, message: Message, now: Moment) -> Li
     result.starts_with(answer) and @board.has_only_assigned(board, result[answer.size..], now)
   }
 
+  // Work is handed out in the same answer whenever a truck, a lane or a road may have come free.
+  claim after Board.hear returned _ {
+    Planner.hand_out called or @ending == :all_cleared or @board.has_freed_nothing_since(old @board)
+  }
+
   claim @board.has_noted_roads(message, old @board)
   claim @board.accounts_for_work(old @board, message, result)
   claim if @board.patience.leaves_time(now) { @board.is_up_to_date(now) }
@@ -60,8 +65,9 @@ pub fn Pass.hear(edit self, county: County, message: Message, now: Moment) -> Li
     return orders
   }
 
-  // These are most of the messages, and they free no truck and no lane unless a truck is stopped.
-  if message is :report(_, :ping | :drove(_)) and orders.is_empty() { return orders }
+  // These are most of the messages, and they free no lane unless a truck is stopped.
+  is_routine = message is :report(id, :ping | :drove(_)) and not @board.trucks[id].is_free()
+  if is_routine and orders.is_empty() { return orders }
   orders + @planner.hand_out(county, edit @board, now)
 }
 
@@ -96,6 +102,7 @@ pub fn Pass.wake(edit self, county: County, now: Moment) -> List<Order> {
     result.starts_with(stops) and @board.has_only_assigned(board, result[stops.size..], now)
   }
 
+  claim after Board.review returned _ { Planner.hand_out called }
   claim @board.accounts_for_work(old @board, none, result)
   claim if @board.patience.leaves_time(now) { @board.is_up_to_date(now) }
 

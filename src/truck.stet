@@ -173,6 +173,12 @@ pub fn Truck.hear(edit self, report: Report, now: Moment) -> Reply {
     }
   }
 
+  claim if report is :ping | :drove(_) and result is :carry_on {
+    @status == old @status
+      and @salt == old @salt
+      and every step in old @steps { step is :drive(_) or @steps.has(step) }
+  }
+
   // Nothing that it says gives it work.
   claim every step in @steps { (old @steps).has(step) }
 
