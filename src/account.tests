@@ -77,3 +77,14 @@ test "a wide lane that one truck finished is listed as remaining" {
   expect account_after("road High Yard Mill 400 1 wide", lines)
     .contains("High to Mill  1         only Ada finished its side")
 }
+
+test "a lane is too heavy only if too few trucks could carry its salt when full" {
+  roads = """
+    road Elm Yard Mill 6000 1 one-way
+    road High Yard Mill 6000 1 one-way wide
+    truck Big 600
+    """
+  account = account_after(roads, ["Ada ready Yard 500"])
+  expect account.contains("Elm to Mill   1         no truck was free with the salt for it")
+  expect account.contains("High to Mill  1         too few trucks can carry its 600 kg of salt")
+}

@@ -57,6 +57,10 @@ pub fn run(county: County, settings: Settings, account_file: Path?) -> Outcome {
 }
 
 fn dispatch(county: County, edit pass: Pass, clock: SteadyClock, account_file: Path?) {
+  // A pass that has ended gives no more orders, and keeps its ending.
+  claim before Pass.hear(state, _, _, _) { state.ending is none }
+  claim before Pass.wake(state, _, _) { state.ending is none }
+
   var next_save = clock.now() + save_interval
   while pass.ending is none {
     deadline = min(pass.next_deadline(), next_save)

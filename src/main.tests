@@ -106,6 +106,21 @@ test "each limit is kept to the second, though it falls between two saves" with 
   })
 }
 
+test "every order is sent when the whole fleet is stopped at once" with scenarios {
+  with_tool(() => {
+    fleet_numbers = List.filled_by(12, number => number)
+    spokes = fleet_numbers.map(n => "road R{n} Mill J{n} 500 1\ntruck T{n} 500\n").join("")
+    write_file("star.map", "salt 100\nroad Elm Yard Mill 500 2\ndepot Yard\n{spokes}")
+    plow = start_command("dispatch star.map --silence 90s --stretch 1000")
+    say(plow, fleet_numbers.map(n => "T{n} ready Yard 500").join("\n"), "plow R11 to Mill")
+
+    reason = each("road blocked", "fell silent")
+    if reason == "road blocked" { plow.type_text("office blocked Elm\n") }
+    wait(91s)
+    expect plow.stdout().ends_with(fleet_numbers.map(n => "T{n} stop: {reason}\n").join(""))
+  })
+}
+
 test "a pass that's cut short still gives its account" with scenarios {
   with_tool(() => {
     plow = start_command("dispatch elm.map")
@@ -172,5 +187,13 @@ test "a rehearsal clears the valley, and can show its radio traffic" with scenar
     expect result.stdout.contains("Z < Ada ready Yard 600\n")
       and result.stdout.contains("Z > Ada go ")
     expect run_command("rehearse valley.map --silence 59s").exit_code == 2
+  })
+}
+
+test "a rehearsal that leaves a lane exits with 1" with scenarios {
+  with_tool(() => {
+    write_file("heavy.map", "salt 100\nroad Long Yard Mill 5010 1\n" + fleet)
+    result = run_command("rehearse heavy.map")
+    expect result.exit_code == 1 and result.stdout.contains("Remaining: 2 lanes, 10.020 km")
   })
 }

@@ -122,6 +122,7 @@ pub fn Pass.wake(edit self, county: County, now: Moment) -> List<Order> {
 // Ends the pass for a reason that comes from outside, unless it has ended already.
 pub fn Pass.end(edit self, ending: Ending) {
   require ending is :radio_closed | :interrupted
+  claim @ending == (old @ending else ending)
 
   if @ending is none { @ending = ending }
 }

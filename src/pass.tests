@@ -70,6 +70,15 @@ test "a stopped truck that's still heard from keeps the pass open" {
   expect office.pass.next_deadline() == minute(69)
 }
 
+test "a truck that's down, or never checked in, can't keep the pass open" {
+  var office = Office.new("road Elm Yard Mill 500 1")
+  _ = office.hear(0, "Ada ready Yard 500")
+  _ = office.hear(1, "Ada down")
+  expect office.hear(29, "Ada ping").is_empty()
+  expect office.hear(30, "Bo ping") == ["Bo stop: not checked in"]
+  expect office.wake_at(31).is_empty() and office.pass.ending == :stalled
+}
+
 test "before it gives up, the pass tries the streets with no way back" {
   var office = Office.new("road High Yard Mill 500 1 wide\nroad Out Yard Border 500 1 one-way")
   expect office.hear(0, "Ada ready Yard 500").is_empty()

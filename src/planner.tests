@@ -128,6 +128,12 @@ test "a street with no way back is left until the rest is cleared" {
     == "Ada: plow Out to Border"
 }
 
+test "a truck that's under half full refills before a street with no way back" {
+  roads = "road Out Yard Border 500 1 one-way"
+  expect Desk.new(roads).ready(ada, "Yard", salt: 249) == "Ada: refill Yard"
+  expect Desk.new(roads).ready(ada, "Yard", salt: 250) == "Ada: plow Out to Border"
+}
+
 test "a truck plows its way in from outside, whatever the priority" {
   var desk = Desk.new("road Elm Yard Mill 500 1\nroad In Garage Yard 500 3 one-way")
   expect desk.ready(ada, "Garage") == "Ada: plow In to Yard"

@@ -66,7 +66,7 @@ test "a wait runs from the first arrival, and only a go ends it well" {
   var (early, deaf) = (copy truck, copy truck)
   expect early.hear(:cleared(high, 410), minute(5)) == :stop(:off_route)
   deaf.go(minute(4))
-  expect deaf.hear(:arrived(pond), minute(5)) == :stop(:off_route)
+  expect deaf.hear(:arrived(pond), each(minute(4) + 30s, minute(5))) == :stop(:off_route)
   truck.go(minute(4))
   expect truck.hear(:arrived(pond), minute(4) + 29s) == :carry_on
   expect truck.hear(:cleared(high, 410), minute(5)) == :carry_on
