@@ -63,8 +63,9 @@ pub fn Board.has_jobs(self) -> Bool { @trucks.items.any(truck => truck.has_job()
 pub fn Board.assign(edit self, id: TruckId, steps: [Step], now: Moment) -> Order {
   require not steps.is_empty() and steps.all(step => @allows(id, step))
 
-  // That check would end the pass. It can never fail over a lane that another truck holds.
+  // A failed check would end the pass. None can fail over a lane that's held, or over salt.
   proved require every step in steps { @has_no_rival(id, step) }
+  proved require @has_salt_for(id, steps)
 
   // What's sent is what the truck holds, so the claims on Truck apply to it.
   claim result is :job(to, sent) | :then(to, sent)

@@ -77,6 +77,12 @@ pub spec fn Board.accounts_for_work(
   }
 }
 
+pub spec fn Board.has_salt_for(self, id: TruckId, steps: [Step]) -> Bool {
+  if @trucks.get(id) is some(truck) {
+    truck.steps.sum(step => step.salt()) + steps.sum(step => step.salt()) <= truck.salt
+  }
+}
+
 // No truck that's told to stop is left holding work.
 spec fn Board.has_released_stopped(self, orders: [Order]) -> Bool {
   every order in orders {

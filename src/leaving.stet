@@ -16,7 +16,7 @@ fn Planner.has_work_in(self, county: County, board: Board, district: District) -
 }
 
 fn Planner.first_trip(self, county: County, board: Board, leavers: [TruckId]) -> List<Assignment>? {
-  claim if result is some(job) { @is_new_work(job) }
+  claim if result is some(job) { @is_new_work(job) and is_affordable(job, board) }
 
   for id in leavers {
     if not board.trucks[id].is_free() { continue }
@@ -35,7 +35,8 @@ fn Planner.job_elsewhere(
   id: TruckId,
   leavers: [TruckId],
 ) -> List<Assignment>? {
-  claim if result is some(job) { @is_new_work(job) }
+  claim if result is some(job) { @is_new_work(job) and is_affordable(job, board) }
+  proved require board.trucks[id].is_free()
 
   truck = board.trucks[id]
   can_refill = not truck.is_topped_up and @way_to_depot(county, truck.at) is not none

@@ -45,6 +45,14 @@ spec fn Planner.is_new_work(self, job: [Assignment]) -> Bool {
   }
 }
 
+// Each truck has one part in the job, and the salt for it.
+spec fn is_affordable(job: [Assignment], board: Board) -> Bool {
+  every i, one in job {
+    board.has_salt_for(one.truck, one.steps)
+      and every other in job[..i] { other.truck != one.truck }
+  }
+}
+
 // What limits one truck's choice of lanes.
 data Means {
   district: District,
@@ -134,7 +142,7 @@ fn Planner.free_trucks_by_district(
 }
 
 fn Planner.assign(edit self, edit board: Board, job: [Assignment], now: Moment) -> List<Order> {
-  proved require @knows_what_is_held(board) and @is_new_work(job)
+  proved require @knows_what_is_held(board) and @is_new_work(job) and is_affordable(job, board)
   claim @knows_what_is_held(board)
   claim board.has_only_assigned(old board, result, now)
 
@@ -143,7 +151,8 @@ fn Planner.assign(edit self, edit board: Board, job: [Assignment], now: Moment) 
     invariant board.has_only_assigned(old board, orders, now)
     invariant @knows_what_is_held(board)
     invariant every later in job[done..] {
-      every step in later.steps { board.has_no_rival(later.truck, step) }
+      board.has_salt_for(later.truck, later.steps)
+        and every step in later.steps { board.has_no_rival(later.truck, step) }
     }
 
     @hold(assignment.steps)
@@ -183,7 +192,8 @@ fn Planner.needs_truck(self, board: Board, lane: Lane) -> Bool {
 
 // Sends the truck to the nearest lane of the best priority that it can do, or for salt first.
 fn Planner.next_job(self, county: County, board: Board, id: TruckId) -> List<Assignment>? {
-  claim if result is some(job) { @is_new_work(job) }
+  proved require board.trucks[id].is_free()
+  claim if result is some(job) { @is_new_work(job) and is_affordable(job, board) }
 
   truck = board.trucks[id]
   means = @means_of(county, board, id)
@@ -207,14 +217,14 @@ fn Planner.plowing_job(
   first: Lane,
   partners: [TruckId],
 ) -> List<Assignment>? {
-  claim if result is some(job) and not @held.has(first.id) { @is_new_work(job) }
+  proved require board.trucks[id].is_free() and first.salt <= board.trucks[id].salt
+  proved require not @held.has(first.id) and not partners.has(id)
+  claim if result is some(job) { @is_new_work(job) and is_affordable(job, board) }
 
   truck = board.trucks[id]
   if not first.is_wide {
     stretch = @stretch_from(county, board, first, truck.salt)
-    return [
-      Assignment { truck: id, steps: driving(approach) + stretch.map(lane => Step.plow(lane)) },
-    ]
+    return [Assignment { truck: id, steps: driving(approach) + plowing(stretch) }]
   }
 
   (partner, partner_approach) = try @best_partner(board, partners, first)
@@ -289,6 +299,10 @@ fn Planner.best_partner(
   partners: [TruckId],
   lane: Lane,
 ) -> (TruckId, List<Lane>)? {
+  claim if result is some((id, _)) {
+    partners.has(id) and board.trucks[id].spare_salt() >= lane.salt
+  }
+
   able = partners.filter(id => board.trucks[id].spare_salt() >= lane.salt)
   if able.is_empty() { return none }
   starts = able.map(id => {
@@ -315,10 +329,13 @@ fn Planner.nearest_lane(
 // Follows lanes like the first for as long as they connect, and the salt lasts.
 fn Planner.stretch_from(self, county: County, board: Board, first: Lane, salt: Int) -> List<Lane> {
   claim every lane in result { lane == first or not @held.has(lane.id) }
+  claim if first.salt <= salt { result.sum(lane => lane.salt) <= salt }
 
   var stretch: List<Lane> = [first], at = first.to
   var salt_left = salt - first.salt, metres_left = @stretch - first.length
   loop {
+    invariant salt_left == salt - stretch.sum(lane => lane.salt)
+
     choices = @roads.exits(at).filter(lane => {
       (lane.priority, lane.is_wide) == (first.priority, first.is_wide)
         and lane.salt <= salt_left
@@ -357,8 +374,20 @@ fn Planner.way_to_depot(self, county: County, from: JunctionId) -> List<Lane>? {
   })
 }
 
-fn driving(way: [Lane]) -> List<Step> { way.map(lane => Step.drive(lane)) }
+fn driving(way: [Lane]) -> List<Step> {
+  claim result.sum(step => step.salt()) == 0
+
+  way.map(lane => Step.drive(lane))
+}
+
+fn plowing(stretch: [Lane]) -> List<Step> {
+  claim result.sum(step => step.salt()) == stretch.sum(lane => lane.salt)
+
+  stretch.map(lane => Step.plow(lane))
+}
 
 fn beside(partner: TruckId, stretch: [Lane]) -> List<Step> {
+  claim result.sum(step => step.salt()) == stretch.sum(lane => lane.salt)
+
   stretch.map(lane => Step.plow_with(lane, partner))
 }
