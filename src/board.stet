@@ -42,8 +42,9 @@ pub type Board {
     }
   }
 
-  // Nothing but a message clears a lane.
+  // Nothing but a message clears a lane, or shuts or opens a road.
   claim every pub method except [hear] { identical(@ledger, old @ledger) }
+  claim every pub method except [hear] { identical(@blocked, old @blocked) }
 
   // Nor does anything else make a truck count as waiting at a lane.
   claim every pub method except [hear] {
@@ -76,6 +77,15 @@ pub fn Board.assign(edit self, id: TruckId, steps: [Step], now: Moment) -> Order
   claim @has_only_assigned(old self, [result], now)
   claim every i in 0..@trucks.items.size {
     if i != Int(id) { @trucks.items[i] == (old @trucks).items[i] }
+  }
+
+  // This is why no lane ends up in two trucks' hands.
+  prove every index, truck in @trucks.items {
+    every held in truck.steps {
+      every step in steps {
+        if plow_same_lane(step, held) { is_beside(step, index) and is_beside(held, Int(id)) }
+      }
+    }
   }
 
   had_job = @trucks[id].has_job()
@@ -155,7 +165,7 @@ pub fn Board.hear(edit self, message: Message, now: Moment) -> List<Order> {
     }
   }
 
-  // News of a road goes on record, and nothing else changes that record.
+  // News of a road goes on record, and no other message changes that record.
   claim @has_noted_roads(message, old self)
 
   // Anything that a truck says counts as hearing from it, and from no other.
@@ -171,14 +181,13 @@ pub fn Board.hear(edit self, message: Message, now: Moment) -> List<Order> {
       or @has_stopped(TruckId(i), old self, result, now)
   }
 
+  // This is what lets the pass skip the planner for most messages.
   claim if message is :report(id, :ping | :drove(_)) and result.is_empty() {
     @trucks[id].is_free() or @has_freed_nothing_since(old self)
   }
 
   claim @accounts_for_work(old self, message, result)
-
   claim @has_released_stopped(result)
-
   claim @is_up_to_date(now)
 
   var orders = List<Order>()

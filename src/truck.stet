@@ -118,6 +118,7 @@ pub fn Truck.assign(edit self, steps: [Step], now: Moment) {
 
 pub fn Truck.take_back(edit self, reason: Reason) {
   claim @status == :out(reason)
+  claim @missed_meetings == old @missed_meetings + if reason is :partner_late { 1 } else { 0 }
 
   @steps.clear()
   @status = :out(reason)
@@ -129,7 +130,7 @@ pub fn Truck.take_back(edit self, reason: Reason) {
 
 pub fn Truck.go(edit self, now: Moment) {
   require @status is :waiting(_)
-  claim @status is :side_by_side(_) and @steps == old @steps
+  claim @status is :side_by_side(_) and @steps == old @steps and @missed_meetings == 0
 
   @status = :side_by_side(now)
   @missed_meetings = 0
@@ -173,6 +174,7 @@ pub fn Truck.hear(edit self, report: Report, now: Moment) -> Reply {
     }
   }
 
+  // A report that's only of moving changes nothing but where it is.
   claim if report is :ping | :drove(_) and result is :carry_on {
     @status == old @status
       and @salt == old @salt
