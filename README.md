@@ -51,26 +51,45 @@ direction is a lane, such as `High to Mill`. On a wide lane, both trucks spread 
 | `all done` | go home |
 
 ## What's proved
-These are about the reports as they were read, and the orders before they're turned into text.
-- A lane is cleared only by a report of finishing that lane, and then keeps its time. A wide lane
-  takes a report from both trucks that are on record as having started it.
-- The work that a truck holds never needs more salt than is on record for it, and each new reading
-  that it reports goes on record unless the truck is stopped. Its work is connected, and has no wide
-  lane to plow alone. New assignments are checked for this as they're made, and a bad one would stop
-  the program.
-- A report is answered with `go` only if it says that one truck has arrived at the lane, and the
-  other has already said so and is still waiting for it.
-- After each review of the fleet, no truck has waited or been silent on a job past its limit, or has
-  a blocked road ahead of it. A truck that loses its work in a review is told to stop, and the next
-  review is due no later than any waiting truck's limit. That reviews happen on time is only tested.
+These are about the pass's answer to each report and each timer. They begin with a report as it was
+read, and end before the orders are turned into text.
+- **Clearing.** A lane is cleared only by a report of finishing that lane, and then keeps its time.
+  A wide lane takes a report from both trucks of the pair that was last told `go` there. The pass
+  ends as "every lane is cleared" when that's so, and never before.
+- **Salt.** The work that a truck holds never needs more salt than is on record for it, and each new
+  reading that it reports goes on record unless the truck is stopped. The planner never offers more.
+- **Pairs.** A report is answered with `go` only if it says that one truck has arrived at the lane,
+  and the other has already said so and is still waiting for it. The second arrival always brings
+  that `go`, unless one of the two is stopped for cause, as below.
+- **Waits, silence and blocked roads.** Each `blocked` and `open` goes on record, and anything that
+  a truck says counts as hearing from it. After each answer, no truck has waited or been silent on a
+  job past its limit, or has a blocked road or a cleared lane still to do. The pass asks to be woken
+  no later than any truck's limit. That the command does wake it then is only tested.
+- **One lane, one truck.** No lane is in two trucks' hands, unless each is to plow it beside the
+  other. The planner never offers a lane that another truck holds.
+- **No work is lost.** A truck keeps each lane that it's to plow until it reports that lane or is
+  told to stop, and every `stop` is in the pass's answer. A timer, or someone else's message, stops
+  a truck only for cause: it's past a limit, its road is blocked, its lane is cleared, or its
+  partner no longer has their lane. Whenever a truck, a lane or a road may have come free, the
+  planner is asked in the same answer. That it then finds the work is only tested. The pass is never
+  given up while a truck has a job.
 
-It's checked as each assignment is made that no other truck holds its lanes, apart from a partner.
+## What's checked as it runs
+Each new assignment is checked to be connected, to use no blocked road, and to plow no lane that's
+cleared and no wide lane alone. A bad one would stop the program. It's proved that a truck's work
+stays that way afterward, but it's only tested that the planner never offers a bad one.
 
 ## What's only tested
-Everything else: reading maps and reports, the choice of work, that `go` does get sent and its pair
-put on record, that the pass finishes, the account, and the timers, pipes and signals.
-Rehearsals on generated maps are audited from their radio traffic, and have to clear every lane
-despite mishaps. The scripts in test/ use real pipes, and a county of 22,752 lanes.
+Everything else: reading maps and reports, one-way streets, the choice of work, which reports stop
+their own truck, that the pass finishes, the account, and the timers, pipes and signals.
+
+An auditor follows generated passes from their radio traffic alone. Besides the rules above, it
+checks that no job passes over a better priority or leaves work behind except as NOTES.md allows,
+that no free truck is left with work it could do, and that the printed account matches what was
+said. It counts a wide lane as such work only if two trucks in reach have the salt for it now. In
+some passes the drivers have mishaps. In others they say anything at all, and don't keep repeating
+`ready`. Where every junction is in reach, every lane has to be cleared in the end. The scripts in
+test/ use real pipes, and a county of 22,752 lanes.
 
 Routes are chosen greedily, and priority comes before distance. In that county the trucks drive a
 little further idle than they plow.
