@@ -79,6 +79,13 @@ test "a truck that's down, or never checked in, can't keep the pass open" {
   expect office.wake_at(31).is_empty() and office.pass.ending == :stalled
 }
 
+test "a truck that was entered as down, and missed its stop, hears it again if it carries on" {
+  var office = Office.new("road High Yard Mill 500 1 wide")
+  for line in ["Ada ready Yard 500", "Bo ready Yard 500", "Ada down"] { _ = office.hear(0, line) }
+  report = each("arrived Yard", "drove High to Mill", "cleared High to Mill 450", "refilled 500")
+  expect office.hear(1, "Ada {report}") == ["Ada stop: broke down"]
+}
+
 test "before it gives up, the pass tries the streets with no way back" {
   var office = Office.new("road High Yard Mill 500 1 wide\nroad Out Yard Border 500 1 one-way")
   expect office.hear(0, "Ada ready Yard 500").is_empty()
