@@ -14,7 +14,6 @@ const lag = 5s
 
 pub data TruckNotes {
   is_in_service: Bool = false,
-  is_down: Bool = false,
   salt: Int = 0,
   at: JunctionId = JunctionId(0),
   job: List<Step> = [],  // what's left of it
@@ -178,12 +177,11 @@ fn Auditor.note_report(edit self, id: TruckId, report: Report, now: Moment) {
     :ready(at, _) => {
       notes.at = at
       notes.is_in_service = true
-      notes.is_down = false
     }
     :arrived(at) => {
       notes.at = at
       has_crossed_go = notes.told_to_go is some(told) and now <= told + lag
-      if notes.arrived is not none or has_crossed_go or notes.is_down { return }
+      if notes.arrived is not none or has_crossed_go { return }
       notes.arrived = now
       meeting = notes.tick_off(step => step is :plow_with(lane, _) and lane.from == at)
       if meeting is some(step) { notes.job.insert(0, step) }
@@ -204,8 +202,7 @@ fn Auditor.note_report(edit self, id: TruckId, report: Report, now: Moment) {
       notes.arrived = none
       notes.told_to_go = none
     }
-    :down => notes.is_down = true
-    :ping => {}
+    :down | :ping => {}
   }
 }
 

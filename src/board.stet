@@ -146,6 +146,14 @@ pub fn Board.hear(edit self, message: Message, now: Moment) -> List<Order> {
     }
   }
 
+  // Whatever the board thought of it, a truck that says it's waiting is on the clock, or has just
+  // been told to go, or is told to stop.
+  claim if message is :report(id, :arrived(_)) {
+    @trucks[id].status is :waiting(_)
+      or @trucks[id].status is :side_by_side(since) and now <= since + 30s
+      or any order in result { order is :stop(stopped, _) and stopped == id }
+  }
+
   // The pair on record for a lane is the one that was last told to go.
   claim every order in result {
     if order is :go(lane, one, other) { @ledger.lanes[lane.id] == :started(one, other) }

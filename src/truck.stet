@@ -155,6 +155,11 @@ pub fn Truck.hear(edit self, report: Report, now: Moment) -> Reply {
   claim if report is :arrived(junction) and @status is :waiting(_) { junction == @steps[0].start() }
   claim if @status is :side_by_side(_) { old @status is :side_by_side(_) }
 
+  // A truck that's at work with no job is told to stop, unless it's only repeating itself.
+  claim if @status is :out(_) and report is not :ping and report != old @last_report {
+    result is :stop(_)
+  }
+
   // An arrival where it's due always counts.
   claim every lane: Lane {
     every partner: TruckId {
