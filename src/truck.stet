@@ -203,7 +203,8 @@ pub fn Truck.hear(edit self, report: Report, now: Moment) -> Reply {
   match report {
     :ready(at, salt) => @check_in(at, salt)
     :down => @stop(:down)
-    :ping => if @status is :out(_) { @stop_again() } else { :carry_on }
+    // A truck that's out may have missed its order to stop. One that's down may only be calling.
+    :ping => if @status is :out(reason) and reason is not :down { :stop(reason) } else { :carry_on }
     :drove(_) | :cleared(_, _) | :arrived(_) | :refilled(_) => @follow(report, now)
   }
 }
@@ -211,11 +212,6 @@ pub fn Truck.hear(edit self, report: Report, now: Moment) -> Reply {
 fn Truck.stop(edit self, reason: Reason) -> Reply {
   @take_back(reason)
   :stop(reason)
-}
-
-// A truck that's out may have missed its order to stop. One that's down has nothing to stop.
-fn Truck.stop_again(self) -> Reply {
-  if @status is :out(reason) and reason is not :down { :stop(reason) } else { :carry_on }
 }
 
 fn Truck.check_in(edit self, at: JunctionId, salt: Kilograms) -> Reply {
@@ -240,7 +236,7 @@ fn Truck.check_in(edit self, at: JunctionId, salt: Kilograms) -> Reply {
 
 // Moves the truck along its assignment, or takes the assignment back if the report doesn't fit it.
 fn Truck.follow(edit self, report: Report, now: Moment) -> Reply {
-  if @status is :out(_) { return @stop_again() }
+  if @status is :out(reason) { return :stop(reason) }
   if @crosses_go(report, now) { return :carry_on }
   index = @reported_step(report) else return @stop(:off_route)
   if report is :arrived(_) and @status is :waiting(_) { return :carry_on }
