@@ -150,6 +150,29 @@ test "a truck that's on its way in is booked at once by one that lacked a partne
     """
 }
 
+test "a truck isn't sent in at one end of a district that has work, and out at the other" {
+  var desk = Desk.new("""
+    road In Garage Yard 500 1 one-way
+    road Out Yard Border 500 3 one-way
+    road High Yard Mill 500 1 wide
+    """)
+  expect desk.ready(ada, "Garage") == "Ada: plow In to Yard"
+  expect desk.ready(bo, "Garage") == """
+    Bo: drive In to Yard, pair High to Mill, pair High to Yard
+    Ada: pair High to Mill, pair High to Yard
+    """
+}
+
+test "nor is it sent through one to a depot beyond" {
+  var desk = Desk.new("""
+    road In Garage Mill 500 1 one-way
+    road Elm Mill Pond 100 1
+    road Out Mill Yard 500 1 one-way
+    """)
+  expect desk.ready(ada, "Garage", salt: 40)
+    == "Ada: drive In to Mill, plow Elm to Pond, plow Elm to Mill"
+}
+
 test "a wide road with no way back takes two trucks" {
   var desk = Desk.new("road Out Yard Border 500 1 one-way wide")
   expect desk.ready(ada, "Yard") == ""
