@@ -272,6 +272,10 @@ fn Auditor.has_work_around(self, at: JunctionId) -> Bool {
   })
 }
 
+fn Auditor.leaves_work_behind(self, lane: Lane) -> Bool {
+  not @is_round_trip(lane.from, lane.to) and @has_work_around(lane.from)
+}
+
 // The lanes that a free truck could do and come back from: alone, if need be by way of a depot, or
 // with a partner and the salt that both have now.
 fn Auditor.choices(self, id: TruckId) -> List<Lane> {
@@ -312,9 +316,8 @@ fn Auditor.check_nobody_is_left_idle(self) {
 // No job passes over a better priority, or leaves work behind, except as NOTES.md allows.
 fn Auditor.check_choice(self, id: TruckId, steps: [Step], now: Moment) {
   notes = @trucks[id]
-  start = notes.destination()
-  if not @is_round_trip(start, TruckNotes { ..notes, job: steps }.destination()) {
-    expect not @has_work_around(start) or now >= @last_busy + @settings.give_up
+  for lane in steps.filter_map(step => step.lane()) {
+    expect not @leaves_work_behind(lane) or now >= @last_busy + @settings.give_up
   }
 
   // A partner goes where it's needed. The choice was checked in the order for the other truck.
