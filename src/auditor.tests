@@ -84,19 +84,19 @@ pub fn Auditor.new(county: County, settings: Settings, start: Moment) -> Auditor
 
 // The junctions that can be reached from each one.
 fn reachable(county: County, blocked: Set<RoadId>) -> SideTable<JunctionId, Set<JunctionId>> {
+  open = county.lanes.filter(lane => not blocked.has(lane.road))
   var reached = SideTable<JunctionId, Set<JunctionId>>.new()
-  for id: JunctionId, _ in county.junctions {
-    var seen = Set.of([id])
-    for _ in county.junctions {
-      for lane in county.lanes {
-        if seen.has(lane.from) and not blocked.has(lane.road) { seen.add(lane.to) }
-      }
-    }
+  for id: JunctionId, _ in county.junctions { reached.push(reached_from(id, open)) }
+  reached
+}
 
-    reached.push(seen)
+fn reached_from(start: JunctionId, lanes: [Lane]) -> Set<JunctionId> {
+  var seen = Set.of([start])
+  while lanes.first_where(lane => seen.has(lane.from) and not seen.has(lane.to)) is some(next) {
+    seen.add(next.to)
   }
 
-  reached
+  seen
 }
 
 pub fn Auditor.listen(edit self, now: Moment, call: Call) {
@@ -307,8 +307,11 @@ fn Auditor.check_nobody_is_left_idle(self) {
     if not notes.is_free() { continue }
     expect @choices(TruckId(index)) == []
     if @has_work_around(notes.at) { continue }
-    for lane in @unclaimed() {
-      expect lane.is_wide or lane.salt > notes.salt or not @reachable[notes.at].has(lane.from)
+    allowed =
+      @county.lanes.filter(lane => not @blocked.has(lane.road) and not @leaves_work_behind(lane))
+    in_reach = reached_from(notes.at, allowed)
+    for lane in @unclaimed().filter(lane => allowed.has(lane)) {
+      expect lane.is_wide or lane.salt > notes.salt or not in_reach.has(lane.from)
     }
   }
 }

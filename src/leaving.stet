@@ -6,13 +6,30 @@ fn Planner.can_reach_work(self, county: County, board: Board, from: JunctionId) 
   @uncleared.any(id => is_reached[county.lanes[id].from] and @needs_truck(board, county.lanes[id]))
 }
 
-// A held lane counts because it may be taken back, and a blocked one because it may open.
+// Whether the lane, if it's uncleared, is work for the district where it starts. A held lane counts
+// because it may be taken back, and a blocked one because it may open.
+fn is_local_work(roads: Roads, board: Board, lane: Lane) -> Bool {
+  roads.district(lane.from) == roads.district(lane.to) or board.blocked.has(lane.road)
+}
+
 fn Planner.has_work_in(self, county: County, board: Board, district: District) -> Bool {
   @uncleared.any(id => {
     lane = county.lanes[id]
-    @roads.district(lane.from) == district
-      and (@roads.district(lane.to) == district or board.blocked.has(lane.road))
+    @roads.district(lane.from) == district and is_local_work(@roads, board, lane)
   })
+}
+
+// The streets that would take a truck away from work, even one that's only passing through.
+fn Planner.ways_out_of_work(self, county: County, board: Board) -> Set<RoadId> {
+  if @roads.ways_out.is_empty() { return Set() }
+  var with_work = Set<District>()
+  for id in @uncleared {
+    lane = county.lanes[id]
+    if is_local_work(@roads, board, lane) { with_work.add(@roads.district(lane.from)) }
+  }
+
+  leaving_work = @roads.ways_out.filter(lane => with_work.has(@roads.district(lane.from)))
+  Set.of(leaving_work.map(lane => lane.road))
 }
 
 fn Planner.first_trip(self, county: County, board: Board, leavers: [TruckId]) -> List<Assignment>? {

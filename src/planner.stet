@@ -1,7 +1,7 @@
 // Chooses work for the free trucks. The board checks each assignment, so a poor choice here can
 // waste time but can't break a rule.
 import ./board { Board, Order }
-import ./county { County, JunctionId, Lane, LaneId, Metres, TruckId }
+import ./county { County, JunctionId, Lane, LaneId, Metres, RoadId, TruckId }
 import ./roads { District, Roads }
 import ./route { Step, plow_same_lane }
 
@@ -80,7 +80,7 @@ pub fn Planner.hand_out(
 
   var orders = List<Order>()
   if not board.trucks.items.any(truck => truck.is_free()) { return orders }
-  @catch_up(county, board)
+  @catch_up(county, board, is_last_chance)
 
   // A truck that's sent elsewhere may be the partner that a free truck there was lacking, so
   // everyone who's still free gets another turn.
@@ -162,11 +162,14 @@ fn Planner.assign(edit self, edit board: Board, job: [Assignment], now: Moment) 
   orders
 }
 
-fn Planner.catch_up(edit self, county: County, board: Board) {
+fn Planner.catch_up(edit self, county: County, board: Board, is_last_chance: Bool) {
   claim @knows_what_is_held(board)
 
   if @roads.blocked != board.blocked { @roads = Roads.new(county, board.blocked) }
   @uncleared.retain(id => not board.ledger.is_cleared(id))
+  avoided = if is_last_chance { Set<RoadId>() } else { @ways_out_of_work(county, board) }
+  if @roads.avoided != avoided { @roads = Roads.new(county, board.blocked, avoided) }
+
   @held.clear()
   for done, truck in board.trucks.items {
     invariant every earlier in board.trucks.items[..done] { @has_noted(earlier.steps) }

@@ -8,7 +8,9 @@ pub type District = distinct u32
 
 pub type Roads {
   pub readonly blocked: Set<RoadId>,
-  lanes: List<Lane>,  // in the order of the network's edges
+  pub readonly ways_out: List<Lane>,  // the lanes that lead from one district to another
+  pub readonly avoided: Set<RoadId>,  // the ways out that no route takes
+  lanes: List<Lane>,                  // in the order of the network's edges
   lengths: List<u32>,
   network: graph.Network,
   reversed: graph.Network,
@@ -16,8 +18,9 @@ pub type Roads {
   depot_districts: Set<District>,
 }
 
-pub fn Roads.new(county: County, blocked: Set<RoadId>) -> Roads {
-  lanes = county.lanes.filter(lane => not blocked.has(lane.road))
+pub fn Roads.new(county: County, blocked: Set<RoadId>, avoided: Set<RoadId> = Set()) -> Roads {
+  open = county.lanes.filter(lane => not blocked.has(lane.road))
+  lanes = open.filter(lane => not avoided.has(lane.road))
   edges = lanes.map(lane => (Int(lane.from), Int(lane.to)))
   network = graph.Network.from_edges(county.junctions.size, edges)
     else panic("a lane joins two of the map's junctions")
@@ -31,6 +34,8 @@ pub fn Roads.new(county: County, blocked: Set<RoadId>) -> Roads {
   lengths = lanes.map(lane => u32(lane.length))
   Roads {
     blocked,
+    ways_out: open.filter(lane => districts[Int(lane.from)] != districts[Int(lane.to)]),
+    avoided,
     lanes,
     lengths,
     reversed: network.reversed(),
