@@ -94,6 +94,24 @@ test "before it gives up, the pass tries the streets with no way back" {
   expect office.wake_at(62).is_empty() and office.pass.ending == :stalled
 }
 
+test "a truck doesn't leave for good while work lies behind a road that may open" {
+  var office = Office.new("""
+    road Bridge Mill Yard 500 1
+    road Elm Yard Pond 500 2
+    road Out Mill Border 500 3 one-way
+    """)
+  _ = office.hear(0, "Ada ready Mill 500")
+  _ = office.hear(1, "Ada cleared Bridge to Yard 450")
+  _ = office.hear(2, "Ada cleared Bridge to Mill 400")
+  expect office.hear(3, "Ada blocked Bridge") == ["Ada stop: road blocked"]
+  expect office.hear(3, "Ada ready Mill 400").is_empty()
+
+  var still_blocked = copy office
+  expect still_blocked.wake_at(33) == ["Ada job from Mill: plow Out to Border"]
+  expect office.hear(8, "office open Bridge")
+    == ["Ada job from Mill: drive Bridge to Yard, plow Elm to Pond, plow Elm to Yard"]
+}
+
 // Nobody repeats `ready` from here on, so work that isn't handed out at once is missed.
 
 const bo_takes_elm = "Bo job from Yard: plow Elm to Mill, plow Elm to Yard"
