@@ -68,6 +68,7 @@ pub data Auditor {
   last_busy: Moment,  // when a truck was last known to have a job
   trucks: SideTable<TruckId, TruckNotes>,
   reachable: SideTable<JunctionId, Set<JunctionId>>,
+  ever_reachable: SideTable<JunctionId, Set<JunctionId>>,  // with every road open
   last_heard: Message? = none,
   blocked: Set<RoadId> = Set(),
   pairs: Map<LaneId, List<TruckId>> = Map(),      // the last that was told to go
@@ -79,7 +80,15 @@ pub data Auditor {
 
 pub fn Auditor.new(county: County, settings: Settings, start: Moment) -> Auditor {
   trucks = SideTable<TruckId, TruckNotes>.filled(county.fleet, TruckNotes {})
-  Auditor { county, settings, last_busy: start, trucks, reachable: reachable(county, Set()) }
+  in_reach = reachable(county, Set())
+  Auditor {
+    county,
+    settings,
+    last_busy: start,
+    trucks,
+    reachable: in_reach,
+    ever_reachable: in_reach,
+  }
 }
 
 // The junctions that can be reached from each one.
@@ -272,8 +281,14 @@ fn Auditor.has_work_around(self, at: JunctionId) -> Bool {
   })
 }
 
+// Whether the lane leads away from work, with the roads as they are or once they've all opened.
 fn Auditor.leaves_work_behind(self, lane: Lane) -> Bool {
-  not @is_round_trip(lane.from, lane.to) and @has_work_around(lane.from)
+  if not @is_round_trip(lane.from, lane.to) and @has_work_around(lane.from) { return true }
+  not @ever_reachable[lane.to].has(lane.from) and @county.lanes.any(work => {
+    not @cleared.has(work.id)
+      and @ever_reachable[lane.from].has(work.from)
+      and @ever_reachable[if @blocked.has(work.road) { work.from } else { work.to }].has(lane.from)
+  })
 }
 
 // The lanes that a free truck could do and come back from: alone, if need be by way of a depot, or
