@@ -19,17 +19,23 @@ fn Planner.has_work_in(self, county: County, board: Board, district: District) -
   })
 }
 
-// The streets that would take a truck away from work, even one that's only passing through.
+// The streets that would take a truck away from work, even one that's only passing through. Work
+// that's cut off by a blocked road counts too, since the road may open.
 fn Planner.ways_out_of_work(self, county: County, board: Board) -> Set<RoadId> {
-  if @roads.ways_out.is_empty() { return Set() }
+  ways_out = @ways_out_by(county, board, @roads) + @ways_out_by(county, board, @all_roads)
+  Set.of(ways_out.map(lane => lane.road))
+}
+
+// The ways out of those districts of `roads` that have work.
+fn Planner.ways_out_by(self, county: County, board: Board, roads: Roads) -> List<Lane> {
+  if roads.ways_out.is_empty() { return [] }
   var with_work = Set<District>()
   for id in @uncleared {
     lane = county.lanes[id]
-    if is_local_work(@roads, board, lane) { with_work.add(@roads.district(lane.from)) }
+    if is_local_work(roads, board, lane) { with_work.add(roads.district(lane.from)) }
   }
 
-  leaving_work = @roads.ways_out.filter(lane => with_work.has(@roads.district(lane.from)))
-  Set.of(leaving_work.map(lane => lane.road))
+  roads.ways_out.filter(lane => with_work.has(roads.district(lane.from)))
 }
 
 fn Planner.first_trip(self, county: County, board: Board, leavers: [TruckId]) -> List<Assignment>? {

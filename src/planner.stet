@@ -11,6 +11,7 @@ pub type Planner {
   // A stretch is no longer than this, unless it's a single lane.
   stretch: Metres,
   roads: Roads,
+  all_roads: Roads,         // with none blocked
   uncleared: List<LaneId>,  // by priority
   held: Set<LaneId> = Set(),
 }
@@ -65,7 +66,8 @@ data Means {
 
 pub fn Planner.new(county: County, stretch: Metres) -> Planner {
   uncleared = county.lanes.sorted_by(lane => lane.priority).map(lane => lane.id)
-  Planner { stretch, roads: Roads.new(county, Set()), uncleared }
+  all_roads = Roads.new(county, Set())
+  Planner { stretch, roads: all_roads, all_roads, uncleared }
 }
 
 // At the last chance, a truck may leave its district though there's still work in it.
