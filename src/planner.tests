@@ -179,6 +179,27 @@ test "a wide road with no way back takes two trucks" {
   expect desk.ready(bo, "Yard") == "Ada: pair Out to Border\nBo: pair Out to Border"
 }
 
+test "a truck waits for a partner at a wide road with no way back, and doesn't drive down it" {
+  var desk = Desk.new("road In Garage Yard 500 1 one-way wide\nroad Elm Yard Mill 500 2")
+  expect desk.ready(ada, "Garage") == ""
+  expect desk.ready(bo, "Garage") == "Ada: pair In to Yard\nBo: pair In to Yard"
+}
+
+test "a partner plows its own way in before it's booked" {
+  var desk = Desk.new("""
+    road In Garage Yard 500 3 one-way
+    road Ramp Shed Yard 500 3 one-way
+    road High Yard Mill 500 1 wide
+    """)
+  _ = desk.board.hear(:report(cy, :cleared(lane_named(desk.county, "In to Yard"), 0)), minute(0))
+  _ = desk.board.hear(:report(bo, :ready(place(desk.county, "Shed"), 500)), minute(0))
+  expect desk.ready(ada, "Garage") == """
+    Bo: plow Ramp to Yard
+    Ada: drive In to Yard, pair High to Mill, pair High to Yard
+    Bo: pair High to Mill, pair High to Yard
+    """
+}
+
 test "work that nobody can do keeps a truck in its district until the last chance" {
   var desk = Desk.new("road High Yard Mill 500 1 wide\nroad Out Yard Border 500 1 one-way")
   expect desk.ready(ada, "Yard") == ""
