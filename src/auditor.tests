@@ -291,6 +291,11 @@ fn Auditor.leaves_work_behind(self, lane: Lane) -> Bool {
   })
 }
 
+// Whether the lane needs a truck, and one that goes down it can't come back to plow it.
+fn Auditor.is_only_chance_at(self, lane: Lane) -> Bool {
+  not @is_round_trip(lane.from, lane.to) and @unclaimed().has(lane)
+}
+
 // The lanes that a free truck could do and come back from: alone, if need be by way of a depot, or
 // with a partner and the salt that both have now.
 fn Auditor.choices(self, id: TruckId) -> List<Lane> {
@@ -334,8 +339,13 @@ fn Auditor.check_nobody_is_left_idle(self) {
 // No job passes over a better priority, or leaves work behind, except as NOTES.md allows.
 fn Auditor.check_choice(self, id: TruckId, steps: [Step], now: Moment) {
   notes = @trucks[id]
-  for lane in steps.filter_map(step => step.lane()) {
-    expect not @leaves_work_behind(lane) or now >= @last_busy + @settings.give_up
+  if now < @last_busy + @settings.give_up {
+    for step in steps {
+      if step.lane() is some(lane) { expect not @leaves_work_behind(lane) }
+      if step is :drive(lane) {
+        expect not @is_only_chance_at(lane) or lane.salt > notes.salt
+      }
+    }
   }
 
   // A partner goes where it's needed. The choice was checked in the order for the other truck.
