@@ -329,7 +329,9 @@ fn Auditor.check_nobody_is_left_idle(self) {
     if @has_work_around(notes.at) { continue }
     allowed =
       @county.lanes.filter(lane => not @blocked.has(lane.road) and not @leaves_work_behind(lane))
-    in_reach = reached_from(notes.at, allowed)
+    capacity = @county.fleet[TruckId(index)].capacity
+    drivable = allowed.filter(lane => not @is_only_chance_at(lane) or lane.salt > capacity)
+    in_reach = reached_from(notes.at, drivable)
     for lane in @unclaimed().filter(lane => allowed.has(lane)) {
       expect lane.is_wide or lane.salt > notes.salt or not in_reach.has(lane.from)
     }

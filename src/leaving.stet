@@ -21,7 +21,7 @@ fn Planner.has_work_in(self, county: County, board: Board, district: District) -
 
 // The streets that would take a truck away from work, even one that's only passing through. Work
 // that's cut off by a blocked road counts too, since the road may open.
-fn Planner.ways_out_of_work(self, county: County, board: Board) -> Set<RoadId> {
+fn Planner.find_ways_out_of_work(self, county: County, board: Board) -> Set<RoadId> {
   ways_out = @ways_out_by(county, board, @roads) + @ways_out_by(county, board, @all_roads)
   Set.of(ways_out.map(lane => lane.road))
 }
@@ -36,6 +36,16 @@ fn Planner.ways_out_by(self, county: County, board: Board, roads: Roads) -> List
   }
 
   roads.ways_out.filter(lane => with_work.has(roads.district(lane.from)))
+}
+
+fn Planner.may_enter(self, lane: Lane) -> Bool {
+  @is_last_chance or not @ways_out_of_work.has(lane.road)
+}
+
+// A truck that could plow a street with no way back doesn't drive down it, as no other may come.
+fn Planner.may_drive(self, board: Board, lane: Lane, max_salt: Int) -> Bool {
+  if @is_last_chance or @roads.is_within(lane, @roads.district(lane.from)) { return true }
+  @may_enter(lane) and not (lane.salt <= max_salt and @needs_truck(board, lane))
 }
 
 fn Planner.first_trip(self, county: County, board: Board, leavers: [TruckId]) -> List<Assignment>? {
@@ -62,18 +72,21 @@ fn Planner.job_elsewhere(
   proved require board.trucks[id].is_free()
 
   truck = board.trucks[id]
-  can_refill = not truck.is_topped_up and @way_to_depot(county, truck.at) is not none
+  can_refill = not truck.is_topped_up and @way_to_depot(county, board, id) is not none
   max_salt = if can_refill { county.fleet[id].capacity } else { truck.salt }
 
-  (approach, first) = try @nearest_lane(county, board, truck.at, lane => {
-    if lane.salt > max_salt or not @needs_truck(board, lane) { return false }
+  (approach, first) = try @nearest_lane(county, board, id, lane => {
+    if lane.salt > max_salt or not @needs_truck(board, lane) or not @may_enter(lane) {
+      return false
+    }
+
     if not lane.is_wide or lane.salt > truck.salt { return true }
     @best_partner(board, @partners_at(county, board, lane, id, leavers), lane) is not none
   })
 
   // There may be no depot where it's going.
   if first.salt > truck.salt or truck.salt < @max_salt(county, board, id) / 2 {
-    return @refill_job(county, id, truck.at)
+    return @refill_job(county, board, id)
   }
 
   @plowing_job(county, board, id, approach, first, @partners_at(county, board, first, id, leavers))

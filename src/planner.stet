@@ -14,6 +14,8 @@ pub type Planner {
   all_roads: Roads,         // with none blocked
   uncleared: List<LaneId>,  // by priority
   held: Set<LaneId> = Set(),
+  is_last_chance: Bool = false,
+  ways_out_of_work: Set<RoadId> = Set(),
 }
 
 data Assignment { truck: TruckId, steps: List<Step> }
@@ -89,7 +91,7 @@ pub fn Planner.hand_out(
   loop {
     invariant board.has_only_assigned(old board, orders, now)
 
-    (jobs, leavers) = @hand_out_at_home(county, edit board, now, is_last_chance)
+    (jobs, leavers) = @hand_out_at_home(county, edit board, now)
     orders += jobs
     trip = @first_trip(county, board, leavers) else return orders
     orders += @assign(edit board, trip, now)
@@ -102,7 +104,6 @@ fn Planner.hand_out_at_home(
   county: County,
   edit board: Board,
   now: Moment,
-  is_last_chance: Bool,
 ) -> (List<Order>, List<TruckId>) {
   proved require @knows_what_is_held(board)
   claim @knows_what_is_held(board)
@@ -123,7 +124,9 @@ fn Planner.hand_out_at_home(
       orders += @assign(edit board, @next_job(county, board, id) else continue, now)
     }
 
-    if (is_last_chance or not has_work) and @can_reach_work(county, board, at) { leavers += trucks }
+    if (@is_last_chance or not has_work) and @can_reach_work(county, board, at) {
+      leavers += trucks
+    }
   }
 
   (orders, leavers)
@@ -169,9 +172,8 @@ fn Planner.catch_up(edit self, county: County, board: Board, is_last_chance: Boo
 
   if @roads.blocked != board.blocked { @roads = Roads.new(county, board.blocked) }
   @uncleared.retain(id => not board.ledger.is_cleared(id))
-  avoided = if is_last_chance { Set<RoadId>() } else { @ways_out_of_work(county, board) }
-  if @roads.avoided != avoided { @roads = Roads.new(county, board.blocked, avoided) }
-
+  @is_last_chance = is_last_chance
+  @ways_out_of_work = @find_ways_out_of_work(county, board)
   @held.clear()
   for done, truck in board.trucks.items {
     invariant every earlier in board.trucks.items[..done] { @has_noted(earlier.steps) }
@@ -205,11 +207,11 @@ fn Planner.next_job(self, county: County, board: Board, id: TruckId) -> List<Ass
 
   // A truck that has waited in vain does a job on its own next, if there is one.
   alone = Means { ..means, partners: [], partner_salt: none, other_max_salt: none }
-  solo = if truck.was_stood_up { @most_urgent(county, board, truck.at, alone) } else { none }
-  (approach, first) = try (solo else @most_urgent(county, board, truck.at, means))
+  solo = if truck.was_stood_up { @most_urgent(county, board, id, alone) } else { none }
+  (approach, first) = try (solo else @most_urgent(county, board, id, means))
 
   is_handy = county.junctions[truck.at].is_depot and truck.salt < means.max_salt / 2
-  if first.salt > truck.salt or is_handy { return @refill_job(county, id, truck.at) }
+  if first.salt > truck.salt or is_handy { return @refill_job(county, board, id) }
   @plowing_job(county, board, id, approach, first, means.partners)
 }
 
@@ -280,7 +282,7 @@ fn Planner.most_urgent(
   self,
   county: County,
   board: Board,
-  from: JunctionId,
+  id: TruckId,
   means: Means,
 ) -> (List<Lane>, Lane)? {
   best = try @uncleared.first_where(lane => @can_do(board, means, county.lanes[lane]))
@@ -288,7 +290,7 @@ fn Planner.most_urgent(
   @nearest_lane(
     county,
     board,
-    from,
+    id,
     lane => lane.priority == priority and @can_do(board, means, lane),
   )
 }
@@ -314,7 +316,10 @@ fn Planner.best_partner(
     (board.trucks[id].destination(), board.trucks[id].steps.sum(step => step.length()))
   })
 
-  (index, way) = try @roads.best_start(starts, lane.from)
+  // A partner passes no lane for good, whatever its salt. It may still get there on a job of its
+  // own.
+  (index, way) =
+    try @roads.best_start(starts, lane.from, way => @may_drive(board, way, Int.max_value()))
   (able[index], way)
 }
 
@@ -323,12 +328,24 @@ fn Planner.nearest_lane(
   self,
   county: County,
   board: Board,
-  from: JunctionId,
+  id: TruckId,
   is_wanted: fn(Lane) -> Bool,
 ) -> (List<Lane>, Lane)? {
-  approach = try @roads.route(from, junction => @roads.exits(junction).any(is_wanted))
-  choices = @roads.exits(approach.last()?.to else from).filter(is_wanted)
+  approach = try @route_for(county, board, id, junction => @roads.exits(junction).any(is_wanted))
+  choices = @roads.exits(approach.last()?.to else board.trucks[id].at).filter(is_wanted)
   (approach, try choices.min_by(lane => @is_way_back(county, board, lane, [])))
+}
+
+// A free truck's way to the nearest goal.
+fn Planner.route_for(
+  self,
+  county: County,
+  board: Board,
+  id: TruckId,
+  is_goal: fn(JunctionId) -> Bool,
+) -> List<Lane>? {
+  max_salt = @max_salt(county, board, id)
+  @roads.route(board.trucks[id].at, lane => @may_drive(board, lane, max_salt), is_goal)
 }
 
 // Follows lanes like the first for as long as they connect, and the salt lasts.
@@ -365,15 +382,16 @@ fn Planner.is_way_back(self, county: County, board: Board, lane: Lane, stretch: 
   stretch.has(opposite) or not @needs_truck(board, opposite)
 }
 
-fn Planner.refill_job(self, county: County, id: TruckId, from: JunctionId) -> List<Assignment>? {
-  way = try @way_to_depot(county, from)
-  [Assignment { truck: id, steps: driving(way) + [:refill(way.last()?.to else from)] }]
+fn Planner.refill_job(self, county: County, board: Board, id: TruckId) -> List<Assignment>? {
+  way = try @way_to_depot(county, board, id)
+  depot = way.last()?.to else board.trucks[id].at
+  [Assignment { truck: id, steps: driving(way) + [:refill(depot)] }]
 }
 
 // A depot in another district is used only if this one has none.
-fn Planner.way_to_depot(self, county: County, from: JunctionId) -> List<Lane>? {
-  home = @roads.district(from)
-  @roads.route(from, junction => {
+fn Planner.way_to_depot(self, county: County, board: Board, id: TruckId) -> List<Lane>? {
+  home = @roads.district(board.trucks[id].at)
+  @route_for(county, board, id, junction => {
     county.junctions[junction].is_depot
       and (@roads.district(junction) == home or not @roads.has_depot(home))
   })

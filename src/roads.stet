@@ -9,18 +9,15 @@ pub type District = distinct u32
 pub type Roads {
   pub readonly blocked: Set<RoadId>,
   pub readonly ways_out: List<Lane>,  // the lanes that lead from one district to another
-  pub readonly avoided: Set<RoadId>,  // the ways out that no route takes
   lanes: List<Lane>,                  // in the order of the network's edges
-  lengths: List<u32>,
   network: graph.Network,
   reversed: graph.Network,
   districts: List<u32>,
   depot_districts: Set<District>,
 }
 
-pub fn Roads.new(county: County, blocked: Set<RoadId>, avoided: Set<RoadId> = Set()) -> Roads {
-  open = county.lanes.filter(lane => not blocked.has(lane.road))
-  lanes = open.filter(lane => not avoided.has(lane.road))
+pub fn Roads.new(county: County, blocked: Set<RoadId>) -> Roads {
+  lanes = county.lanes.filter(lane => not blocked.has(lane.road))
   edges = lanes.map(lane => (Int(lane.from), Int(lane.to)))
   network = graph.Network.from_edges(county.junctions.size, edges)
     else panic("a lane joins two of the map's junctions")
@@ -31,13 +28,10 @@ pub fn Roads.new(county: County, blocked: Set<RoadId>, avoided: Set<RoadId> = Se
     if junction.is_depot { depot_districts.add(District(districts[index])) }
   }
 
-  lengths = lanes.map(lane => u32(lane.length))
   Roads {
     blocked,
-    ways_out: open.filter(lane => districts[Int(lane.from)] != districts[Int(lane.to)]),
-    avoided,
+    ways_out: lanes.filter(lane => districts[Int(lane.from)] != districts[Int(lane.to)]),
     lanes,
-    lengths,
     reversed: network.reversed(),
     network,
     districts,
@@ -64,7 +58,12 @@ pub fn Roads.reached_from(self, starts: [JunctionId]) -> SideTable<JunctionId, B
 }
 
 // The shortest route to the nearest goal. It's empty if `from` is a goal.
-pub fn Roads.route(self, from: JunctionId, is_goal: fn(JunctionId) -> Bool) -> List<Lane>? {
+pub fn Roads.route(
+  self,
+  from: JunctionId,
+  may_drive: fn(Lane) -> Bool,
+  is_goal: fn(JunctionId) -> Bool,
+) -> List<Lane>? {
   var search = graph.Search.new(@network.graph.node_count)
   search.start([graph.Step { to: Int(from), cost: 0 }])
   while search.next() is some((node, _)) {
@@ -73,7 +72,12 @@ pub fn Roads.route(self, from: JunctionId, is_goal: fn(JunctionId) -> Bool) -> L
       return path.edges.map(edge => @lanes[edge])
     }
 
-    search.relax_out_edges(@network, @lengths, _ => 0)
+    for edge in @network.out_edges(node) {
+      lane = @lanes[edge]
+      if may_drive(lane) {
+        _ = search.relax(graph.Step { to: Int(lane.to), cost: u32(lane.length), edge })
+      }
+    }
   }
 
   none
@@ -81,8 +85,24 @@ pub fn Roads.route(self, from: JunctionId, is_goal: fn(JunctionId) -> Bool) -> L
 
 // The shortest route to `to` from any of the starts, each of which is a junction and a distance
 // that counts against it. Returns the position of the best start too.
-pub fn Roads.best_start(self, starts: [(JunctionId, Int)], to: JunctionId) -> (Size, List<Lane>)? {
-  paths = @reversed.shortest_paths([Int(to)], @lengths)
+pub fn Roads.best_start(
+  self,
+  starts: [(JunctionId, Int)],
+  to: JunctionId,
+  may_drive: fn(Lane) -> Bool,
+) -> (Size, List<Lane>)? {
+  var search = graph.Search.new(@reversed.graph.node_count)
+  search.start([graph.Step { to: Int(to), cost: 0 }])
+  while search.next() is some((node, _)) {
+    for edge in @reversed.out_edges(node) {
+      lane = @lanes[edge]
+      if may_drive(lane) {
+        _ = search.relax(graph.Step { to: Int(lane.from), cost: u32(lane.length), edge })
+      }
+    }
+  }
+
+  paths = search.paths
   var best: (Int, Size)? = none
   for index, (junction, handicap) in starts {
     total = handicap + (paths.cost(Int(junction)) else continue)
