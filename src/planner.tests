@@ -134,6 +134,19 @@ test "a truck that's under half full refills before a street with no way back" {
   expect Desk.new(roads).ready(ada, "Yard", salt: 250) == "Ada: plow Out to Border"
 }
 
+test "so does one that's wanted as a partner there" {
+  var desk = Desk.new("road Out Yard Border 500 1 one-way wide\nroad High Border Far 2000 1 wide")
+  _ = desk.board.hear(:report(bo, :ready(place(desk.county, "Yard"), 249)), minute(0))
+  expect desk.ready(ada, "Yard") == "Bo: refill Yard"
+  expect desk.hear(bo, :refilled(500)) == "Ada: pair Out to Border\nBo: pair Out to Border"
+}
+
+test "and so do both of a pair" {
+  var desk = Desk.new("road Out Yard Border 500 1 one-way wide")
+  _ = desk.board.hear(:report(bo, :ready(place(desk.county, "Yard"), 249)), minute(0))
+  expect desk.ready(ada, "Yard", salt: 249) == "Ada: refill Yard\nBo: refill Yard"
+}
+
 test "a truck plows its way in from outside, whatever the priority" {
   var desk = Desk.new("road Elm Yard Mill 500 1\nroad In Garage Yard 500 3 one-way")
   expect desk.ready(ada, "Garage") == "Ada: plow In to Yard"
