@@ -296,18 +296,23 @@ fn Auditor.is_only_chance_at(self, lane: Lane) -> Bool {
   not @is_round_trip(lane.from, lane.to) and @unclaimed().has(lane)
 }
 
+// What a free truck could have without leaving for good.
+fn Auditor.most_salt(self, id: TruckId) -> Int {
+  notes = @trucks[id]
+  for junction: JunctionId, place in @county.junctions {
+    is_worth_a_visit = place.is_depot and not notes.refills.has(notes.salt)
+    if is_worth_a_visit and @is_round_trip(notes.at, junction) { return @county.fleet[id].capacity }
+  }
+
+  notes.salt
+}
+
 // The lanes that a free truck could do and come back from: alone, if need be by way of a depot, or
 // with a partner and the salt that both have now.
 fn Auditor.choices(self, id: TruckId) -> List<Lane> {
   notes = @trucks[id]
-  var most_salt = notes.salt, partner_salt = -1
-  for junction: JunctionId, place in @county.junctions {
-    is_worth_a_visit = place.is_depot and not notes.refills.has(notes.salt)
-    if is_worth_a_visit and @is_round_trip(notes.at, junction) {
-      most_salt = @county.fleet[id].capacity
-    }
-  }
-
+  most_salt = @most_salt(id)
+  var partner_salt = -1
   for other, theirs in @trucks.items {
     if other == Int(id) or not theirs.can_be_partner() { continue }
     if @is_round_trip(notes.at, theirs.destination()) {
@@ -348,6 +353,10 @@ fn Auditor.check_choice(self, id: TruckId, steps: [Step], now: Moment) {
         expect not @is_only_chance_at(lane) or lane.salt > notes.salt
       }
     }
+  }
+
+  if steps.any(step => not @is_round_trip(step.start(), step.end())) {
+    expect notes.is_free() and notes.salt >= @most_salt(id) / 2
   }
 
   // A partner goes where it's needed. The choice was checked in the order for the other truck.
