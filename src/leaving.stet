@@ -74,22 +74,25 @@ fn Planner.job_elsewhere(
   truck = board.trucks[id]
   can_refill = not truck.is_topped_up and @way_to_depot(county, board, id) is not none
   max_salt = if can_refill { county.fleet[id].capacity } else { truck.salt }
+  is_low = @is_too_low_to_leave(county, board, id)
 
   (approach, first) = try @nearest_lane(county, board, id, lane => {
     if lane.salt > max_salt or not @needs_truck(board, lane) or not @may_enter(lane) {
       return false
     }
 
-    if not lane.is_wide or lane.salt > truck.salt { return true }
+    // A truck that needs salt fetches it now, and looks for a partner afterward.
+    if not lane.is_wide or lane.salt > truck.salt or is_low { return true }
     @best_partner(board, @partners_at(county, board, lane, id, leavers), lane) is not none
   })
 
-  // There may be no depot where it's going.
-  if first.salt > truck.salt or truck.salt < @max_salt(county, board, id) / 2 {
-    return @refill_job(county, board, id)
-  }
-
+  if first.salt > truck.salt or is_low { return @refill_job(county, board, id) }
   @plowing_job(county, board, id, approach, first, @partners_at(county, board, first, id, leavers))
+}
+
+// There may be no depot where it's going.
+fn Planner.is_too_low_to_leave(self, county: County, board: Board, id: TruckId) -> Bool {
+  board.trucks[id].salt < @max_salt(county, board, id) / 2
 }
 
 // The trucks that could join `lead` on the lane without deserting their own district.
@@ -105,7 +108,7 @@ fn Planner.partners_at(
   for id: TruckId, _ in county.fleet {
     truck = board.trucks[id]
     stays_home = @roads.is_within(lane, @roads.district(truck.destination()))
-    may_leave = truck.is_free() and leavers.has(id)
+    may_leave = truck.is_free() and leavers.has(id) and not @is_too_low_to_leave(county, board, id)
     if id != lead and truck.is_bookable() and (stays_home or may_leave) { partners.push(id) }
   }
 

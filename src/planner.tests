@@ -138,7 +138,10 @@ test "so does one that's wanted as a partner there" {
   var desk = Desk.new("road Out Yard Border 500 1 one-way wide\nroad High Border Far 2000 1 wide")
   _ = desk.board.hear(:report(bo, :ready(place(desk.county, "Yard"), 249)), minute(0))
   expect desk.ready(ada, "Yard") == "Bo: refill Yard"
-  expect desk.hear(bo, :refilled(500)) == "Ada: pair Out to Border\nBo: pair Out to Border"
+  expect desk.hear(bo, :refilled(500)) == """
+    Ada: pair Out to Border, pair High to Far
+    Bo: pair Out to Border, pair High to Far
+    """
 }
 
 test "and so do both of a pair" {
