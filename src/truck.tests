@@ -35,6 +35,14 @@ test "driving counts as idle once, whether it's reported, repeated or skipped" {
   expect truck.is_free() and truck.at == pond and truck.salt == 430 and truck.idle_metres == 500
 }
 
+test "skipped driving still counts if the job is taken back before the next report" {
+  var truck = truck_with([:drive(elm), :drive(oak), :plow_with(high, bo)])
+  truck.take_back(:road_blocked)
+  if each(true, false) { _ = truck.hear(:drove(oak), minute(1)) }
+  _ = truck.hear(:ready(pond, 500), minute(1))
+  expect truck.idle_metres == 1200
+}
+
 test "a truck that runs low gives its work back" {
   expect truck_with([:plow(elm), :plow(oak)]).hear(:cleared(elm, 70), minute(1)) == :carry_on
 
