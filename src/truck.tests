@@ -1,3 +1,4 @@
+import random
 import ./fixtures { bo, county_of, lane_named, minute, place }
 
 const town = county_of("""
@@ -41,6 +42,39 @@ test "skipped driving still counts if the job is taken back before the next repo
   if each(true, false) { _ = truck.hear(:drove(oak), minute(1)) }
   _ = truck.hear(:ready(pond, 500), minute(1))
   expect truck.idle_metres == 1200
+}
+
+// The distance here is what the driver really covered, and not what the reports add up to.
+test "idle distance is exact, whatever a truck skips and however its job ends" (seed: u32) {
+  var rng = random.new(seed), map = "road Last J6 J7 100 1 wide\n"
+  for n in 0..6 {
+    map += "road R{n} {if n == 0 { "Yard" } else { "J{n}" }} J{n + 1} {rng.between(1, 900)} 1\n"
+  }
+
+  county = county_of(map)
+  way = List.filled_by(6, n => lane_named(county, "R{n} to J{n + 1}"))
+  last = lane_named(county, "Last to J7")
+  var truck = Truck.new(way[0].from), at = way[0].from, driven = 0
+  _ = truck.hear(:ready(at, 500), minute(0))
+  truck.assign(way.map(lane => Step.drive(lane)) + [:plow_with(last, bo)], minute(0))
+
+  // It may be slow to hear that it's stopped, and it may plow a lane that it was to drive.
+  for lane in way.first_items(rng.below(8)) {
+    if rng.chance(0.2) { truck.take_back(:road_blocked) }
+    if rng.chance(0.1) {
+      _ = truck.hear(:cleared(lane, 400), minute(1))
+    } else {
+      driven += lane.length
+      for _ in 0..rng.below(3) { _ = truck.hear(:drove(lane), minute(1)) }
+    }
+
+    at = lane.to
+  }
+
+  if at == last.from and rng.chance(0.5) { _ = truck.hear(:arrived(at), minute(2)) }
+  if rng.chance(0.2) { _ = truck.hear(:down, minute(2)) }
+  for _ in 0..2 { _ = truck.hear(:ready(at, 400), minute(3)) }
+  expect truck.idle_metres == driven
 }
 
 test "a truck that runs low gives its work back" {
