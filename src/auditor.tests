@@ -24,6 +24,7 @@ pub data TruckNotes {
   was_stood_up: Bool = false,
   refills: List<Int> = [],  // what it had after each
   idle_metres: Int = 0,
+  dropped: List<Step> = [],  // the job that it was last stopped on
 }
 
 fn TruckNotes.destination(self) -> JunctionId {
@@ -54,6 +55,27 @@ fn TruckNotes.tick_off(edit self, is_reported: fn(Step) -> Bool) -> Step? {
 
   @job.remove_range(0, index + 1)
   step
+}
+
+// A stopped truck that reports from further along its old job has driven there.
+fn TruckNotes.follow_dropped(edit self, report: Report) {
+  if report is :refilled(_) | :ping | :down { return }
+  job = replace(edit @dropped, [])
+  var metres = 0
+  for index, step in job {
+    if report is :ready(at, _) | :arrived(at) and at == step.start()
+        or report is :drove(lane) | :cleared(lane, _) and lane.from == step.start() {
+      @idle_metres += metres
+      if report is :drove(named) | :cleared(named, _) and step == :drive(named) {
+        @dropped = copy job[index + 1..]
+      }
+
+      return
+    }
+
+    :drive(passed) = step else return
+    metres += passed.length
+  }
 }
 
 fn plowed(step: Step) -> Lane? {
@@ -167,6 +189,13 @@ fn Auditor.note_stop(edit self, id: TruckId, reason: Reason) {
     notes.was_stood_up = true
   }
 
+  if not notes.job.is_empty() {
+    notes.dropped = notes.job
+    if (is_ready or reason is :off_route) and @last_heard is some(:report(_, report)) {
+      notes.follow_dropped(report)
+    }
+  }
+
   notes.is_in_service = is_ready
   notes.job = []
   notes.arrived = none
@@ -181,6 +210,7 @@ fn Auditor.note_report(edit self, id: TruckId, report: Report, now: Moment) {
   is_repeat = report is :drove(_) | :cleared(_, _) | :refilled(_) and report == notes.last_report
   if is_repeat or report is :ping { return }
   notes.last_report = report
+  notes.follow_dropped(report)
   if report is :ready(_, salt) | :cleared(_, salt) | :refilled(salt) { notes.salt = salt }
   match report {
     :ready(at, _) => {

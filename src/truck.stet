@@ -51,6 +51,8 @@ pub type Truck {
   // How many such waits it has had since its last go.
   pub readonly missed_meetings: Size = 0,
   last_report: Report = :ping,
+  // The driving that came next in a job that it has lost, and that it may have done unreported.
+  lost_way: List<Lane> = [],
 }
   // No assignment needs more salt than the truck carries.
   claim @steps.sum(step => step.salt()) <= @salt
@@ -120,6 +122,7 @@ pub fn Truck.take_back(edit self, reason: Reason) {
   claim @status == :out(reason)
   claim @missed_meetings == old @missed_meetings + if reason is :partner_late { 1 } else { 0 }
 
+  if @has_job() { @lost_way = driving_ahead(@steps) }
   @steps.clear()
   @status = :out(reason)
   if reason is :partner_late {
@@ -226,6 +229,8 @@ fn Truck.check_in(edit self, at: JunctionId, salt: Kilograms) -> Reply {
     :repeat_job
   }
 
+  if reply is :stop(_) { @lost_way = driving_ahead(@steps) }
+  @count_lost_way(:ready(at, salt))
   if reply is not :repeat_job { @steps.clear() }
   if salt != @salt { @is_topped_up = false }
   @at = at
@@ -236,9 +241,13 @@ fn Truck.check_in(edit self, at: JunctionId, salt: Kilograms) -> Reply {
 
 // Moves the truck along its assignment, or takes the assignment back if the report doesn't fit it.
 fn Truck.follow(edit self, report: Report, now: Moment) -> Reply {
-  if @status is :out(reason) { return :stop(reason) }
   if @crosses_go(report, now) { return :carry_on }
-  index = @reported_step(report) else return @stop(:off_route)
+  index = @reported_step(report) else {
+    reply: Reply = if @status is :out(reason) { :stop(reason) } else { @stop(:off_route) }
+    @count_lost_way(report)
+    return reply
+  }
+
   if report is :arrived(_) and @status is :waiting(_) { return :carry_on }
   @idle_metres += @steps[..index].sum(step => step.length())
 
@@ -261,6 +270,31 @@ fn Truck.follow(edit self, report: Report, now: Moment) -> Reply {
   }
 
   :carry_on
+}
+
+// A report from along the way that it lost implies the driving up to there.
+fn Truck.count_lost_way(edit self, report: Report) {
+  seen_at = match report {
+    :ready(at, _) | :arrived(at) => at
+    :drove(lane) | :cleared(lane, _) => lane.from
+    :refilled(_) | :ping | :down => return
+  }
+
+  passed = if @lost_way.find_where(lane => lane.to == seen_at) is some(index) {
+    index + 1
+  } else {
+    0
+  }
+
+  @idle_metres += @lost_way[..passed].sum(lane => lane.length)
+  keeps_to_it = report is :drove(lane) | :cleared(lane, _) and @lost_way.get(passed) == lane
+  if keeps_to_it { @lost_way.remove_range(0, passed + 1) } else { @lost_way.clear() }
+}
+
+fn driving_ahead(steps: [Step]) -> List<Lane> {
+  steps[..steps.find_where(step => step is not :drive(_)) else steps.size].filter_map(
+    step => step.lane()
+  )
 }
 
 fn Truck.crosses_go(self, report: Report, now: Moment) -> Bool {
