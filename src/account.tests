@@ -88,3 +88,16 @@ test "a lane is too heavy only if too few trucks could carry its salt when full"
   expect account.contains("Elm to Mill   1         no truck was free with the salt for it")
   expect account.contains("High to Mill  1         too few trucks can carry its 600 kg of salt")
 }
+
+test "a lane that's being left until last isn't blamed on a lack of trucks or salt" {
+  roads = "road Elm Yard Mill 500 2\nroad Out Yard Border 500 1 one-way {each("", "wide")}"
+  account = account_after(roads, [
+    "office blocked Elm",
+    "Ada ready Yard 500",
+    "Bo ready Yard 500",
+  ])
+
+  expect account.contains(
+    "Out to Border  1         a truck sent there couldn't come back for other work"
+  )
+}
