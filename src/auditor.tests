@@ -448,6 +448,7 @@ fn Auditor.check_account(self, text: Str) {
     expect row.starts_with("{@lane_row(lane)} ")
     expect row.ends_with(" is blocked") == @blocked.has(lane.road)
     expect row.ends_with(" in hand") == not (@blocked.has(lane.road) or unclaimed.has(lane))
+    @check_reason(lane, row)
   }
 
   fleet = rows_under("TRUCK", text)
@@ -458,6 +459,20 @@ fn Auditor.check_account(self, text: Str) {
     row = fleet[Int(id)]
     expect row.starts_with("{vehicle.name} {lanes} {km(notes.idle_metres)} {notes.refills.size} ")
     expect row.ends_with(" free at {@county.junctions[notes.at].name}") == notes.is_free()
+  }
+}
+
+// Whatever the account says of the trucks and their salt is so.
+fn Auditor.check_reason(self, lane: Lane, row: Str) {
+  needed = if lane.is_wide { 2 } else { 1 }
+  in_reach =
+    @trucks.items.filter(notes => notes.is_in_service and @reachable[notes.at].has(lane.from))
+  able = in_reach.count(notes => notes.is_free() and notes.salt >= lane.salt)
+  if row.ends_with(" free with the salt for it") { expect able < needed }
+  if row.ends_with(" for other work") { expect able >= needed }
+  if row.ends_with(" can reach it") { expect in_reach.is_empty() }
+  if row.ends_with(" kg of salt") {
+    expect @county.fleet.count(vehicle => vehicle.capacity >= lane.salt) < needed
   }
 }
 
