@@ -59,20 +59,28 @@ fn remaining_rows(county: County, board: Board, remaining: [Lane]) -> List<List<
   }
 
   in_service = board.trucks.items.filter(truck => truck.status is not :out(_))
-  is_reached = Roads.new(county, board.blocked).reached_from(in_service.map(truck => truck.at))
+  roads = Roads.new(county, board.blocked)
+  is_reached = roads.reached_from(in_service.map(truck => truck.at))
+  free = in_service
+    .filter(truck => truck.is_free())
+    .map(truck => (truck.salt, roads.reached_from([truck.at])))
 
   remaining.sorted_by(lane => lane.priority).map(lane => {
+    needed = if lane.is_wide { 2 } else { 1 }
     carriers = county.fleet.count(vehicle => vehicle.capacity >= lane.salt)
     why: Text = if board.blocked.has(lane.road) {
       "the road is blocked"
     } else if holders.get(lane.id) is some(holder) {
       "{county.fleet[holder].name} has it in hand"
-    } else if carriers < if lane.is_wide { 2 } else { 1 } {
+    } else if carriers < needed {
       "too few trucks can carry its {lane.salt} kg of salt"
     } else if not is_reached[lane.from] {
       "no truck in service can reach it"
     } else if board.ledger.lanes[lane.id] is :half_done(finished, _) {
       "only {county.fleet[finished].name} finished its side"
+    } else if free.count(((salt, can_reach)) => salt >= lane.salt and can_reach[lane.from])
+        >= needed {
+      "a truck sent there couldn't come back for other work"
     } else if lane.is_wide {
       "no two trucks were free with the salt for it"
     } else {
