@@ -164,6 +164,20 @@ test "the plows go on when the disk is full, and the account goes to standard er
   })
 }
 
+test "the plows go on when the account's disk has hung" with scenarios {
+  with_tool(() => {
+    write_file("mount/earlier", "")
+    plow = start_command("dispatch elm.map --account mount/tonight --silence 90s")
+    say(plow, "Ada ready Yard 500", ada_sets_out)
+    set_disk_fault(:stalled("mount"))
+    wait(91s)
+    expect plow.stdout().ends_with("Ada stop: fell silent\n")
+    say(plow, ada_does_it_all, "all done")
+    expect plow.wait_for_exit(5m) == 3
+    expect plow.stderr().contains("Cleared: 2 lanes,")
+  })
+}
+
 test "the pass ends if its orders can't be sent" with scenarios {
   with_tool(() => {
     plow = start_command("dispatch elm.map")
