@@ -61,6 +61,9 @@ fn dispatch(county: County, edit pass: Pass, clock: SteadyClock, account_file: P
   claim before Pass.hear(state, _, _, _) { state.ending is none }
   claim before Pass.wake(state, _, _) { state.ending is none }
 
+  // No report or deadline waits for a disk.
+  claim never uses files
+
   var next_save = clock.now() + save_interval
   while pass.ending is none {
     deadline = min(pass.next_deadline(), next_save)
