@@ -1,5 +1,7 @@
-// Runs a pass against real trucks. One task listens, one transmits and one dispatches, so reports
-// and deadlines are still handled while nobody is reading the orders.
+// Runs a pass against real trucks. One task listens, one dispatches, one transmits and one saves,
+// so reports and deadlines are still handled while nobody is reading the orders or the disk is
+// stuck.
+import cores
 import io
 import queue
 import sockets
@@ -15,10 +17,13 @@ const save_interval = 1m
 
 shared port Inbox = queue.Queue<Message> { handle }
 shared port Outbox = queue.Queue<Text> { handle }
+shared port Accounts = queue.Queue<Text> { handle }
 
 fn inbox(take request: queue.Request<Message>) -> queue.Response<Message> { Inbox.handle(request) }
 
 fn outbox(take request: queue.Request<Text>) -> queue.Response<Text> { Outbox.handle(request) }
+
+fn accounts(take request: queue.Request<Text>) -> queue.Response<Text> { Accounts.handle(request) }
 
 // The time of day, as it was at the start plus the time since. Setting the clock moves no deadline.
 type SteadyClock { start: Moment, start_reading: MonotonicTime }
@@ -35,16 +40,19 @@ pub fn run(county: County, settings: Settings, account_file: Path?) -> Outcome {
   // A file that's there already may be the only record of an earlier pass.
   if account_file is some(path) { io.save_new(path, account.write(county, pass, clock.now())) }
 
-  with Inbox = queue.Queue<Message>.new(1024), Outbox = queue.Queue<Text>.new(system.no_limit) {
+  with Inbox = queue.Queue<Message>.new(1024),
+      Outbox = queue.Queue<Text>.new(system.no_limit),
+      Accounts = queue.Queue<Text>.new(system.no_limit) {
     ((text, was_saved), was_sent) = tasks.all(() => {
-      _ = sockets.until_signal([:int, :term, :hup], 5s, () => {
-        tasks.cancel_when(
-          () => dispatch(county, edit pass, clock, account_file),
-          () => listen(county),
-        )
-      })
+      (last, is_in_file) = tasks.all(
+        () => see_through(county, edit pass, clock, keeps_file: account_file is not none),
+        () => account_file is some(path) and keep_saving(path),
+      )
 
-      sign_off(account.write(county, pass, clock.now()), account_file)
+      send(radio.sign_off)
+      if account_file is none { send("\n" + last) }
+      queue.close(outbox)
+      (last, is_in_file)
     }, transmit)
 
     // Standard error is the last place that the account can go.
@@ -56,7 +64,19 @@ pub fn run(county: County, settings: Settings, account_file: Path?) -> Outcome {
   }
 }
 
-fn dispatch(county: County, edit pass: Pass, clock: SteadyClock, account_file: Path?) {
+// Runs the pass to its end, and returns its account.
+fn see_through(county: County, edit pass: Pass, clock: SteadyClock, keeps_file: Bool) -> Text {
+  _ = sockets.until_signal([:int, :term, :hup], 5s, () => {
+    tasks.cancel_when(() => dispatch(county, edit pass, clock, keeps_file), () => listen(county))
+  })
+
+  text = account.write(county, pass, clock.now())
+  if keeps_file { file(text) }
+  queue.close(accounts)
+  text
+}
+
+fn dispatch(county: County, edit pass: Pass, clock: SteadyClock, keeps_file: Bool) {
   // A pass that has ended gives no more orders, and keeps its ending.
   claim before Pass.hear(state, _, _, _) { state.ending is none }
   claim before Pass.wake(state, _, _) { state.ending is none }
@@ -82,7 +102,7 @@ fn dispatch(county: County, edit pass: Pass, clock: SteadyClock, account_file: P
     }
 
     if now >= next_save {
-      if account_file is some(path) { _ = save(path, account.write(county, pass, now)) }
+      if keeps_file { file(account.write(county, pass, now)) }
       next_save = now + save_interval
     }
   }
@@ -125,19 +145,29 @@ fn transmit() -> Bool {
   true
 }
 
-// Returns the account, and whether it's in its file.
-fn sign_off(take text: Text, account_file: Path?) -> (Text, Bool) {
-  was_saved = account_file is some(path) and save(path, text)
-  send(radio.sign_off)
-  if account_file is none { send("\n" + text) }
-  queue.close(outbox)
-  (text, was_saved)
+// Like `send`, this never waits or fails.
+fn file(take text: Text) {
+  if not queue.try_put(accounts, text) { panic("the queue of accounts is open") }
 }
 
-// A disk that fails is no reason to stop the plows.
+// Returns whether the last account is in the file.
+fn keep_saving(path: Path) -> Bool {
+  var was_saved = false
+  while queue.pop(accounts) is :ok(text) { was_saved = save(path, text) }
+  was_saved
+}
+
+// A disk that fails is no reason to stop the plows. One that hangs is given until the next account.
 fn save(path: Path, text: Str) -> Bool {
-  io.save(path, text) catch e {
-    Log.line("plow: can't save the account: {e}")
+  tasks.limit_waits(
+    save_interval,
+    () => cores.without_blocking(() => io.save(path, text)),
+  ) catch e {
+    match e {
+      io.Error(reason) => Log.line("plow: can't save the account: {reason}")
+      cores.Interrupted(_) => Log.line("plow: can't save the account: the disk doesn't answer")
+    }
+
     return false
   }
 

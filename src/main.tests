@@ -172,8 +172,8 @@ test "the plows go on when the account's disk has hung" with scenarios {
     set_disk_fault(:stalled("mount"))
     wait(91s)
     expect plow.stdout().ends_with("Ada stop: fell silent\n")
-    say(plow, ada_does_it_all, "all done")
-    expect plow.wait_for_exit(5m) == 3
+    say(plow, ada_does_it_all, ada_sets_out)
+    expect plow.wait_for_exit(2m) == 3 and plow.stdout().ends_with("all done\n")
     expect plow.stderr().contains("Cleared: 2 lanes,")
   })
 }
