@@ -8,11 +8,12 @@ import threading
 import time
 
 
-def start(map_lines, *options):
+def start(map_lines, *options, stderr=None):
     with open("county.map", "w") as file:
         file.write("\n".join(["salt 100", *map_lines]))
     command = [os.environ["PROGRAM"], "dispatch", "county.map", *options]
-    plow = subprocess.Popen(command, stdin=subprocess.PIPE, stdout=subprocess.PIPE, text=True)
+    pipe = subprocess.PIPE
+    plow = subprocess.Popen(command, stdin=pipe, stdout=pipe, stderr=stderr, text=True)
     watchdog = threading.Timer(60, plow.kill)
     watchdog.daemon = True
     watchdog.start()
@@ -100,5 +101,15 @@ def nobody_reads_the_orders():
     assert plow.stdout.read().endswith("plow Elm to Yard\nall done\n") and plow.wait() == 1
 
 
+def nobody_reads_the_complaints():
+    """Radio noise fills standard error, while deadlines are still kept and the pass still ends."""
+    elm = ["road Elm Yard Mill 500 1", "depot Yard", "truck Ada 500"]
+    plow = start(elm, "--silence", "1s", "--give-up", "1s", stderr=subprocess.PIPE)
+    plow.stdin.write("Ada ready Yard 500\n" + "zzz\n" * 5000)
+    plow.stdin.flush()
+    assert "Ada stop: fell silent\nall done\n" in plow.stdout.read() and plow.wait() == 1
+
+
 trucks_at_work_together()
 nobody_reads_the_orders()
+nobody_reads_the_complaints()
