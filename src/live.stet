@@ -34,6 +34,9 @@ pub data Outcome { is_complete: Bool, was_output_lost: Bool }
 
 // Fails, before it sends any order, if it can't create the account's file.
 pub fn run(county: County, settings: Settings, account_file: Path?) -> Outcome {
+  // Once the pass has begun, a write to the log would hold up every task until somebody read it.
+  claim never uses Log except [io.save_new]
+
   clock = SteadyClock { start: Clock.now(), start_reading: Clock.monotonic() }
   var pass = Pass.new(county, settings, clock.now())
 
