@@ -1,6 +1,5 @@
-// Runs a pass against real trucks. One task listens, one dispatches, one transmits and one saves,
-// so reports and deadlines are still handled while nobody is reading the orders or the disk is
-// stuck.
+// Runs a pass against real trucks. Tasks of their own listen, dispatch, transmit, save and
+// complain, so reports and deadlines are still handled while an output or the disk is stuck.
 import cores
 import io
 import queue
@@ -18,12 +17,17 @@ const save_interval = 1m
 shared port Inbox = queue.Queue<Message> { handle }
 shared port Outbox = queue.Queue<Text> { handle }
 shared port Accounts = queue.Queue<Text> { handle }
+shared port Complaints = queue.Queue<Text> { handle }
 
 fn inbox(take request: queue.Request<Message>) -> queue.Response<Message> { Inbox.handle(request) }
 
 fn outbox(take request: queue.Request<Text>) -> queue.Response<Text> { Outbox.handle(request) }
 
 fn accounts(take request: queue.Request<Text>) -> queue.Response<Text> { Accounts.handle(request) }
+
+fn complaints(take request: queue.Request<Text>) -> queue.Response<Text> {
+  Complaints.handle(request)
+}
 
 // The time of day, as it was at the start plus the time since. Setting the clock moves no deadline.
 type SteadyClock { start: Moment, start_reading: MonotonicTime }
@@ -34,36 +38,49 @@ pub data Outcome { is_complete: Bool, was_output_lost: Bool }
 
 // Fails, before it sends any order, if it can't create the account's file.
 pub fn run(county: County, settings: Settings, account_file: Path?) -> Outcome {
-  // Once the pass has begun, a write to the log would hold up every task until somebody read it.
-  claim never uses Log except [io.save_new]
-
   clock = SteadyClock { start: Clock.now(), start_reading: Clock.monotonic() }
   var pass = Pass.new(county, settings, clock.now())
 
   // A file that's there already may be the only record of an earlier pass.
   if account_file is some(path) { io.save_new(path, account.write(county, pass, clock.now())) }
 
+  ((text, was_saved), was_sent) = run_tasks(county, edit pass, clock, account_file)
+
+  // Standard error is the last place that the account can go.
+  if not was_saved and (account_file is not none or not was_sent) { io.print_error(text) }
+  Outcome {
+    is_complete: pass.ending == :all_cleared,
+    was_output_lost: not was_sent or account_file is not none and not was_saved,
+  }
+}
+
+// Returns the account and whether it's in its file, and whether all the output was written.
+fn run_tasks(
+  county: County,
+  edit pass: Pass,
+  clock: SteadyClock,
+  account_file: Path?,
+) -> ((Text, Bool), Bool) {
+  // A write to the log would hold up every task until somebody read it.
+  claim never uses Log except [write_complaints]
+
   with Inbox = queue.Queue<Message>.new(1024),
       Outbox = queue.Queue<Text>.new(system.no_limit),
-      Accounts = queue.Queue<Text>.new(system.no_limit) {
-    ((text, was_saved), was_sent) = tasks.all(() => {
-      (last, is_in_file) = tasks.all(
-        () => see_through(county, edit pass, clock, keeps_file: account_file is not none),
-        () => account_file is some(path) and keep_saving(path),
-      )
+      Accounts = queue.Queue<Text>.new(system.no_limit),
+      Complaints = queue.Queue<Text>.new(system.no_limit) {
+    with_complaints(
+      () => tasks.all(() => {
+        (text, was_saved) = tasks.all(
+          () => see_through(county, edit pass, clock, keeps_file: account_file is not none),
+          () => account_file is some(path) and keep_saving(path),
+        )
 
-      send(radio.sign_off)
-      if account_file is none { send("\n" + last) }
-      queue.close(outbox)
-      (last, is_in_file)
-    }, transmit)
-
-    // Standard error is the last place that the account can go.
-    if not was_saved and (account_file is not none or not was_sent) { io.print_error(text) }
-    Outcome {
-      is_complete: pass.ending == :all_cleared,
-      was_output_lost: not was_sent or account_file is not none and not was_saved,
-    }
+        send(radio.sign_off)
+        if account_file is none { send("\n" + text) }
+        queue.close(outbox)
+        (text, was_saved)
+      }, transmit)
+    )
   }
 }
 
@@ -117,13 +134,13 @@ fn listen(county: County) {
   io.each_stdin_line(line => {
     line_number += 1
     parsed = radio.parse(county, line) catch refusal {
-      Log.line("plow: ignored line {line_number}: {system.unquoted_line(refusal.message)}")
+      complain("ignored line {line_number}: {refusal.message}")
       none
     }
 
     if parsed is some(message) { _ = queue.put(inbox, message) }
   }) catch e {
-    if not tasks.is_canceled() { Log.line("plow: can't read the reports: {e}") }
+    if not tasks.is_canceled() { complain("can't read the reports: {e}") }
   }
 
   queue.close(inbox)
@@ -139,7 +156,7 @@ fn send(take text: Text) {
 fn transmit() -> Bool {
   while queue.pop(outbox) is :ok(text) {
     io.write_stdout(text) catch e {
-      Log.line("plow: can't send the orders: {e}")
+      complain("can't send the orders: {e}")
       queue.close(inbox)
       return false
     }
@@ -167,12 +184,39 @@ fn save(path: Path, text: Str) -> Bool {
     () => cores.without_blocking(() => io.save(path, text)),
   ) catch e {
     match e {
-      io.Error(reason) => Log.line("plow: can't save the account: {reason}")
-      cores.Interrupted(_) => Log.line("plow: can't save the account: the disk doesn't answer")
+      io.Error(reason) => complain("can't save the account: {reason}")
+      cores.Interrupted(_) => complain("can't save the account: the disk doesn't answer")
     }
 
     return false
   }
 
   true
+}
+
+fn complain(message: Str) {
+  if not queue.try_put(complaints, "plow: {message}\n") { panic("the queue of complaints is open") }
+}
+
+// Runs `work` while its complaints are written to standard error, and then waits a little for the
+// last of them.
+fn with_complaints<R>(work: fn() -> R) -> R {
+  tasks.cancel_when(() => {
+    outcome = work()
+    queue.close(complaints)
+    _ = tasks.sleep(5s)
+    outcome
+  }, write_complaints)
+}
+
+// A complaint that can't be written is dropped, since there's nowhere left to say so.
+fn write_complaints() {
+  stream = Exec.standard_stream(:error)
+  while not tasks.is_canceled() and queue.pop(complaints) is :ok(line) {
+    match stream {
+      :ok(conn) => _ = Net.write(conn, line)
+      // This write can block, but it's the only kind that such a system offers.
+      :failed(_) => _ = Stderr.write(line)
+    }
+  }
 }

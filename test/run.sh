@@ -25,5 +25,11 @@ expect_text out '2 lanes (0 wide), 1 depot, 1 truck'
 expect_exit 2 "$PROGRAM" check missing
 expect_text err 'no such file or folder'
 
+# Complaints and orders can share a file, and neither overwrites the other.
+printf 'Zed ping\nAda ready Yard 600\n' > reports
+expect_exit 1 sh -c '"$PROGRAM" dispatch elm.map < reports 2>&1'
+expect_text out 'plow: ignored line 1: the map has no such truck'
+expect_text out 'Ada job from Yard: plow Elm to Mill, plow Elm to Yard'
+
 expect_exit 0 "$PROGRAM" --help
 expect_text out usage
