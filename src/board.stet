@@ -1,6 +1,6 @@
 // The dispatcher's board: every truck, the ledger and the blocked roads. It enforces the rules, and
 // leaves the choice of work to the planner.
-import ./county { County, JunctionId, Lane, RoadId, TruckId }
+import ./county { County, JunctionId, Kilograms, Lane, RoadId, TruckId }
 import ./ledger { Ledger, after_finish }
 import ./route { Step, is_beside, plow_same_lane }
 import ./truck { Reason, Report, Truck }
@@ -175,6 +175,19 @@ pub fn Board.hear(edit self, message: Message, now: Moment) -> List<Order> {
 
   // News of a road goes on record, and no other message changes that record.
   claim @has_noted_roads(message, old self)
+
+  // The salt on record changes only to what that truck has just reported. A new reading goes on
+  // record unless the truck is left with no work.
+  claim every i in 0..@trucks.items.size {
+    @trucks.items[i].salt == (old @trucks).items[i].salt
+      or is_from(message, i) and reading_in(message) == @trucks.items[i].salt
+  }
+
+  claim if message is :report(id, report) and reading_in(message) is some(salt) {
+    @trucks[id].salt == salt
+      or @trucks[id].status is :out(_)
+      or report == (old @trucks)[id].last_report
+  }
 
   // Anything that a truck says counts as hearing from it, and from no other.
   claim every i in 0..@trucks.items.size {

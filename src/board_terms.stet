@@ -95,6 +95,14 @@ spec fn is_from(message: Message, id: Int) -> Bool {
     and Int(sender) == id
 }
 
+spec fn reading_in(message: Message) -> Kilograms? {
+  if message is :report(_, :ready(_, salt) | :cleared(_, salt) | :refilled(salt)) {
+    salt
+  } else {
+    none
+  }
+}
+
 // Nothing has happened since `before` but that trucks were given steps, none of them blocked or
 // needless, and the orders are all assignments.
 pub spec fn Board.has_only_assigned(self, before: Board, orders: [Order], now: Moment) -> Bool {

@@ -50,7 +50,7 @@ pub type Truck {
   pub readonly was_stood_up: Bool = false,
   // How many such waits it has had since its last go.
   pub readonly missed_meetings: Size = 0,
-  last_report: Report = :ping,
+  pub readonly last_report: Report = :ping,  // not counting pings
   // The driving that came next in a job that it has lost, and that it may have done unreported.
   lost_way: List<Lane> = [],
 }
@@ -145,6 +145,9 @@ pub fn Truck.hear(edit self, report: Report, now: Moment) -> Reply {
   claim if report is :cleared(_, salt) | :refilled(salt) and report != old @last_report {
     @steps.sum(step => step.salt()) <= salt and (@status is :out(_) or @salt == salt)
   }
+
+  // What the claims here let off as a repeat really is the last thing that it said.
+  claim @last_report == if report is :ping { old @last_report } else { report }
 
   // A wait begins only when the truck says that it has arrived, and nothing it says extends one.
   claim if @status is :waiting(since) {
