@@ -222,3 +222,22 @@ test "work that nobody can do keeps a truck in its district until the last chanc
   orders = desk.planner.hand_out(desk.county, edit desk.board, minute(30), is_last_chance: true)
   expect orders.map(order => desk.describe(order)) == ["Ada: plow Out to Border"]
 }
+
+test "even at the last chance, a truck passes through a district only if nothing else is left" {
+  kind = each("", "wide")
+  var desk = Desk.new("""
+    road In Garage Yard 500 1 one-way wide
+    road Out Yard Border 500 1 one-way
+    road Elm Yard Mill 500 1 wide
+    road Oak Mill Pond 500 1 {kind}
+    """)
+  expect desk.ready(ada, "Garage") == ""
+  orders = desk.planner.hand_out(desk.county, edit desk.board, minute(30), is_last_chance: true)
+  rest = if kind == "wide" {
+    "plow Out to Border"
+  } else {
+    "drive Elm to Mill, plow Oak to Pond, plow Oak to Mill"
+  }
+
+  expect orders.map(order => desk.describe(order)) == ["Ada: drive In to Yard, {rest}"]
+}
