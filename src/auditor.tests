@@ -383,6 +383,8 @@ fn Auditor.check_choice(self, id: TruckId, steps: [Step], now: Moment) {
         expect not @is_only_chance_at(lane) or lane.salt > notes.salt
       }
     }
+  } else {
+    @check_last_chance(notes, steps)
   }
 
   if steps.any(step => not @is_round_trip(step.start(), step.end())) {
@@ -403,6 +405,26 @@ fn Auditor.check_choice(self, id: TruckId, steps: [Step], now: Moment) {
 
   best = choices.map(lane => lane.priority).min() else return
   for lane in steps.filter_map(plowed) { expect lane.priority <= best }
+}
+
+// Even then, no job goes through a district that has no truck, past a lane that it could plow.
+fn Auditor.check_last_chance(self, notes: TruckNotes, steps: [Step]) {
+  places = @trucks.items.filter(other => other.is_in_service).map(other => other.at)
+  way_out = steps.filter_map(step => step.lane()).first_where(lane => {
+    @leaves_work_behind(lane) and not places.any(at => @is_round_trip(at, lane.from))
+  }) else return
+
+  if places.any(
+    at => @ever_reachable[at].has(way_out.from) and @ever_reachable[way_out.from].has(at)
+  ) {
+    return
+  }
+
+  for lane in @unclaimed() {
+    if @is_round_trip(way_out.from, lane.from) and @is_round_trip(way_out.from, lane.to) {
+      expect lane.is_wide or lane.salt > notes.salt
+    }
+  }
 }
 
 pub fn Auditor.check_ending(self, pass: Pass, now: Moment) {

@@ -60,3 +60,8 @@ test "a truck isn't left idle when a partner is sent its way" {
     each((1_157_523_793, 5, true, 8), (3_037_950_652, 2, false, 0))
   _ = audited_pass(random_map(seed, trucks, has_ring), random_settings(seed, 2h), seed, trouble)
 }
+
+test "the last chance doesn't send a truck through a district that it could plow" {
+  seed = 1_437_076_956
+  _ = audited_pass(random_map(seed, 2, has_ring: false), random_settings(seed, 30m), seed, 0)
+}
