@@ -26,7 +26,8 @@ fn Planner.find_ways_out_of_work(self, county: County, board: Board) -> Set<Road
   Set.of(ways_out.map(lane => lane.road))
 }
 
-// The ways out of those districts of `roads` that have work.
+// The ways out of those districts of `roads` that have work. At the last chance, that leaves out
+// the districts whose own trucks can't do it.
 fn Planner.ways_out_by(self, county: County, board: Board, roads: Roads) -> List<Lane> {
   if roads.ways_out.is_empty() { return [] }
   var with_work = Set<District>()
@@ -35,17 +36,21 @@ fn Planner.ways_out_by(self, county: County, board: Board, roads: Roads) -> List
     if is_local_work(roads, board, lane) { with_work.add(roads.district(lane.from)) }
   }
 
+  if @is_last_chance {
+    for truck in board.trucks.items {
+      if truck.is_free() { with_work.swap_remove(roads.district(truck.at)) }
+    }
+  }
+
   roads.ways_out.filter(lane => with_work.has(roads.district(lane.from)))
 }
 
-fn Planner.may_enter(self, lane: Lane) -> Bool {
-  @is_last_chance or not @ways_out_of_work.has(lane.road)
-}
+fn Planner.may_enter(self, lane: Lane) -> Bool { not @ways_out_of_work.has(lane.road) }
 
 // A truck that could plow a street with no way back doesn't drive down it, as no other may come.
 fn Planner.may_drive(self, board: Board, lane: Lane, max_salt: Int) -> Bool {
-  if @is_last_chance or @roads.is_within(lane, @roads.district(lane.from)) { return true }
-  @may_enter(lane) and not (lane.salt <= max_salt and @needs_truck(board, lane))
+  if @roads.is_within(lane, @roads.district(lane.from)) { return true }
+  @may_enter(lane) and (@is_last_chance or lane.salt > max_salt or not @needs_truck(board, lane))
 }
 
 fn Planner.first_trip(self, county: County, board: Board, leavers: [TruckId]) -> List<Assignment>? {

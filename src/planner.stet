@@ -72,7 +72,8 @@ pub fn Planner.new(county: County, stretch: Metres) -> Planner {
   Planner { stretch, roads: all_roads, all_roads, uncleared }
 }
 
-// At the last chance, a truck may leave its district though there's still work in it.
+// At the last chance, a truck may leave its district though there's still work in it. If that gives
+// no truck a job, it may pass through others too.
 pub fn Planner.hand_out(
   edit self,
   county: County,
@@ -93,8 +94,13 @@ pub fn Planner.hand_out(
 
     (jobs, leavers) = @hand_out_at_home(county, edit board, now)
     orders += jobs
-    trip = @first_trip(county, board, leavers) else return orders
-    orders += @assign(edit board, trip, now)
+    if @first_trip(county, board, leavers) is some(trip) {
+      orders += @assign(edit board, trip, now)
+    } else if is_last_chance and orders.is_empty() and not @ways_out_of_work.is_empty() {
+      @ways_out_of_work.clear()
+    } else {
+      return orders
+    }
   }
 }
 
