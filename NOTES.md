@@ -6,6 +6,10 @@ SPEC.md is a short brief, so these were decided without the owner.
 - **What is a lane on a wide road?** Each direction is one lane, and it takes a report from both trucks. If only one finishes, a pair does it again.
 - **Should priority give way to distance?** It doesn't. A truck crosses the county for a better priority, and drives over lesser lanes without plowing them, which adds idle distance.
 - **Does a pass outlive the command?** No. A new run begins with every lane uncleared, and the account's file is the record of the old one.
+- **Which of two streets with no way back should a truck take?** The nearest, even if it's a dead end and the other leads to a whole town. Preferring the town would clear more when there's one truck, but could leave the dead end for good when others are coming.
+- **Should a truck that talks but never moves lose its job?** It doesn't. One that can send but not hear keeps its lanes and holds the pass open, and gets work again at its next `ready` even if it's entered as `down`. The alternative is a limit on time without progress, or an order that takes a truck out for the night.
+- **What if a depot gives a truck too little salt?** The truck makes do, and tries neither that depot nor another until its salt has changed. So a pass can be given up while another depot has salt.
+- **Should a stopped pair's late reports clear a wide lane?** Not once another pair has been told `go` there. The lane is then cleared only by the new pair, even if both of the old one finish.
 
 ## Rules that must always hold
 1. A lane counts as cleared only when a truck reports finishing it in that direction, and then it stays cleared.
@@ -17,17 +21,21 @@ SPEC.md is a short brief, so these were decided without the owner.
 7. No work is lost: what a silent, broken or blocked truck held goes to the others. Freed work and free trucks are matched at once, without another `ready`.
 
 ## Other rules
-- A report of a cleared lane counts even if it's late, or the lane wasn't that truck's. Whoever holds the lane is then stopped.
+- A report of a cleared lane counts even if it's late, or the lane wasn't that truck's, unless the lane is wide and the truck isn't of its last pair. Whoever holds the lane is then stopped.
 - Any other report that doesn't fit a truck's job stops that truck. A report that's repeated straight away is ignored.
+- A stopped truck is told again at each report until it says `ready`, and keeps the pass open while it's heard moving. One that's down doesn't keep it open, and its `ping` goes unanswered.
 - A truck that says `ready` where its job begins is sent the job again.
 - A truck keeps its job for as long as it's heard from, if only by a `blocked` or an `open`. To take work from one that's stuck, enter `down` in its name.
 - A truck's waiting limit is `--wait`, plus that again for each time it has waited in vain since its last `go`. After such a wait it gets a job on its own, if there is one.
 - A truck whose partner drops out first finishes the wide lane that it's on, and any plowing of its own.
 - A truck that still says `arrived` 30 seconds after its `go` has missed it, and is stopped.
 - A wide lane is passed over while no partner has salt to spare for it, so lesser lanes may be cleared first.
-- A truck goes for salt when it lacks enough for its next lane, or is under half full at a depot or before a trip with no way back. It isn't sent again until its salt has changed.
-- A street with no way back is left until the lanes that the truck would leave behind are cleared, or until the pass would otherwise be given up.
+- A truck goes for salt when it lacks enough for its next lane, or is under half full at a depot or before a trip with no way back. A truck that's booked as a partner goes first only in the last case. It isn't sent again until its salt has changed.
+- No truck takes a street with no way back, even in passing, until the lanes that it could do and return from there are cleared. Those behind a blocked road count.
+- A truck that has the salt for such a street doesn't drive it unplowed, unless another truck holds it. At a wide one it waits for a partner.
+- Those two rules give way when the pass would otherwise be given up. Trucks then leave the places where they stand, and pass through others only if no truck would get a job without that.
 - A truck that's bound down a street with no way back takes the nearest lane, whatever its priority.
 - A blocked road is shut in both directions, until someone says that it's open.
-- Idle distance is the driving that was reported or implied, so it misses what a silent truck drove.
+- Idle distance is the driving that was reported or implied, so it misses what a silent truck drove. A stopped truck's reports imply only the driving that came next in its job.
+- A save of the account that takes over a minute counts as failed. Complaints that nobody has read 5 seconds after the end are dropped.
 - A lane's salt is rounded up to a whole kilogram, and a report of more salt than the truck holds when full is ignored.

@@ -17,8 +17,9 @@ the orders, or with `--account` goes in a new file that's also saved each minute
 metres), `--silence` (10m) and `--wait` (20m) set the other limits.
 
 The exit code is 0 if every lane is cleared, 1 if some remain, 2 if it couldn't start, and 3 if
-orders or the account couldn't be written. An account that has nowhere else to go is printed on
-standard error, and so is the reason for any report that's ignored.
+`dispatch` couldn't write its orders or its account. The other commands exit with 101 if their
+output is lost. An account that has nowhere else to go is printed on standard error, and so is the
+reason for any report that can't be read.
 
 ## The map
     salt 80                            # kg for each km of lane. This line comes first
@@ -57,14 +58,16 @@ read, and end before the orders are turned into text.
   A wide lane takes a report from both trucks of the pair that was last told `go` there. The pass
   ends as "every lane is cleared" when that's so, and never before.
 - **Salt.** The work that a truck holds never needs more salt than is on record for it, and each new
-  reading that it reports goes on record unless the truck is stopped. The planner never offers more.
+  reading that it reports goes on record unless the truck is stopped. No other message changes that
+  record, and the planner never offers more.
 - **Pairs.** A report is answered with `go` only if it says that one truck has arrived at the lane,
   and the other has already said so and is still waiting for it. The second arrival always brings
   that `go`, unless one of the two is stopped for cause, as below.
 - **Waits, silence and blocked roads.** Each `blocked` and `open` goes on record, and anything that
-  a truck says counts as hearing from it. After each answer, no truck has waited or been silent on a
-  job past its limit, or has a blocked road or a cleared lane still to do. The pass asks to be woken
-  no later than any truck's limit. That the command does wake it then is only tested.
+  a truck says counts as hearing from it. A truck that says `arrived` has its wait timed, or has
+  just been told `go`, or is told to stop. After each answer, no truck has waited or been silent on
+  a job past its limit, or has a blocked road or a cleared lane still to do. The pass asks to be
+  woken no later than any truck's limit. That the command does wake it then is only tested.
 - **One lane, one truck.** No lane is in two trucks' hands, unless each is to plow it beside the
   other. The planner never offers a lane that another truck holds.
 - **No work is lost.** A truck keeps each lane that it's to plow until it reports that lane or is
@@ -86,10 +89,11 @@ their own truck, that the pass finishes, the account, and the timers, pipes and 
 An auditor follows generated passes from their radio traffic alone. Besides the rules above, it
 checks that no job passes over a better priority or leaves work behind except as NOTES.md allows,
 that no free truck is left with work it could do, and that the printed account matches what was
-said. It counts a wide lane as such work only if two trucks in reach have the salt for it now. In
-some passes the drivers have mishaps. In others they say anything at all, and don't keep repeating
-`ready`. Where every junction is in reach, every lane has to be cleared in the end. The scripts in
-test/ use real pipes, and a county of 22,752 lanes.
+said. It counts a wide lane as such work only if two trucks in reach have the salt for it now, and a
+lane beyond a street with no way back only if NOTES.md lets the truck go there. In some passes the
+drivers have mishaps. In others they say anything at all, and don't keep repeating `ready`. Where
+every junction is in reach, every lane has to be cleared in the end. The scripts in test/ use real
+pipes, and a county of 22,752 lanes.
 
 Routes are chosen greedily, and priority comes before distance. In that county the trucks drive a
 little further idle than they plow.
