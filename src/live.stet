@@ -91,7 +91,7 @@ fn see_through(county: County, edit pass: Pass, clock: SteadyClock, keeps_file: 
   })
 
   text = account.write(county, pass, clock.now())
-  if keeps_file { file(text) }
+  if keeps_file { save_soon(text) }
   queue.close(accounts)
   text
 }
@@ -122,7 +122,7 @@ fn dispatch(county: County, edit pass: Pass, clock: SteadyClock, keeps_file: Boo
     }
 
     if now >= next_save {
-      if keeps_file { file(account.write(county, pass, now)) }
+      if keeps_file { save_soon(account.write(county, pass, now)) }
       next_save = now + save_interval
     }
   }
@@ -166,7 +166,7 @@ fn transmit() -> Bool {
 }
 
 // Like `send`, this never waits or fails.
-fn file(take text: Text) {
+fn save_soon(take text: Text) {
   if not queue.try_put(accounts, text) { panic("the queue of accounts is open") }
 }
 

@@ -322,8 +322,7 @@ fn Planner.best_partner(
     (board.trucks[id].destination(), board.trucks[id].steps.sum(step => step.length()))
   })
 
-  // A partner passes no lane for good, whatever its salt. It may still get there on a job of its
-  // own.
+  // Whatever its salt, a partner drives down no street with no way back that still needs a truck.
   (index, way) =
     try @roads.best_start(starts, lane.from, way => @may_drive(board, way, Int.max_value()))
   (able[index], way)

@@ -295,9 +295,8 @@ fn Truck.count_lost_way(edit self, report: Report) {
 }
 
 fn driving_ahead(steps: [Step]) -> List<Lane> {
-  steps[..steps.find_where(step => step is not :drive(_)) else steps.size].filter_map(
-    step => step.lane()
-  )
+  end = steps.find_where(step => step is not :drive(_)) else steps.size
+  steps[..end].filter_map(step => step.lane())
 }
 
 fn Truck.crosses_go(self, report: Report, now: Moment) -> Bool {
