@@ -211,3 +211,90 @@ test "a rehearsal that leaves a lane exits with 1" with scenarios {
     expect result.exit_code == 1 and result.stdout.contains("Remaining: 2 lanes, 10.020 km")
   })
 }
+
+// Runs `dispatch` on a map and a list of reports. The account goes in the file `account`.
+fn dispatched(map: Str, reports: [Str]) -> CommandResult {
+  write_file("county.map", map)
+  run_command("dispatch county.map --account account", input: reports.join("\n") + "\n")
+}
+
+// What `dispatch` gives for these orders, if the reports end while some lanes remain.
+fn unfinished(orders: [Str]) -> CommandResult {
+  CommandResult { exit_code: 1, stdout: orders.join("\n") + "\nall done\n" }
+}
+
+const two_depots = """
+  salt 100
+  road Main Yard Mill 1000 1
+  road Elm Mill Barn 1000 1
+  depot Barn
+  depot Yard
+  truck Ada 600
+  truck Bo 600
+  truck Cy 600
+  """
+
+test "a truck that gets no salt at one depot is sent to the next" with scenarios {
+  with_tool(() => {
+    expect dispatched(two_depots, [
+      "Ada ready Yard 0",
+      "Ada refilled 0",
+      "Ada drove Main to Mill",
+      "Ada refilled 600",
+    ])
+      == unfinished([
+        "Ada job from Yard: refill at Yard",
+        "Ada job from Yard: drive Main to Mill, drive Elm to Barn, refill at Barn",
+        "Ada job from Barn: plow Elm to Mill, plow Main to Yard, plow Main to Mill",
+      ])
+  })
+}
+
+test "a load of under half makes a depot dry, and other trucks pass it by" with scenarios {
+  with_tool(() => {
+    expect dispatched(two_depots, [
+      "Ada ready Yard 0",
+      "Ada refilled 299",
+      "Bo ready Yard 0",
+      "Cy ready Yard 200",
+    ])
+      == unfinished([
+        "Ada job from Yard: refill at Yard",
+        "Ada job from Yard: plow Main to Mill, plow Elm to Barn",
+        "Bo job from Yard: drive Main to Mill, drive Elm to Barn, refill at Barn",
+        "Cy job from Yard: drive Main to Mill, plow Main to Yard",
+      ])
+  })
+}
+
+test "a load of exactly half doesn't" with scenarios {
+  with_tool(() => {
+    expect dispatched(two_depots, ["Ada ready Yard 0", "Ada refilled 300", "Bo ready Yard 0"])
+      == unfinished([
+        "Ada job from Yard: refill at Yard",
+        "Ada job from Yard: plow Main to Mill, plow Elm to Barn, plow Elm to Mill",
+        "Bo job from Yard: refill at Yard",
+      ])
+  })
+}
+
+test "a truck that found every depot dry waits until one has salt" with scenarios {
+  with_tool(() => {
+    expect dispatched(two_depots, [
+      "Bo ready Yard 0",
+      "Bo refilled 0",
+      "Bo drove Main to Mill",
+      "Bo refilled 0",
+      "Bo ready Barn 0",
+      "Ada ready Yard 0",
+      "Ada refilled 600",
+    ])
+      == unfinished([
+        "Bo job from Yard: refill at Yard",
+        "Bo job from Yard: drive Main to Mill, drive Elm to Barn, refill at Barn",
+        "Ada job from Yard: refill at Yard",
+        "Ada job from Yard: plow Main to Mill, plow Elm to Barn, plow Elm to Mill",
+        "Bo job from Barn: drive Elm to Mill, drive Main to Yard, refill at Yard",
+      ])
+  })
+}
