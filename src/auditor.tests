@@ -22,7 +22,8 @@ pub data TruckNotes {
   told_to_go: Moment? = none,  // until it finishes that lane
   waits_in_vain: Int = 0,
   was_stood_up: Bool = false,
-  refills: List<Int> = [],  // what it had after each
+  refills: Int = 0,
+  last_load: Int? = none,  // what its last refill step left it with, until its salt changes
   idle_metres: Int = 0,
   dropped: List<Step> = [],  // the job that it was last stopped on
 }
@@ -93,6 +94,7 @@ pub data Auditor {
   ever_reachable: SideTable<JunctionId, Set<JunctionId>>,  // with every road open
   last_heard: Message? = none,
   blocked: Set<RoadId> = Set(),
+  dry: Set<JunctionId> = Set(),
   pairs: Map<LaneId, List<TruckId>> = Map(),      // the last that was told to go
   finishers: Map<LaneId, List<TruckId>> = Map(),  // those of that pair that have reported
   cleared: Map<LaneId, Finish> = Map(),
@@ -213,7 +215,8 @@ fn Auditor.note_report(edit self, id: TruckId, report: Report, now: Moment) {
   notes.follow_dropped(report)
   if report is :ready(_, salt) | :cleared(_, salt) | :refilled(salt) { notes.salt = salt }
   match report {
-    :ready(at, _) => {
+    :ready(at, salt) => {
+      if notes.last_load != salt { notes.last_load = none }
       notes.at = at
       notes.is_in_service = true
     }
@@ -231,13 +234,17 @@ fn Auditor.note_report(edit self, id: TruckId, report: Report, now: Moment) {
       _ = notes.tick_off(step => step == :drive(lane))
     }
     :refilled(salt) => {
-      notes.refills.push(salt)
-      if notes.tick_off(step => step is :refill(_)) is some(:refill(depot)) { notes.at = depot }
+      notes.refills += 1
+      some(:refill(depot)) = notes.tick_off(step => step is :refill(_)) else return
+      notes.at = depot
+      notes.last_load = salt
+      if @is_under_half(id) { @dry.add(depot) } else { @dry.swap_remove(depot) }
     }
-    :cleared(lane, _) => {
+    :cleared(lane, salt) => {
       notes.at = lane.to
       may_plow = not lane.is_wide or notes.told_to_go is not none
-      _ = notes.tick_off(step => step == :drive(lane) or may_plow and plowed(step) == lane)
+      done = notes.tick_off(step => step == :drive(lane) or may_plow and plowed(step) == lane)
+      if done is not none and notes.last_load != salt { notes.last_load = none }
       notes.arrived = none
       notes.told_to_go = none
     }
@@ -326,15 +333,28 @@ fn Auditor.is_only_chance_at(self, lane: Lane) -> Bool {
   not @is_round_trip(lane.from, lane.to) and @unclaimed().has(lane)
 }
 
+fn Auditor.is_under_half(self, id: TruckId) -> Bool {
+  2 * @trucks[id].salt < @county.fleet[id].capacity
+}
+
+pub fn Auditor.depots(self) -> List<JunctionId> {
+  @county.junction_ids.values().filter(id => @county.junctions[id].is_depot)
+}
+
+// The depots that a truck may be sent to, if it can get there.
+fn Auditor.depots_for(self, id: TruckId) -> List<JunctionId> {
+  if @trucks[id].last_load is none { return @depots() }
+  @depots().filter(depot => @is_under_half(id) and not @dry.has(depot))
+}
+
+// Those of them that it could come back from.
+fn Auditor.home_depots_for(self, id: TruckId) -> List<JunctionId> {
+  @depots_for(id).filter(depot => @is_round_trip(@trucks[id].at, depot))
+}
+
 // What a free truck could have without leaving for good.
 fn Auditor.most_salt(self, id: TruckId) -> Int {
-  notes = @trucks[id]
-  for junction: JunctionId, place in @county.junctions {
-    is_worth_a_visit = place.is_depot and not notes.refills.has(notes.salt)
-    if is_worth_a_visit and @is_round_trip(notes.at, junction) { return @county.fleet[id].capacity }
-  }
-
-  notes.salt
+  if @home_depots_for(id).is_empty() { @trucks[id].salt } else { @county.fleet[id].capacity }
 }
 
 // The lanes that a free truck could do and come back from: alone, if need be by way of a depot, or
@@ -360,15 +380,18 @@ fn Auditor.choices(self, id: TruckId) -> List<Lane> {
 fn Auditor.check_nobody_is_left_idle(self) {
   for index, notes in @trucks.items {
     if not notes.is_free() { continue }
-    expect @choices(TruckId(index)) == []
+    id = TruckId(index)
+    expect @choices(id) == []
     if @has_work_around(notes.at) { continue }
     allowed =
       @county.lanes.filter(lane => not @blocked.has(lane.road) and not @leaves_work_behind(lane))
-    capacity = @county.fleet[TruckId(index)].capacity
-    drivable = allowed.filter(lane => not @is_only_chance_at(lane) or lane.salt > capacity)
+    most_salt = @most_salt(id)
+    drivable = allowed.filter(lane => not @is_only_chance_at(lane) or lane.salt > most_salt)
     in_reach = reached_from(notes.at, drivable)
+    can_load = @depots_for(id).any(depot => in_reach.has(depot))
+    salt = if can_load { @county.fleet[id].capacity } else { notes.salt }
     for lane in @unclaimed().filter(lane => allowed.has(lane)) {
-      expect lane.is_wide or lane.salt > notes.salt or not in_reach.has(lane.from)
+      expect lane.is_wide or lane.salt > salt or not in_reach.has(lane.from)
     }
   }
 }
@@ -388,8 +411,10 @@ fn Auditor.check_choice(self, id: TruckId, steps: [Step], now: Moment) {
   }
 
   if steps.any(step => not @is_round_trip(step.start(), step.end())) {
-    expect notes.is_free() and notes.salt >= @most_salt(id) / 2
+    expect notes.is_free() and (notes.last_load is not none or notes.salt >= @most_salt(id) / 2)
   }
+
+  if steps.last() is some(:refill(depot)) { @check_refill(id, depot, steps, now) }
 
   // A partner goes where it's needed. The choice was checked in the order for the other truck.
   is_partner =
@@ -405,6 +430,39 @@ fn Auditor.check_choice(self, id: TruckId, steps: [Step], now: Moment) {
 
   best = choices.map(lane => lane.priority).min() else return
   for lane in steps.filter_map(plowed) { expect lane.priority <= best }
+}
+
+// A truck goes for salt only with a reason, and to the nearest of the best depots that it may use.
+fn Auditor.check_refill(self, id: TruckId, depot: JunctionId, steps: [Step], now: Moment) {
+  notes = @trucks[id]
+  expect @depots_for(id).has(depot)
+
+  if @unclaimed().all(lane => lane.salt <= notes.salt) {
+    may_be_leaving = now >= @last_busy + @settings.give_up
+      or @county.lanes.any(lane => not @is_round_trip(lane.from, lane.to))
+    is_handy = depot == notes.at and not @dry.has(depot)
+    expect @is_under_half(id) and notes.last_load is none and (is_handy or may_be_leaving)
+  }
+
+  at_home = @home_depots_for(id)
+  if at_home.is_empty() { return }
+  stocked = at_home.filter(other => not @dry.has(other))
+  best = if stocked.is_empty() { at_home } else { stocked }
+  metres = @distances_from(notes.at)
+  expect best.has(depot)
+  expect steps.sum(step => step.length()) == best.map(other => metres[other]).min()
+}
+
+fn Auditor.distances_from(self, start: JunctionId) -> Map<JunctionId, Int> {
+  var metres = Map.of_pairs([(start, 0)])
+  for _ in @county.junctions {
+    for lane in @county.lanes.filter(lane => not @blocked.has(lane.road)) {
+      total = lane.length + (metres.get(lane.from) else continue)
+      metres[lane.to] = min(total, metres.get(lane.to) else total)
+    }
+  }
+
+  metres
 }
 
 // Even then, no job goes through a district that has no truck, past a lane that it could plow.
@@ -450,11 +508,20 @@ pub fn Auditor.check_ending(self, pass: Pass, now: Moment) {
 fn Auditor.check_account(self, text: Str) {
   done = @county.lanes.filter(lane => @cleared.has(lane.id))
   left = @county.lanes.filter(lane => not @cleared.has(lane.id))
-  expect text.lines()[2..5].map(line => "{line}") == [
+  var summary: List<Text> = [
     "Cleared: {extent(done)}",
     "Remaining: {extent(left)}",
     "Driven idle: {km(@trucks.items.sum(notes => notes.idle_metres))}",
   ]
+
+  var named = List<JunctionId>()
+  for lane in @county.lanes {
+    for end in [lane.from, lane.to] { named.push_unique(end) }
+  }
+
+  dry = named.filter(id => @dry.has(id)).map(id => @county.junctions[id].name)
+  if not dry.is_empty() { summary.push("Dry depots: {dry.join(", ")}") }
+  expect text.cut_text("\n\n").0.lines()[2..].map(line => "{line}") == summary
 
   expect rows_under("CLEARED", text) == done.sorted_by(lane => @cleared[lane.id].at).map(lane => {
     finish = @cleared[lane.id]
@@ -479,7 +546,7 @@ fn Auditor.check_account(self, text: Str) {
     notes = @trucks[id]
     lanes = @cleared.count((_, finish) => finish.by.has(id))
     row = fleet[Int(id)]
-    expect row.starts_with("{vehicle.name} {lanes} {km(notes.idle_metres)} {notes.refills.size} ")
+    expect row.starts_with("{vehicle.name} {lanes} {km(notes.idle_metres)} {notes.refills} ")
     expect row.ends_with(" free at {@county.junctions[notes.at].name}") == notes.is_free()
   }
 }

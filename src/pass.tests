@@ -1,6 +1,6 @@
 import random { Rng }
 import ./auditor { Auditor }
-import ./county { Kilograms, TruckId }
+import ./county { JunctionId, Kilograms, TruckId }
 import ./fixtures { Few, county_of, minute, random_map, random_settings }
 import ./map_file
 import ./radio
@@ -291,5 +291,70 @@ test "whatever the trucks say on a map with traps, the rules hold and the accoun
     expect night.pass.ending is not none
   }
 
+  night.auditor.check_ending(night.pass, night.now)
+}
+
+// The trucks start with any amount of salt, and obey. Each depot gives what it has, up to `stock`.
+fn Night.run_on_stock(edit self, take stock: Map<JunctionId, Int>, edit rng: Rng) {
+  fleet = List.filled_by(@county.fleet.size, index => TruckId(index))
+  for id in fleet {
+    at = JunctionId(rng.below(@county.junctions.size))
+    @hear(:report(id, :ready(at, Kilograms(rng.between(0, @county.fleet[id].capacity)))))
+  }
+
+  for _ in 0..2000 {
+    if @pass.ending is not none { return }
+    movers = fleet.filter(id => @next_report(id) is not none)
+    if movers.is_empty() { @wait(10m) }
+    id = rng.choice(movers) else continue
+    notes = @auditor.trucks[id]
+    var report = @next_report(id) else continue
+    if notes.job.first() is some(:refill(depot)) {
+      load = min(stock[depot], @county.fleet[id].capacity - notes.salt)
+      stock[depot] -= load
+      report = :refilled(Kilograms(notes.salt + load))
+
+      // The same reading twice running is taken for a repeat, so this driver then calls in.
+      if report == notes.last_report {
+        @hear(:report(id, report))
+        report = :ready(depot, Kilograms(notes.salt))
+      }
+    }
+
+    @hear(:report(id, report))
+  }
+}
+
+// A random map with up to three depots.
+fn night_with_depots(seed: Int, trucks: Int, has_ring: Bool) -> Night {
+  var map = random_map(seed, trucks, has_ring)
+  if not map.contains("depot J1") { map += "depot J1\n" }
+  if map.contains(" J3 ") { map += "depot J3\n" }
+  Night.new(map, random_settings(seed, 30m))
+}
+
+test "while one depot has salt, every lane gets cleared though the others are empty" (
+  seed: u32,
+  more_trucks: Few,
+) {
+  var night = night_with_depots(seed, 1 + more_trucks, has_ring: true), rng = random.stream(seed, 3)
+  depots = night.auditor.depots()
+  full = depots[rng.below(depots.size)]
+  stock = Map.of(depots, depot => (depot, if depot == full { 1_000_000 } else { 0 }))
+  night.run_on_stock(stock, edit rng)
+  expect night.pass.ending == :all_cleared
+  night.auditor.check_ending(night.pass, night.now)
+}
+
+test "however the depots run out, no truck is left standing or sent round them forever" (
+  seed: u32,
+  trucks: Few,
+  has_ring: Bool,
+) {
+  var night = night_with_depots(seed, trucks, has_ring), rng = random.stream(seed, 3)
+  var stock = Map<JunctionId, Int>()
+  for depot in night.auditor.depots() { stock[depot] = max(rng.between(-500, 1000), 0) }
+  night.run_on_stock(stock, edit rng)
+  expect night.pass.ending is not none
   night.auditor.check_ending(night.pass, night.now)
 }
