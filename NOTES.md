@@ -8,7 +8,8 @@ SPEC.md is a short brief, so these were decided without the owner.
 - **Does a pass outlive the command?** No. A new run begins with every lane uncleared, and the account's file is the record of the old one.
 - **Which of two streets with no way back should a truck take?** The nearest, even if it's a dead end and the other leads to a whole town. Preferring the town would clear more when there's one truck, but could leave the dead end for good when others are coming.
 - **Should a truck that talks but never moves lose its job?** It doesn't. One that can send but not hear keeps its lanes and holds the pass open, and gets work again at its next `ready` even if it's entered as `down`. The alternative is a limit on time without progress, or an order that takes a truck out for the night.
-- **What if a depot gives a truck too little salt?** The truck makes do, and tries neither that depot nor another until its salt has changed. So a pass can be given up while another depot has salt.
+- **What if a refill leaves a truck at least half full, but short for a long lane?** The depot isn't dry then, even if it gave nothing, and the truck isn't sent again until its salt has changed. So a lane that takes over half a load can remain while another depot has salt. The alternative is to send that truck to each other depot once.
+- **How do dry depots go with streets that have no way back?** A truck tries a dry depot on its own side before it leaves for good, even for one that has salt. And one that has just had a short load takes such a street if it has the salt for it, without visiting a second depot.
 - **Should a stopped pair's late reports clear a wide lane?** Not once another pair has been told `go` there. The lane is then cleared only by the new pair, even if both of the old one finish.
 
 ## Rules that must always hold
@@ -19,6 +20,7 @@ SPEC.md is a short brief, so these were decided without the owner.
 5. A route is connected, and never goes the wrong way or down a road that's known to be blocked.
 6. No lane is in two trucks' hands at once, unless they plow it side by side.
 7. No work is lost: what a silent, broken or blocked truck held goes to the others. Freed work and free trucks are matched at once, without another `ready`.
+8. A free truck that's under half full, and lacks the salt for its next lane, is never left standing while it may drive to a depot that isn't dry. Nor is it sent between dry depots forever.
 
 ## Other rules
 - A report of a cleared lane counts even if it's late, or the lane wasn't that truck's, unless the lane is wide and the truck isn't of its last pair. Whoever holds the lane is then stopped.
@@ -30,7 +32,10 @@ SPEC.md is a short brief, so these were decided without the owner.
 - A truck whose partner drops out first finishes the wide lane that it's on, and any plowing of its own.
 - A truck that still says `arrived` 30 seconds after its `go` has missed it, and is stopped.
 - A wide lane is passed over while no partner has salt to spare for it, so lesser lanes may be cleared first.
-- A truck goes for salt when it lacks enough for its next lane, or is under half full at a depot or before a trip with no way back. A truck that's booked as a partner goes first only in the last case. It isn't sent again until its salt has changed.
+- A truck goes for salt when it lacks enough for its next lane, or is under half full at a depot that isn't dry or before a trip with no way back. A truck that's booked as a partner goes first only in the last case. Half is rounded down to a whole kilogram here, but not for a dry depot.
+- It takes the nearest depot that isn't dry, or the nearest of all if those that it may use are dry. It uses one beyond a street with no way back only if it has none left to try on its own side.
+- A truck whose salt is unchanged since its last refill plows what it can. It's sent again only if it's under half full and lacks enough for its next lane, and only to a depot that isn't dry.
+- Only a refill step of a truck's job makes a depot dry or not, and jobs already given stand. The same `refilled` twice running is a repeat, even from the next depot, so that truck is told to refill again at its next `ready`.
 - No truck takes a street with no way back, even in passing, until the lanes that it could do and return from there are cleared. Those behind a blocked road count.
 - A truck that has the salt for such a street doesn't drive it unplowed, unless another truck holds it. At a wide one it waits for a partner.
 - Those two rules give way when the pass would otherwise be given up. Trucks then leave the places where they stand, and pass through others only if no truck would get a job without that.

@@ -31,6 +31,9 @@ reason for any report that can't be read.
 A road joins two junctions and has a name of its own, so a long street is several roads. Each
 direction is a lane, such as `High to Mill`. On a wide lane, both trucks spread the lane's salt.
 
+A depot is dry once a refill there leaves a truck under half full, and until one leaves a truck at
+least half full. Trucks go to other depots if they can, and the account names the dry ones.
+
 ## The radio
 | A truck says | When |
 |-|-|

@@ -2,7 +2,7 @@
 import time
 import unicode
 import ./board { Board }
-import ./county { County, Lane, LaneId, TruckId }
+import ./county { County, JunctionId, Lane, LaneId, TruckId }
 import ./ledger { Clearing }
 import ./pass { Pass }
 import ./roads { Roads }
@@ -30,12 +30,23 @@ pub fn write(county: County, pass: Pass, now: Moment) -> Text {
 
   summary
     + "\n"
+    + dry_depots(county, pass.board)
     + section(["CLEARED", "PRIORITY", "WHEN", "BY"], cleared_rows(county, cleared))
     + section(["REMAINING", "PRIORITY", "WHY"], remaining_rows(county, pass.board, remaining))
     + section(
       ["TRUCK", "LANES", "IDLE", "REFILLS", "STATE"],
       truck_rows(county, pass.board, cleared),
     )
+}
+
+// The junctions are in the order in which the roads first name them.
+fn dry_depots(county: County, board: Board) -> Text {
+  var names = List<Text>()
+  for id: JunctionId, junction in county.junctions {
+    if board.dry.has(id) { names.push(junction.name) }
+  }
+
+  if names.is_empty() { "" } else { "Dry depots: {names.join(", ")}\n" }
 }
 
 fn section(headings: List<Text>, rows: List<List<Text>>) -> Text {

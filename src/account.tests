@@ -101,3 +101,11 @@ test "a lane that's being left until last isn't blamed on a lack of trucks or sa
     "Out to Border  1         a truck sent there couldn't come back for other work"
   )
 }
+
+test "dry depots are named in the order of the roads, for as long as they're dry" {
+  roads = "road Elm Yard Barn 500 1\ndepot Barn"
+  both: List<Str> = ["Ada ready Barn 0", "Bo ready Yard 0", "Ada refilled 249", "Bo refilled 0"]
+  expect account_after(roads, both).contains("Driven idle: 0.000 km\nDry depots: Yard, Barn\n\n")
+  expect account_after(roads, both + ["Cy ready Yard 0", "Cy refilled 250"])
+    .contains("Driven idle: 0.000 km\nDry depots: Barn\n\n")
+}

@@ -1,5 +1,5 @@
-// The dispatcher's board: every truck, the ledger and the blocked roads. It enforces the rules, and
-// leaves the choice of work to the planner.
+// The dispatcher's board: every truck, the ledger, the blocked roads and the dry depots. It
+// enforces the rules, and leaves the choice of work to the planner.
 import ./county { County, JunctionId, Kilograms, Lane, RoadId, TruckId }
 import ./ledger { Ledger, after_finish }
 import ./route { Step, is_beside, plow_same_lane }
@@ -30,6 +30,8 @@ pub type Board {
   pub readonly trucks: SideTable<TruckId, Truck>,
   pub readonly ledger: Ledger,
   pub readonly blocked: Set<RoadId> = Set(),
+  // The depots whose last refill left a truck under half full.
+  pub readonly dry: Set<JunctionId> = Set(),
 }
   // No lane is in two trucks' hands, unless each is to plow it beside the other.
   claim every i in 0..@trucks.items.size {
@@ -55,8 +57,8 @@ pub type Board {
   }
 
 pub fn Board.new(county: County, patience: Patience) -> Board {
-  trucks = SideTable<TruckId, Truck>.filled(county.fleet, Truck.new(JunctionId(0)))
-  Board { patience, trucks, ledger: Ledger.new(county) }
+  trucks = county.fleet.map(vehicle => Truck.new(vehicle.capacity, JunctionId(0)))
+  Board { patience, trucks: SideTable { items: trucks }, ledger: Ledger.new(county) }
 }
 
 pub fn Board.has_jobs(self) -> Bool { @trucks.items.any(truck => truck.has_job()) }
@@ -234,7 +236,13 @@ fn Board.pass_on(edit self, id: TruckId, report: Report, now: Moment) -> List<Or
   claim every order in result { order is not :go(_, _, _) }
   claim @has_released_stopped(result)
 
-  match @trucks[id].hear(report, now) {
+  loaded_at = @trucks[id].refill_ended_by(report)
+  reply = @trucks[id].hear(report, now)
+  if loaded_at is some(depot) {
+    if @trucks[id].is_under_half_full() { @dry.add(depot) } else { @dry.swap_remove(depot) }
+  }
+
+  match reply {
     :carry_on => []
     :stop(reason) => [:stop(id, reason)]
     :repeat_job => [:job(id, @trucks[id].steps)]

@@ -77,9 +77,10 @@ fn Planner.job_elsewhere(
   proved require board.trucks[id].is_free()
 
   truck = board.trucks[id]
-  can_refill = not truck.is_topped_up and @way_to_depot(county, board, id) is not none
-  max_salt = if can_refill { county.fleet[id].capacity } else { truck.salt }
-  is_low = @is_too_low_to_leave(county, board, id)
+  max_salt = if @way_to_depot(county, board, id) is none { truck.salt } else { truck.capacity }
+
+  // There may be no depot where it's going.
+  is_low = @is_low(board, id)
 
   (approach, first) = try @nearest_lane(county, board, id, lane => {
     if lane.salt > max_salt or not @needs_truck(board, lane) or not @may_enter(lane) {
@@ -95,11 +96,6 @@ fn Planner.job_elsewhere(
   @plowing_job(county, board, id, approach, first, @partners_at(county, board, first, id, leavers))
 }
 
-// There may be no depot where it's going.
-fn Planner.is_too_low_to_leave(self, county: County, board: Board, id: TruckId) -> Bool {
-  board.trucks[id].salt < @max_salt(county, board, id) / 2
-}
-
 // The trucks that could join `lead` on the lane without deserting their own district.
 fn Planner.partners_at(
   self,
@@ -113,7 +109,7 @@ fn Planner.partners_at(
   for id: TruckId, _ in county.fleet {
     truck = board.trucks[id]
     stays_home = @roads.is_within(lane, @roads.district(truck.destination()))
-    may_leave = truck.is_free() and leavers.has(id) and not @is_too_low_to_leave(county, board, id)
+    may_leave = truck.is_free() and leavers.has(id) and not @is_low(board, id)
     if id != lead and truck.is_bookable() and (stays_home or may_leave) { partners.push(id) }
   }
 

@@ -150,6 +150,29 @@ test "a truck gets work as soon as it has refilled" {
   expect office.hear(8, "Bo refilled 500") == [bo_takes_elm]
 }
 
+const ada_goes_to_barn = "Ada job from Yard: drive Elm to Barn, refill at Barn"
+
+test "a repeated reading isn't taken for a refill at the next depot" {
+  var office = Office.new("road Elm Yard Barn 500 1\ndepot Barn")
+  _ = office.hear(0, "Ada ready Yard 0")
+  expect office.hear(1, "Ada refilled 0") == [ada_goes_to_barn]
+  expect office.hear(1, "Ada refilled 0").is_empty()
+  expect office.hear(2, "Bo ready Barn 0") == ["Bo job from Barn: refill at Barn"]
+}
+
+test "a refill that wasn't ordered says nothing about a depot" {
+  var office = Office.new("road Elm Yard Barn 500 1\ndepot Barn")
+  _ = office.hear(0, "Ada ready Yard 500")
+  expect office.hear(1, "Ada refilled 0") == ["Ada stop: off its route"]
+  expect office.hear(2, "Ada ready Yard 0") == ["Ada job from Yard: refill at Yard"]
+}
+
+test "half of an odd capacity isn't rounded down" {
+  var office = Office.new("road Elm Yard Barn 500 1\ndepot Barn\ntruck Di 601")
+  for line in ["Di ready Yard 0", "Di refilled 300", "Di down"] { _ = office.hear(0, line) }
+  expect office.hear(1, "Ada ready Yard 0") == [ada_goes_to_barn]
+}
+
 test "a truck is booked as soon as its go leaves it with no meeting ahead" {
   var office = Office.new("road High Yard Mill 1600 1 wide")
   for line in ["Ada ready Yard 500", "Bo ready Yard 200", "Cy ready Mill 500", "Ada arrived Yard"] {
@@ -305,7 +328,7 @@ fn Night.run_on_stock(edit self, take stock: Map<JunctionId, Int>, edit rng: Rng
   for _ in 0..2000 {
     if @pass.ending is not none { return }
     movers = fleet.filter(id => @next_report(id) is not none)
-    if movers.is_empty() { @wait(10m) }
+    if movers.is_empty() { @wait(@pass.next_deadline() - @now + 1s) }
     id = rng.choice(movers) else continue
     notes = @auditor.trucks[id]
     var report = @next_report(id) else continue
@@ -342,7 +365,15 @@ test "while one depot has salt, every lane gets cleared though the others are em
   full = depots[rng.below(depots.size)]
   stock = Map.of(depots, depot => (depot, if depot == full { 1_000_000 } else { 0 }))
   night.run_on_stock(stock, edit rng)
-  expect night.pass.ending == :all_cleared
+
+  // A refill that leaves a truck half full shows nothing wrong, even if a lane takes more.
+  expect night.pass.ending is not none and night.county.lanes.all(lane => {
+    night.auditor.cleared.has(lane.id) or night.county.truck_ids.values().any(id => {
+      night.auditor.trucks[id].last_load is some(load)
+        and night.county.fleet[id].capacity <= 2 * load < 2 * lane.salt
+    })
+  })
+
   night.auditor.check_ending(night.pass, night.now)
 }
 

@@ -216,7 +216,8 @@ fn Planner.next_job(self, county: County, board: Board, id: TruckId) -> List<Ass
   solo = if truck.was_stood_up { @most_urgent(county, board, id, alone) } else { none }
   (approach, first) = try (solo else @most_urgent(county, board, id, means))
 
-  is_handy = county.junctions[truck.at].is_depot and truck.salt < means.max_salt / 2
+  is_handy =
+    county.junctions[truck.at].is_depot and not board.dry.has(truck.at) and @is_low(board, id)
   if first.salt > truck.salt or is_handy { return @refill_job(county, board, id) }
   @plowing_job(county, board, id, approach, first, means.partners)
 }
@@ -261,17 +262,33 @@ fn Planner.means_of(self, county: County, board: Board, id: TruckId) -> Means {
   Means {
     district,
     salt: board.trucks[id].salt,
-    max_salt: @max_salt(county, board, id),
+    max_salt: @max_salt(board, id),
     partner_salt: partners.map(partner => board.trucks[partner].spare_salt()).max(),
-    other_max_salt: others.map(other => @max_salt(county, board, other)).max(),
+    other_max_salt: others.map(other => @max_salt(board, other)).max(),
     partners,
   }
 }
 
-fn Planner.max_salt(self, county: County, board: Board, id: TruckId) -> Int {
+// A truck whose salt is unchanged since its last refill goes again only if it's under half full,
+// and not to a dry depot. That visit leaves it half full or the depot dry, so it can't go forever.
+fn is_worth_trying(board: Board, id: TruckId, depot: JunctionId) -> Bool {
   truck = board.trucks[id]
-  can_refill = not truck.is_topped_up and @roads.has_depot(@roads.district(truck.destination()))
-  if can_refill { county.fleet[id].capacity } else { truck.salt }
+  not truck.is_topped_up or truck.is_under_half_full() and not board.dry.has(depot)
+}
+
+fn Planner.can_refill_at_home(self, board: Board, id: TruckId) -> Bool {
+  home = @roads.district(board.trucks[id].destination())
+  @roads.has_depot(home, depot => is_worth_trying(board, id, depot))
+}
+
+fn Planner.max_salt(self, board: Board, id: TruckId) -> Int {
+  if @can_refill_at_home(board, id) { board.trucks[id].capacity } else { board.trucks[id].salt }
+}
+
+// Whether it should load at a depot or before a trip with no way back, though it has enough for its
+// next lane. One that has just been refilled plows what it can.
+fn Planner.is_low(self, board: Board, id: TruckId) -> Bool {
+  not board.trucks[id].is_topped_up and board.trucks[id].salt < @max_salt(board, id) / 2
 }
 
 // Whether the lane is worth setting out for, if only by way of a depot.
@@ -336,7 +353,7 @@ fn Planner.nearest_lane(
   id: TruckId,
   is_wanted: fn(Lane) -> Bool,
 ) -> (List<Lane>, Lane)? {
-  approach = try @route_for(county, board, id, junction => @roads.exits(junction).any(is_wanted))
+  approach = try @route_for(board, id, junction => @roads.exits(junction).any(is_wanted))
   choices = @roads.exits(approach.last()?.to else board.trucks[id].at).filter(is_wanted)
   (approach, try choices.min_by(lane => @is_way_back(county, board, lane, [])))
 }
@@ -344,12 +361,11 @@ fn Planner.nearest_lane(
 // A free truck's way to the nearest goal.
 fn Planner.route_for(
   self,
-  county: County,
   board: Board,
   id: TruckId,
   is_goal: fn(JunctionId) -> Bool,
 ) -> List<Lane>? {
-  max_salt = @max_salt(county, board, id)
+  max_salt = @max_salt(board, id)
   @roads.route(board.trucks[id].at, lane => @may_drive(board, lane, max_salt), is_goal)
 }
 
@@ -393,13 +409,23 @@ fn Planner.refill_job(self, county: County, board: Board, id: TruckId) -> List<A
   [Assignment { truck: id, steps: driving(way) + [:refill(depot)] }]
 }
 
-// A depot in another district is used only if this one has none.
+// A depot in another district is used only if this one has none that's worth trying, and a dry one
+// only if all that the truck may use are dry.
 fn Planner.way_to_depot(self, county: County, board: Board, id: TruckId) -> List<Lane>? {
   home = @roads.district(board.trucks[id].at)
-  @route_for(county, board, id, junction => {
-    county.junctions[junction].is_depot
-      and (@roads.district(junction) == home or not @roads.has_depot(home))
-  })
+  stays_home = @can_refill_at_home(board, id)
+  for is_dry in [false, true] {
+    way = @route_for(board, id, junction => {
+      county.junctions[junction].is_depot
+        and board.dry.has(junction) == is_dry
+        and is_worth_trying(board, id, junction)
+        and (@roads.district(junction) == home or not stays_home)
+    })
+
+    if way is not none { return way }
+  }
+
+  none
 }
 
 fn driving(way: [Lane]) -> List<Step> {

@@ -65,6 +65,42 @@ test "a truck that's at a depot and under half full tops up" {
   expect desk.ready(ada, "Yard", salt: 249) == "Ada: refill Yard"
 }
 
+test "after a short load, a truck goes on to another depot only if its next lane needs more" {
+  (load, job) = each(
+    (69, "Ada: drive Elm to Mill, drive Oak to Pond, refill Pond"),
+    (70, "Ada: drive Elm to Mill, plow Oak to Pond"),
+  )
+
+  var desk = Desk.new(two_streets + "\ndepot Pond")
+  _ = desk.ready(ada, "Yard", salt: 0)
+  expect desk.hear(ada, :refilled(load)) == job
+}
+
+test "a truck that a refill left half full isn't sent again, though a lane takes more" {
+  var desk = Desk.new("road Long Yard Barn 3000 1\ndepot Barn")
+  expect desk.ready(ada, "Yard", salt: 250) == "Ada: refill Yard"
+  expect desk.hear(ada, :refilled(250)) == ""
+}
+
+test "a truck that plows without using salt doesn't try a dry depot again" {
+  var desk = Desk.new(two_streets)
+  _ = desk.ready(ada, "Yard", salt: 0)
+  expect desk.hear(ada, :refilled(60)) == "Ada: plow Elm to Mill"
+  expect desk.hear(ada, :cleared(lane_named(desk.county, "Elm to Mill"), 60))
+    == "Ada: plow Elm to Yard"
+}
+
+test "a truck leaves a dry depot by a street with no way back only when it leaves no work" {
+  roads = "road Out Yard Barn 500 1 one-way\nroad Oak Barn Pond 500 1\ndepot Barn"
+  (more, job) = each(("", "Ada: drive Out to Barn, refill Barn"), ("road Elm Yard Mill 500 1", ""))
+  var desk = Desk.new("{roads}\n{more}")
+  expect desk.ready(ada, "Yard", salt: 0) == "Ada: refill Yard"
+  expect desk.hear(ada, :refilled(0)) == job
+
+  // The next truck tries the dry depot too, since it can't come back.
+  expect desk.ready(bo, "Yard", salt: 0) == "Bo: refill Yard"
+}
+
 test "a route goes around a blocked road, and follows one-way streets" {
   var desk = Desk.new("""
     road Elm Yard Mill 100 2

@@ -13,7 +13,7 @@ pub type Roads {
   network: graph.Network,
   reversed: graph.Network,
   districts: List<u32>,
-  depot_districts: Set<District>,
+  depots: Map<District, List<JunctionId>>,
 }
 
 pub fn Roads.new(county: County, blocked: Set<RoadId>) -> Roads {
@@ -23,9 +23,11 @@ pub fn Roads.new(county: County, blocked: Set<RoadId>) -> Roads {
     else panic("a lane joins two of the map's junctions")
   districts = network.graph.strongly_connected_components().labels
 
-  var depot_districts = Set<District>()
-  for index, junction in county.junctions {
-    if junction.is_depot { depot_districts.add(District(districts[index])) }
+  var depots = Map<District, List<JunctionId>>()
+  for id: JunctionId, junction in county.junctions {
+    if junction.is_depot {
+      depots.get_or_insert(District(districts[Int(id)]), []).push(id)
+    }
   }
 
   Roads {
@@ -35,7 +37,7 @@ pub fn Roads.new(county: County, blocked: Set<RoadId>) -> Roads {
     reversed: network.reversed(),
     network,
     districts,
-    depot_districts,
+    depots,
   }
 }
 
@@ -47,7 +49,9 @@ pub fn Roads.is_within(self, lane: Lane, district: District) -> Bool {
   @district(lane.from) == district and @district(lane.to) == district
 }
 
-pub fn Roads.has_depot(self, district: District) -> Bool { @depot_districts.has(district) }
+pub fn Roads.has_depot(self, district: District, is_wanted: fn(JunctionId) -> Bool) -> Bool {
+  @depots.get(district) is some(depots) and depots.any(is_wanted)
+}
 
 pub fn Roads.exits(self, junction: JunctionId) -> List<Lane> {
   @network.out_edges(Int(junction)).map(edge => @lanes[edge])

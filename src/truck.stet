@@ -37,6 +37,7 @@ pub type Status =
 pub type Reply = carry_on | stop(Reason) | repeat_job
 
 pub type Truck {
+  pub readonly capacity: Kilograms,
   pub readonly at: JunctionId,
   pub readonly salt: Kilograms = 0,
   pub readonly steps: List<Step> = [],  // what's left of its assignment
@@ -44,7 +45,7 @@ pub type Truck {
   pub readonly quiet_since: Moment = Moment.epoch(),
   pub readonly idle_metres: Int = 0,
   pub readonly refills: Int = 0,
-  // It carries what the depot last gave it, so another visit wouldn't help.
+  // Its salt is unchanged since its last refill.
   pub readonly is_topped_up: Bool = false,
   // Its last assignment ended in a wait for a partner who didn't come.
   pub readonly was_stood_up: Bool = false,
@@ -67,7 +68,7 @@ pub type Truck {
   }
 
 // `at` means nothing until the truck checks in.
-pub fn Truck.new(at: JunctionId) -> Truck { Truck { at } }
+pub fn Truck.new(capacity: Kilograms, at: JunctionId) -> Truck { Truck { capacity, at } }
 
 pub fn Truck.has_job(self) -> Bool { not @steps.is_empty() }
 
@@ -77,6 +78,14 @@ pub fn Truck.is_free(self) -> Bool { @status is :in_service and not @has_job() }
 pub fn Truck.destination(self) -> JunctionId { @steps.last()?.end() else @at }
 
 pub fn Truck.spare_salt(self) -> Int { @salt - salt_needed(@steps) }
+
+pub fn Truck.is_under_half_full(self) -> Bool { 2 * @salt < @capacity }
+
+// The depot of the refill step that this report would finish, if it would finish one.
+pub fn Truck.refill_ended_by(self, report: Report) -> JunctionId? {
+  if report is not :refilled(_) or report == @last_report { return none }
+  @steps[try @reported_step(report)].end()
+}
 
 // The wide lane that it's waiting at, and the partner that it's waiting for.
 pub fn Truck.awaited(self) -> (Lane, TruckId)? {
@@ -265,7 +274,7 @@ fn Truck.follow(edit self, report: Report, now: Moment) -> Reply {
   @steps.remove_range(0, index + 1)
   @status = :in_service
   if report is :cleared(_, salt) | :refilled(salt) {
-    @is_topped_up = report is :refilled(_)
+    @is_topped_up = report is :refilled(_) or @is_topped_up and salt == @salt
     is_low = salt < salt_needed(@steps)
     if is_low { @take_back(:low_salt) }
     @salt = salt

@@ -14,14 +14,14 @@ const oak = lane_named(town, "Oak to Pond")
 const high = lane_named(town, "High to Farm")
 
 fn truck_with(steps: [Step], salt: Kilograms = 500) -> Truck {
-  var truck = Truck.new(yard)
+  var truck = Truck.new(500, yard)
   _ = truck.hear(:ready(yard, salt), minute(0))
   truck.assign(steps, minute(0))
   truck
 }
 
 test "a truck takes only connected steps that it has the salt for" {
-  expect not Truck.new(yard).can_take([:drive(elm)])
+  expect not Truck.new(500, yard).can_take([:drive(elm)])
   expect truck_with([], salt: 120).can_take([:plow(elm), :plow(oak)])
   expect not truck_with([], salt: 119).can_take([:plow(elm), :plow(oak)])
   expect not truck_with([:plow(elm)], salt: 119).can_take([:plow(oak)])
@@ -54,7 +54,7 @@ test "idle distance is exact, whatever a truck skips and however its job ends" (
   county = county_of(map)
   way = List.filled_by(6, n => lane_named(county, "R{n} to J{n + 1}"))
   last = lane_named(county, "Last to J7")
-  var truck = Truck.new(way[0].from), at = way[0].from, driven = 0
+  var truck = Truck.new(500, way[0].from), at = way[0].from, driven = 0
   _ = truck.hear(:ready(at, 500), minute(0))
   truck.assign(way.map(lane => Step.drive(lane)) + [:plow_with(last, bo)], minute(0))
 
