@@ -298,3 +298,64 @@ test "a truck that found every depot dry waits until one has salt" with scenario
       ])
   })
 }
+
+const ring = """
+  salt 100
+  road Main Yard Mill 1000 1 one-way
+  road Back Mill Yard 1000 1 one-way
+  depot Yard
+  truck Ada 600
+  truck Bo 600
+  """
+
+const ada_ready = "Ada ready Yard 600"
+const ada_takes_ring = "Ada job from Yard: plow Main to Mill, plow Back to Yard"
+
+test "a truck that has missed three jobs loses its work until it says copy" with scenarios {
+  with_tool(() => {
+    expect dispatched(ring, [
+      ada_ready,
+      "Bo ready Yard 600",
+      ada_ready,
+      ada_ready,
+      ada_ready,
+      "Bo down",
+      ada_ready,
+      "Ada down",
+      ada_ready,
+      "Ada copy",
+      ada_ready,
+    ])
+      == unfinished([
+        ada_takes_ring,
+        ada_takes_ring,
+        ada_takes_ring,
+        "Ada stop: radio check",
+        "Bo job from Yard: plow Main to Mill, plow Back to Yard",
+        "Bo stop: broke down",
+        "Ada stop: radio check",
+        "Ada stop: broke down",
+        "Ada stop: radio check",
+        ada_takes_ring,
+      ])
+  })
+}
+
+test "progress or a copy restarts the count of missed jobs" with scenarios {
+  with_tool(() => {
+    at_mill = "Ada ready Mill 500"
+    rest = "Ada job from Mill: plow Back to Yard\n"
+    expect dispatched(ring, [
+      ada_ready,
+      ada_ready,
+      ada_ready,
+      "Ada cleared Main to Mill 500",
+      at_mill,
+      at_mill,
+      at_mill,
+      "Ada copy",
+      at_mill,
+      "Ada cleared Back to Yard 400",
+    ]) == CommandResult { stdout: "{ada_takes_ring}\n".repeat(3) + rest.repeat(4) + "all done\n" }
+  })
+}
