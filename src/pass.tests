@@ -389,3 +389,52 @@ test "however the depots run out, no truck is left standing or sent round them f
   expect night.pass.ending is not none
   night.auditor.check_ending(night.pass, night.now)
 }
+
+// The first `hearing` trucks obey. The others only say `ready`, on some nights from new places.
+fn Night.run_with_deaf_trucks(edit self, hearing: Int, edit rng: Rng) {
+  wanders = rng.chance(0.5)
+  while @pass.ending is none and @now < minute(2000) {
+    for id in @county.truck_ids.values() {
+      notes = @auditor.trucks[id]
+      report: Report = if Int(id) < hearing {
+        @next_report(id) else :ping
+      } else if wanders and rng.chance(0.1) {
+        :ready(
+          JunctionId(rng.below(@county.junctions.size)),
+          Kilograms(rng.between(0, @county.fleet[id].capacity)),
+        )
+      } else {
+        :ready(notes.at, Kilograms(notes.salt))
+      }
+
+      @hear(:report(id, report))
+    }
+
+    @wait(50s)
+  }
+}
+
+test "trucks that only say ready can't keep a lane from the others" (seed: u32, deaf: Few) {
+  var night = Night.new(random_map(seed, 2 + deaf, has_ring: true), random_settings(seed, 10m))
+  var rng = random.stream(seed, 3)
+  for id in night.county.truck_ids.values() {
+    night.hear(:report(id, :ready(JunctionId(0), night.county.fleet[id].capacity)))
+  }
+
+  night.run_with_deaf_trucks(hearing: 2, edit rng)
+  expect night.pass.ending == :all_cleared
+  night.auditor.check_ending(night.pass, night.now)
+}
+
+test "nor can they keep the pass open, whatever they said before" (
+  seed: u32,
+  trucks: Few,
+  has_ring: Bool,
+) {
+  var night = Night.new(random_map(seed, trucks, has_ring), random_settings(seed, 10m))
+  var rng = random.stream(seed, 3)
+  night.run_badly(seed)
+  night.run_with_deaf_trucks(hearing: 0, edit rng)
+  expect night.pass.ending is not none
+  night.auditor.check_ending(night.pass, night.now)
+}
