@@ -7,7 +7,6 @@ SPEC.md is a short brief, so these were decided without the owner.
 - **Should priority give way to distance?** It doesn't. A truck crosses the county for a better priority, and drives over lesser lanes without plowing them, which adds idle distance.
 - **Does a pass outlive the command?** No. A new run begins with every lane uncleared, and the account's file is the record of the old one.
 - **Which of two streets with no way back should a truck take?** The nearest, even if it's a dead end and the other leads to a whole town. Preferring the town would clear more when there's one truck, but could leave the dead end for good when others are coming.
-- **Should a truck that talks but never moves lose its job?** It doesn't. One that can send but not hear keeps its lanes and holds the pass open, and gets work again at its next `ready` even if it's entered as `down`. The alternative is a limit on time without progress, or an order that takes a truck out for the night.
 - **What if a refill leaves a truck at least half full, but short for a long lane?** The depot isn't dry then, even if it gave nothing, and the truck isn't sent again until its salt has changed. So a lane that takes over half a load can remain while another depot has salt. The alternative is to send that truck to each other depot once.
 - **How do dry depots go with streets that have no way back?** A truck tries a dry depot on its own side before it leaves for good, even for one that has salt. And one that has just had a short load takes such a street if it has the salt for it, without visiting a second depot.
 - **Should a stopped pair's late reports clear a wide lane?** Not once another pair has been told `go` there. The lane is then cleared only by the new pair, even if both of the old one finish.
@@ -21,13 +20,15 @@ SPEC.md is a short brief, so these were decided without the owner.
 6. No lane is in two trucks' hands at once, unless they plow it side by side.
 7. No work is lost: what a silent, broken or blocked truck held goes to the others. Freed work and free trucks are matched at once, without another `ready`.
 8. A free truck that's under half full, and lacks the salt for its next lane, is never left standing while it may drive to a depot that isn't dry. Nor is it sent between dry depots forever.
+9. A truck that only ever says `ready` can't keep a lane, or keep the pass open, forever.
 
 ## Other rules
 - A report of a cleared lane counts even if it's late, or the lane wasn't that truck's, unless the lane is wide and the truck isn't of its last pair. Whoever holds the lane is then stopped.
 - Any other report that doesn't fit a truck's job stops that truck. A report that's repeated straight away is ignored.
 - A stopped truck is told again at each report until it says `ready`, and keeps the pass open while it's heard moving. One that's down doesn't keep it open, and its `ping` goes unanswered.
-- A truck that says `ready` where its job begins is sent the job again.
-- A truck keeps its job for as long as it's heard from, if only by a `blocked` or an `open`. To take work from one that's stuck, enter `down` in its name.
+- A truck that says `ready` where its job begins is sent the job again, until that calls for a radio check. `then` lines don't count toward one.
+- A truck in a radio check is otherwise like any stopped truck, though its `ready` doesn't keep the pass open. Between its `copy` and its `ready` it's still told `radio check` at each report, and a `copy` in answer is never answered.
+- Short of that, a truck keeps its job for as long as it's heard from, if only by a `ping`, a `blocked` or an `open`. To take work from one that's stuck, enter `down` in its name.
 - A truck's waiting limit is `--wait`, plus that again for each time it has waited in vain since its last `go`. After such a wait it gets a job on its own, if there is one.
 - A truck whose partner drops out first finishes the wide lane that it's on, and any plowing of its own.
 - A truck that still says `arrived` 30 seconds after its `go` has missed it, and is stopped.

@@ -43,6 +43,7 @@ least half full. Trucks go to other depots if they can, and the account names th
 | `Ada arrived Yard` | it's waiting at a wide lane. It repeats this until it hears `go` or `stop` |
 | `Ada refilled 600` | it has loaded salt |
 | `Ada ping` | it's moving or loading, and would otherwise be silent for too long |
+| `Ada copy` | it has heard `stop: radio check`. At any other time this is a `ping` that also shows that it can hear |
 | `Ada down` | it has broken down |
 | `Ada blocked Elm`, `Ada open Elm` | a road is shut, or open again. `office` can say these too |
 
@@ -52,7 +53,13 @@ least half full. Trucks go to other depots if they can, and the account names th
 | `Ada then from Yard: meet Bo for High to Mill` | add those steps, if its job ends at Yard. At a `meet` it says `arrived` and waits |
 | `Ada go High to Mill with Bo` | plow that lane beside Bo |
 | `Ada stop: road blocked` | drop its job, finish and report the lane that it's on, and say `ready` |
+| `Ada stop: radio check` | do the same, but say `copy` first |
 | `all done` | go home |
+
+A truck may be able to send but not hear. So once it has been sent three `job` lines, new or
+repeated, since it last said `drove`, `cleared`, `arrived`, `refilled` or `copy`, its next `ready`
+gets a radio check. Its work goes to the others, and it gets no more until it says `copy`. Entering
+`down` doesn't end that.
 
 ## What's proved
 These are about the pass's answer to each report and each timer. They begin with a report as it was

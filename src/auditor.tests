@@ -2,7 +2,7 @@
 // of the dispatcher's.
 import time
 import ./account
-import ./board { Message }
+import ./board { Message, Order }
 import ./county { County, JunctionId, Lane, LaneId, RoadId, TruckId }
 import ./pass { Pass, Settings }
 import ./rehearsal { Call }
@@ -22,6 +22,8 @@ pub data TruckNotes {
   told_to_go: Moment? = none,  // until it finishes that lane
   waits_in_vain: Int = 0,
   was_stood_up: Bool = false,
+  jobs_sent: Int = 0,  // since it last showed that it can hear
+  has_failed_radio_check: Bool = false,
   refills: Int = 0,
   last_load: Int? = none,  // what its last refill step left it with, until its salt changes
   idle_metres: Int = 0,
@@ -60,7 +62,7 @@ fn TruckNotes.tick_off(edit self, is_reported: fn(Step) -> Bool) -> Step? {
 
 // A stopped truck that reports from further along its old job has driven there.
 fn TruckNotes.follow_dropped(edit self, report: Report) {
-  if report is :refilled(_) | :ping | :down { return }
+  if report is :refilled(_) | :ping | :copied | :down { return }
   job = replace(edit @dropped, [])
   var metres = 0
   for index, step in job {
@@ -93,6 +95,7 @@ pub data Auditor {
   reachable: SideTable<JunctionId, Set<JunctionId>>,
   ever_reachable: SideTable<JunctionId, Set<JunctionId>>,  // with every road open
   last_heard: Message? = none,
+  due_order: Order? = none,  // what has to be sent next
   blocked: Set<RoadId> = Set(),
   dry: Set<JunctionId> = Set(),
   pairs: Map<LaneId, List<TruckId>> = Map(),      // the last that was told to go
@@ -139,6 +142,8 @@ pub fn Auditor.listen(edit self, now: Moment, call: Call) {
   }
 
   if call is :heard(_) | :ordered(:stop(_, _)) and @has_jobs() { @last_busy = now }
+  if @due_order.take() is some(order) { expect call == :ordered(order) }
+  if call is :ordered(:job(id, _)) { @trucks[id].jobs_sent += 1 }
   match call {
     :heard(message) => {
       // Everything that the last message called for has been ordered by now.
@@ -186,6 +191,10 @@ fn Auditor.note_stop(edit self, id: TruckId, reason: Reason) {
     reason is :low_salt | :off_route and @last_heard is some(:report(by, :ready(_, _))) and by == id
 
   edit notes = @trucks[id]
+  if reason is :radio_check {
+    expect notes.has_failed_radio_check or not notes.is_in_service
+  }
+
   if reason is :partner_late and not notes.job.is_empty() {
     notes.waits_in_vain += 1
     notes.was_stood_up = true
@@ -193,7 +202,8 @@ fn Auditor.note_stop(edit self, id: TruckId, reason: Reason) {
 
   if not notes.job.is_empty() {
     notes.dropped = notes.job
-    if (is_ready or reason is :off_route) and @last_heard is some(:report(_, report)) {
+    if (is_ready or reason is :off_route | :radio_check)
+        and @last_heard is some(:report(_, report)) {
       notes.follow_dropped(report)
     }
   }
@@ -210,7 +220,9 @@ fn Auditor.note_report(edit self, id: TruckId, report: Report, now: Moment) {
 
   edit notes = @trucks[id]
   is_repeat = report is :drove(_) | :cleared(_, _) | :refilled(_) and report == notes.last_report
-  if is_repeat or report is :ping { return }
+  if report is not (:ready(_, _) | :ping | :down) { notes.jobs_sent = 0 }
+  if report is :copied { notes.has_failed_radio_check = false }
+  if is_repeat or report is :ping | :copied { return }
   notes.last_report = report
   notes.follow_dropped(report)
   if report is :ready(_, salt) | :cleared(_, salt) | :refilled(salt) { notes.salt = salt }
@@ -219,6 +231,8 @@ fn Auditor.note_report(edit self, id: TruckId, report: Report, now: Moment) {
       if notes.last_load != salt { notes.last_load = none }
       notes.at = at
       notes.is_in_service = true
+      if notes.jobs_sent >= 3 { notes.has_failed_radio_check = true }
+      if notes.has_failed_radio_check { @due_order = :stop(id, :radio_check) }
     }
     :arrived(at) => {
       notes.at = at
@@ -248,7 +262,7 @@ fn Auditor.note_report(edit self, id: TruckId, report: Report, now: Moment) {
       notes.arrived = none
       notes.told_to_go = none
     }
-    :down | :ping => {}
+    :down | :ping | :copied => {}
   }
 }
 
@@ -269,7 +283,7 @@ fn Auditor.note_finish(edit self, id: TruckId, lane: Lane, now: Moment) {
 }
 
 fn Auditor.check_assignment(edit self, id: TruckId, steps: [Step]) {
-  expect @trucks[id].is_in_service
+  expect @trucks[id].is_in_service and not @trucks[id].has_failed_radio_check
   var at = @trucks[id].destination()
   for step in steps {
     :drive(lane) | :plow(lane) | :plow_with(lane, _) = step else {

@@ -205,7 +205,7 @@ pub fn Board.hear(edit self, message: Message, now: Moment) -> List<Order> {
   }
 
   // This is what lets the pass skip the planner for most messages.
-  claim if message is :report(id, :ping | :drove(_)) and result.is_empty() {
+  claim if message is :report(id, :ping | :copied | :drove(_)) and result.is_empty() {
     @trucks[id].is_free() or @has_freed_nothing_since(old self)
   }
 

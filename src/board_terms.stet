@@ -14,7 +14,7 @@ spec fn Board.is_cause(self, reason: Reason, id: TruckId, truck: Truck, now: Mom
       and every step in other.steps {
         not (step is :plow_with(same, _) and same == lane and is_beside(step, Int(id)))
       }
-    :not_checked_in | :down | :low_salt | :off_route => false
+    :not_checked_in | :down | :low_salt | :off_route | :radio_check => false
   }
 }
 

@@ -30,6 +30,7 @@ pub type Driver {
   salt: Int,
   steps: List<Step> = [],  // those that it hasn't begun
   activity: Activity = :standing,
+  owes_copy: Bool = false,
   owes_ready: Bool = false,
   next_call: Moment = Moment.epoch(),
   radio_dead_until: Moment = Moment.epoch(),
@@ -44,7 +45,10 @@ pub fn Driver.hear(edit self, order: Order, now: Moment) {
   match order {
     :job(_, steps) => if @activity is :standing and @steps.is_empty() { @follow_with(steps) }
     :then(_, steps) => @follow_with(steps)
-    :stop(_, _) => @drop_job()
+    :stop(_, reason) => {
+      @drop_job()
+      if reason is :radio_check { @owes_copy = true }
+    }
     :go(lane, _, _) => if @activity is :waiting and @steps[0].lane() == lane { @begin_step(now) }
   }
 }
@@ -68,6 +72,7 @@ pub fn Driver.act(edit self, edit world: World, now: Moment) -> List<Message> {
     @activity = :standing
   }
 
+  if replace(edit @owes_copy, false) { said.push(:report(@id, :copied)) }
   if @activity is :doing(step, until) and now >= until { said.push(:report(@id, @finish(step))) }
   if @activity is :standing and not @steps.is_empty() { said += @set_out(edit world, now) }
   is_due = now >= @next_call or @owes_ready and @activity is :standing

@@ -66,14 +66,15 @@ pub fn Pass.hear(edit self, county: County, message: Message, now: Moment) -> Li
   }
 
   // These are most of the messages, and they free no lane unless a truck is stopped.
-  is_routine = message is :report(id, :ping | :drove(_)) and not @board.trucks[id].is_free()
+  is_routine =
+    message is :report(id, :ping | :copied | :drove(_)) and not @board.trucks[id].is_free()
   if is_routine and orders.is_empty() { return orders }
   orders + @planner.hand_out(county, edit @board, now)
 }
 
 // A truck that was told to stop has no job, but it may have a long lane to finish.
 fn shows_truck_at_work(board: Board, message: Message) -> Bool {
-  message is :report(id, :ping | :drove(_) | :cleared(_, _))
+  message is :report(id, :ping | :copied | :drove(_) | :cleared(_, _))
     and board.trucks[id].status is :out(reason)
     and reason is not (:down | :not_checked_in)
 }

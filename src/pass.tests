@@ -150,6 +150,52 @@ test "a truck gets work as soon as it has refilled" {
   expect office.hear(8, "Bo refilled 500") == [bo_takes_elm]
 }
 
+fn ada_in_radio_check() -> Office {
+  var office = Office.new("road Elm Yard Mill 500 1")
+  for _ in 0..3 { _ = office.hear(0, "Ada ready Yard 500") }
+  expect office.hear(0, "Ada ready Yard 500") == ["Ada stop: radio check"]
+  office
+}
+
+test "only a copy ends a radio check, and a late report still counts" {
+  var office = ada_in_radio_check()
+  report =
+    each("ping", "drove Elm to Mill", "cleared Elm to Mill 450", "arrived Mill", "refilled 9")
+  expect office.hear(1, "Ada {report}") == ["Ada stop: radio check"]
+  expect office.hear(2, "Ada ready Mill 450") == ["Ada stop: radio check"]
+  expect office.hear(3, "Ada copy").is_empty()
+  rest = if report.starts_with("cleared") { "" } else { ", plow Elm to Mill" }
+  expect office.hear(4, "Ada ready Mill 450") == ["Ada job from Mill: plow Elm to Yard{rest}"]
+}
+
+test "in a radio check, a ping keeps the pass open and a ready doesn't" {
+  (report, end) = each(("ping", 59), ("ready Yard 500", 30))
+  var office = ada_in_radio_check()
+  expect office.hear(29, "Ada {report}") == ["Ada stop: radio check"]
+  expect office.wake_at(end).is_empty() and office.pass.ending == :stalled
+}
+
+test "a driver who hears the radio check twice can answer it twice" {
+  var office = ada_in_radio_check()
+  expect office.hear(1, "Ada copy").is_empty()
+  expect office.hear(2, "Ada ping") == ["Ada stop: radio check"]
+  if each(true, false) { expect office.hear(2, "Ada copy").is_empty() }
+  expect office.hear(3, "Ada ready Yard 500")
+    == ["Ada job from Yard: plow Elm to Mill, plow Elm to Yard"]
+}
+
+test "at any other time, a copy is a ping" {
+  var office = Office.new("road Elm Yard Mill 500 1")
+  _ = office.hear(0, "Ada ready Yard 500")
+  expect office.hear(1, "Ada cleared Elm to Mill 450").is_empty()
+  expect office.hear(2, "Ada copy").is_empty()
+  expect office.hear(3, "Ada cleared Elm to Mill 450").is_empty()
+  expect office.hear(9, "Ada copy").is_empty()
+  expect office.wake_at(19) == ["Ada stop: fell silent"]
+  expect office.hear(20, "Ada copy") == ["Ada stop: fell silent"]
+  expect office.pass.next_deadline() == minute(50)
+}
+
 const ada_goes_to_barn = "Ada job from Yard: drive Elm to Barn, refill at Barn"
 
 test "a repeated reading isn't taken for a refill at the next depot" {
@@ -227,6 +273,7 @@ fn Night.wait(edit self, time: Duration) {
 // What a truck that obeys would say next. A free or waiting one says nothing.
 fn Night.next_report(self, id: TruckId) -> Report? {
   notes = @auditor.trucks[id]
+  if notes.has_failed_radio_check { return :copied }
   if not notes.is_in_service { return :ready(notes.at, Kilograms(notes.salt)) }
   match try notes.job.first() {
     :drive(lane) => :drove(lane)
@@ -247,7 +294,7 @@ fn Night.odd_message(self, id: TruckId, edit rng: Rng) -> Message {
   salt =
     Kilograms(if rng.chance(0.5) { notes.salt } else { rng.between(0, @county.fleet[id].capacity) })
   by: TruckId? = if rng.chance(0.5) { id } else { none }
-  match rng.below(10) {
+  match rng.below(11) {
     0 => :report(id, :ready(at, salt))
     1 => :report(id, :drove(lane))
     2 => :report(id, :cleared(lane, salt))
@@ -256,7 +303,8 @@ fn Night.odd_message(self, id: TruckId, edit rng: Rng) -> Message {
     5 => :report(id, :ping)
     6 => :report(id, :down)
     7 => :report(id, notes.last_report)
-    8 => :blocked(lane.road, by)
+    8 => :report(id, :copied)
+    9 => :blocked(lane.road, by)
     else => :open(rng.choice(@auditor.blocked.keys()) else lane.road, by)
   }
 }

@@ -41,6 +41,7 @@ fn parse_report(county: County, id: TruckId, words: [Str]) -> Report {
     ["arrived", at] => :arrived(find_junction(county, at))
     ["refilled", salt] => :refilled(salt_on(county, id, salt))
     ["ping"] => :ping
+    ["copy"] => :copied
     ["down"] => :down
     else => fail Refusal.not_a_report
   }
@@ -91,6 +92,7 @@ fn report_text(county: County, report: Report) -> Text {
     :arrived(at) => "arrived {county.junctions[at].name}"
     :refilled(salt) => "refilled {salt}"
     :ping => "ping"
+    :copied => "copy"
     :down => "down"
   }
 }

@@ -12,6 +12,7 @@ test "each kind of report is read" {
   expect parse(town, "Bo arrived Mill") == :report(bo, :arrived(place(town, "Mill")))
   expect parse(town, "Bo refilled 450") == :report(bo, :refilled(450))
   expect parse(town, " Bo\tping  # hello") == :report(bo, :ping)
+  expect parse(town, "Bo copy") == :report(bo, :copied)
   expect parse(town, "Bo down") == :report(bo, :down)
   expect parse(town, "Bo blocked Elm") == :blocked(elm.road, bo)
   expect parse(town, "office open Elm") == :open(elm.road, none)
@@ -47,6 +48,7 @@ test "a message is written as it was read" {
     "Bo arrived Mill\n",
     "Bo refilled 450\n",
     "Bo ping\n",
+    "Bo copy\n",
     "Bo down\n",
     "Bo blocked Elm\n",
     "office open Elm\n",

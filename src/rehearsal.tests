@@ -65,3 +65,13 @@ test "the last chance doesn't send a truck through a district that it could plow
   seed = 1_437_076_956
   _ = audited_pass(random_map(seed, 2, has_ring: false), random_settings(seed, 30m), seed, 0)
 }
+
+test "a driver answers a radio check with copy, and then ready" {
+  var driver = Driver.new(TruckId(0), 500, JunctionId(0))
+  var world = World { rng: random.new(1), trouble: 0, call_interval: 2m }
+  ready: Message = :report(TruckId(0), :ready(JunctionId(0), 500))
+  expect driver.act(edit world, minute(0)) == [ready]
+  driver.hear(:stop(TruckId(0), :radio_check), minute(0))
+  expect driver.act(edit world, minute(0) + tick) == [:report(TruckId(0), :copied), ready]
+  expect driver.act(edit world, minute(1)).is_empty()
+}

@@ -5,6 +5,9 @@ import ./route { Step, is_connected, never_plows_wide_alone, salt_needed }
 // For this long after a go, a repeated arrival is taken to have crossed it on the air.
 const crossing_time = 30s
 
+// A truck that has shown no sign of hearing this many jobs is given a radio check.
+const max_unanswered_jobs = 3
+
 // An amount of salt is what the truck has left.
 pub type Report =
   | ready(JunctionId, Kilograms)
@@ -13,6 +16,7 @@ pub type Report =
   | arrived(JunctionId)
   | refilled(Kilograms)
   | ping
+  | copied  // It says `copy`, to show that it can hear.
   | down
 
 // Why a truck has no work until it says that it's ready.
@@ -26,6 +30,7 @@ pub table Reason  | description: Str {
   already_cleared | "lane already cleared"
   partner_late    | "partner is late"
   partner_lost    | "partner is not coming"
+  radio_check     | "radio check"
 }
 
 pub type Status =
@@ -51,7 +56,11 @@ pub type Truck {
   pub readonly was_stood_up: Bool = false,
   // How many such waits it has had since its last go.
   pub readonly missed_meetings: Size = 0,
-  pub readonly last_report: Report = :ping,  // not counting pings
+  // How many `job` lines it has been sent since it last said `copy` or reported progress.
+  pub readonly unanswered_jobs: Size = 0,
+  // It has been told "radio check", and hasn't answered.
+  pub readonly owes_copy: Bool = false,
+  pub readonly last_report: Report = :ping,  // not counting pings and copies
   // The driving that came next in a job that it has lost, and that it may have done unreported.
   lost_way: List<Lane> = [],
 }
@@ -62,6 +71,7 @@ pub type Truck {
 
   // A truck that's out holds no work.
   claim if @status is :out(_) { @steps.is_empty() }
+  claim if @owes_copy { @status is :out(_) }
 
   claim if @status is :waiting(_) | :side_by_side(_) {
     @steps.size > 0 and @steps[0] is :plow_with(_, _)
@@ -121,8 +131,11 @@ pub fn Truck.assign(edit self, steps: [Step], now: Moment) {
   require @can_take(steps)
   claim @steps == old @steps + steps and @status == old @status
 
-  // A truck needn't talk while it has nothing to do.
-  if not @has_job() { @quiet_since = now }
+  if not @has_job() {
+    @quiet_since = now  // A truck needn't talk while it has nothing to do.
+    @unanswered_jobs += 1
+  }
+
   @was_stood_up = false
   @steps.extend(steps)
 }
@@ -156,7 +169,7 @@ pub fn Truck.hear(edit self, report: Report, now: Moment) -> Reply {
   }
 
   // What the claims here let off as a repeat really is the last thing that it said.
-  claim @last_report == if report is :ping { old @last_report } else { report }
+  claim @last_report == if report is :ping | :copied { old @last_report } else { report }
 
   // A wait begins only when the truck says that it has arrived, and nothing it says extends one.
   claim if @status is :waiting(since) {
@@ -171,7 +184,7 @@ pub fn Truck.hear(edit self, report: Report, now: Moment) -> Reply {
   claim if @status is :side_by_side(_) { old @status is :side_by_side(_) }
 
   // A truck that's at work with no job is told to stop, unless it's only repeating itself.
-  claim if @status is :out(_) and report is not :ping and report != old @last_report {
+  claim if @status is :out(_) and report is not (:ping | :copied) and report != old @last_report {
     result is :stop(_)
   }
 
@@ -195,7 +208,7 @@ pub fn Truck.hear(edit self, report: Report, now: Moment) -> Reply {
   }
 
   // A report that's only of moving changes nothing but where it is.
-  claim if report is :ping | :drove(_) and result is :carry_on {
+  claim if report is :ping | :copied | :drove(_) and result is :carry_on {
     @status == old @status
       and @salt == old @salt
       and every step in old @steps { step is :drive(_) or @steps.has(step) }
@@ -206,22 +219,36 @@ pub fn Truck.hear(edit self, report: Report, now: Moment) -> Reply {
 
   @quiet_since = now
 
+  // Once it has been told "radio check", nothing but a copy shows that it can hear.
+  is_progress = report is :drove(_) | :cleared(_, _) | :arrived(_) | :refilled(_)
+  if report is :copied or is_progress and not @owes_copy { @unanswered_jobs = 0 }
+
   // A driver who isn't sure of being heard says it again.
   if report is :drove(_) | :cleared(_, _) | :refilled(_) and report == @last_report {
     return :carry_on
   }
 
-  if report is not :ping { @last_report = report }
+  if report is not (:ping | :copied) { @last_report = report }
   if report is :drove(lane) { @idle_metres += lane.length }
   if report is :refilled(_) { @refills += 1 }
 
-  match report {
+  reply: Reply = match report {
     :ready(at, salt) => @check_in(at, salt)
     :down => @stop(:down)
+    :copied if @owes_copy => :carry_on
     // A truck that's out may have missed its order to stop. One that's down may only be calling.
-    :ping => if @status is :out(reason) and reason is not :down { :stop(reason) } else { :carry_on }
+    :ping | :copied => if @status is :out(reason) and reason is not :down {
+      :stop(reason)
+    } else {
+      :carry_on
+    }
     :drove(_) | :cleared(_, _) | :arrived(_) | :refilled(_) => @follow(report, now)
   }
+
+  if report is :copied { @owes_copy = false }
+  if reply is :stop(:radio_check) { @owes_copy = true }
+  if reply is :repeat_job { @unanswered_jobs += 1 }
+  reply
 }
 
 fn Truck.stop(edit self, reason: Reason) -> Reply {
@@ -231,7 +258,9 @@ fn Truck.stop(edit self, reason: Reason) -> Reply {
 
 fn Truck.check_in(edit self, at: JunctionId, salt: Kilograms) -> Reply {
   // A truck that's ready where its steps begin has missed them, or its report crossed them.
-  reply: Reply = if not @has_job() {
+  reply: Reply = if @unanswered_jobs >= max_unanswered_jobs {
+    :stop(:radio_check)
+  } else if not @has_job() {
     :carry_on
   } else if salt < salt_needed(@steps) {
     :stop(:low_salt)
@@ -241,13 +270,14 @@ fn Truck.check_in(edit self, at: JunctionId, salt: Kilograms) -> Reply {
     :repeat_job
   }
 
-  if reply is :stop(_) { @lost_way = driving_ahead(@steps) }
+  if reply is :stop(_) and @has_job() { @lost_way = driving_ahead(@steps) }
   @count_lost_way(:ready(at, salt))
   if reply is not :repeat_job { @steps.clear() }
   if salt != @salt { @is_topped_up = false }
   @at = at
   @salt = salt
-  @status = :in_service
+  @owes_copy = reply is :stop(:radio_check)
+  @status = if @owes_copy { :out(:radio_check) } else { :in_service }
   reply
 }
 
@@ -289,7 +319,7 @@ fn Truck.count_lost_way(edit self, report: Report) {
   seen_at = match report {
     :ready(at, _) | :arrived(at) => at
     :drove(lane) | :cleared(lane, _) => lane.from
-    :refilled(_) | :ping | :down => return
+    :refilled(_) | :ping | :copied | :down => return
   }
 
   passed = if @lost_way.find_where(lane => lane.to == seen_at) is some(index) {

@@ -49,6 +49,8 @@ def trucks_at_work_together():
                 return
             if kind == "stop:":
                 steps, is_waiting = [], False
+                if rest == "radio check":
+                    say("copy")
             if kind in ("job", "then"):
                 origin, route = rest.removeprefix("from ").split(": ")
                 if origin == (steps[-1][-1] if steps else at) and not (kind == "job" and steps):
@@ -90,7 +92,7 @@ def nobody_reads_the_orders():
     """Far more orders than a pipe holds pile up, while reports and a signal are still handled."""
     plow = start(["road Elm Yard Mill 500 1", "depot Yard", "truck Ada 500"], "--account", "account")
     plow.stdin.write("Ada ready Yard 500\nAda cleared Elm to Mill 450\n")
-    plow.stdin.write("Ada ready Mill 450\n" * 50_000)  # Each has the job sent again.
+    plow.stdin.write("Ada copy\nAda ready Mill 450\n" * 50_000)  # Each has the job sent again.
     plow.stdin.flush()
     plow.send_signal(signal.SIGTERM)
 
