@@ -359,3 +359,13 @@ test "progress or a copy restarts the count of missed jobs" with scenarios {
     ]) == CommandResult { stdout: "{ada_takes_ring}\n".repeat(3) + rest.repeat(4) + "all done\n" }
   })
 }
+
+test "a line of over 4,096 bytes is ignored, and the next is read" with scenarios {
+  with_tool(() => {
+    result = dispatched(ring, ["Bo ready Yard 600".pad_end(4097), ada_ready.pad_end(4096)])
+    expect result == CommandResult {
+      ..unfinished([ada_takes_ring]),
+      stderr: "plow: ignored line 1: it's too long\n",
+    }
+  })
+}

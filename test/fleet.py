@@ -112,6 +112,20 @@ def nobody_reads_the_complaints():
     assert "Ada stop: fell silent\nall done\n" in plow.stdout.read() and plow.wait() == 1
 
 
+def noise_with_no_line_ending():
+    """A line of 500 MB takes no memory to speak of, and the next one is read."""
+    plow = start(["road Elm Yard Mill 500 1", "depot Yard", "truck Ada 500"], stderr=subprocess.PIPE)
+    for _ in range(500):
+        plow.stdin.write("z" * 1_000_000)
+    plow.stdin.write("\nAda ready Yard 500\n")
+    plow.stdin.flush()
+    assert plow.stdout.readline().startswith("Ada job ")
+    peak = next(line for line in open(f"/proc/{plow.pid}/status") if line.startswith("VmHWM"))
+    assert int(peak.split()[1]) < 100_000, peak
+    assert plow.communicate()[1] == "plow: ignored line 1: it's too long\n"
+
+
 trucks_at_work_together()
 nobody_reads_the_orders()
 nobody_reads_the_complaints()
+noise_with_no_line_ending()
