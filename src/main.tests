@@ -1,4 +1,5 @@
 // These tests run the real main on a simulated machine.
+import random
 import server/scenarios { CommandResult, HostProcess, becomes_true, read_file, run_command }
 import server/scenarios { set_disk_fault, start_command, wait, write_file, move_clock }
 
@@ -367,5 +368,40 @@ test "a line of over 4,096 bytes is ignored, and the next is read" with scenario
       ..unfinished([ada_takes_ring]),
       stderr: "plow: ignored line 1: it's too long\n",
     }
+  })
+}
+
+// Each line is a ping that gets an answer, with the spaces before or after it.
+test "every line is read or ignored whole, however it ends and however it arrives" (seed: u32)
+    with scenarios {
+  with_tool(() => {
+    var rng = random.new(seed), input = if rng.chance(0.3) { "\u{feff}" } else { "" }
+    var orders = "", complaints = ""
+    last = rng.between(1, 5)
+    for number in 1..=last {
+      size = if rng.chance(0.7) { rng.between(4094, 4103) } else { rng.between(8, 100_000) }
+      input += if rng.chance(0.5) { "Ada ping".pad_end(size) } else { "Ada ping".pad_start(size) }
+      if number < last or rng.chance(0.5) {
+        input += if rng.chance(0.5) { "\n" } else { "\r\n" }
+      }
+
+      if size <= 4096 {
+        orders += "Ada stop: not checked in\n"
+      } else {
+        complaints += "plow: ignored line {number}: it's too long\n"
+      }
+    }
+
+    plow = start_command("dispatch elm.map --account tonight")
+    while not input.is_empty() {
+      piece = input.first_bytes(rng.between(3, 9000))
+      plow.type_text(piece)
+      wait(1s)
+      input = input[piece.size..]
+    }
+
+    plow.close_input()
+    expect plow.wait_for_exit(1s) == 1
+    expect plow.stdout() == orders + "all done\n" and plow.stderr() == complaints
   })
 }

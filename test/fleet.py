@@ -8,12 +8,11 @@ import threading
 import time
 
 
-def start(map_lines, *options, stderr=None):
+def start(map_lines, *options, stdin=subprocess.PIPE, stderr=None):
     with open("county.map", "w") as file:
         file.write("\n".join(["salt 100", *map_lines]))
     command = [os.environ["PROGRAM"], "dispatch", "county.map", *options]
-    pipe = subprocess.PIPE
-    plow = subprocess.Popen(command, stdin=pipe, stdout=pipe, stderr=stderr, text=True)
+    plow = subprocess.Popen(command, stdin=stdin, stdout=subprocess.PIPE, stderr=stderr, text=True)
     watchdog = threading.Timer(60, plow.kill)
     watchdog.daemon = True
     watchdog.start()
@@ -125,7 +124,19 @@ def noise_with_no_line_ending():
     assert plow.communicate()[1] == "plow: ignored line 1: it's too long\n"
 
 
+def noise_that_never_ends():
+    """The pass is given up on time, though its input is always ready and never ends a line."""
+    with open("/dev/zero") as noise:
+        elm = ["road Elm Yard Mill 500 1", "depot Yard", "truck Ada 500"]
+        plow = start(elm, "--give-up", "200ms", stdin=noise)
+    try:
+        assert "no truck could do what remains" in plow.communicate(timeout=5)[0]
+    finally:
+        plow.kill()
+
+
 trucks_at_work_together()
 nobody_reads_the_orders()
 nobody_reads_the_complaints()
 noise_with_no_line_ending()
+noise_that_never_ends()
