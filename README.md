@@ -19,7 +19,8 @@ metres), `--silence` (10m) and `--wait` (20m) set the other limits.
 The exit code is 0 if every lane is cleared, 1 if some remain, 2 if it couldn't start, and 3 if
 `dispatch` couldn't write its orders or its account. The other commands exit with 101 if their
 output is lost. An account that has nowhere else to go is printed on standard error, and so is the
-reason for any report that can't be read.
+reason for any report that can't be read. A line of over 4,096 bytes, not counting its LF or CR LF,
+is ignored whole.
 
 ## The map
     salt 80                            # kg for each km of lane. This line comes first

@@ -4,6 +4,7 @@ import cores
 import io
 import queue
 import sockets
+import streams
 import system
 import tasks
 import ./account
@@ -13,6 +14,7 @@ import ./pass { Pass, Settings }
 import ./radio
 
 const save_interval = 1m
+const byte_order_mark = "\u{feff}"
 
 shared port Inbox = queue.Queue<Message> { handle }
 shared port Outbox = queue.Queue<Text> { handle }
@@ -130,21 +132,34 @@ fn dispatch(county: County, edit pass: Pass, clock: SteadyClock, keeps_file: Boo
 
 // It returns only when it's canceled, so that the last reports are handled after the input ends.
 fn listen(county: County) {
-  var line_number = 0
-  io.each_stdin_line(line => {
-    line_number += 1
-    parsed = radio.parse(county, line) catch refusal {
-      complain("ignored line {line_number}: {refusal.message}")
-      none
-    }
-
-    if parsed is some(message) { _ = queue.put(inbox, message) }
-  }) catch e {
+  read_reports(county) catch e {
     if not tasks.is_canceled() { complain("can't read the reports: {e}") }
   }
 
   queue.close(inbox)
   _ = tasks.sleep(forever)
+}
+
+fn read_reports(county: County) {
+  // The reader skips a longer line without keeping it. Its limit counts bytes that ours doesn't.
+  var lines = streams.LineReader.new(byte_order_mark.size + radio.max_line_bytes + "\r\n".size)
+  loop {
+    parsed = {
+      has_line = lines.next(() => io.read_stdin_chunk()) catch streams.LineTooLong(_) {
+        fail radio.Refusal.too_long
+      }
+
+      if not has_line { return }
+      line = lines.line()
+      unmarked = if lines.number == 1 { line.strip_prefix(byte_order_mark) } else { none }
+      radio.parse(county, unmarked else line)
+    } catch radio.Refusal(refusal) {
+      complain("ignored line {lines.number}: {refusal.message}")
+      none
+    }
+
+    if parsed is some(message) { _ = queue.put(inbox, message) }
+  }
 }
 
 // The outbox has no limit, and stays open until the sign-off, so this never waits or fails.

@@ -4,7 +4,11 @@ import ./county { County, JunctionId, Kilograms, Lane, RoadId, TruckId }
 import ./route { Step }
 import ./truck { Report }
 
+// This doesn't count the line's ending.
+pub const max_line_bytes = 4096
+
 pub table Refusal  | message: Str {
+  too_long         | "it's too long"
   not_text         | "it isn't UTF-8"
   not_a_report     | "it isn't one of the reports"
   unknown_truck    | "the map has no such truck"
@@ -16,6 +20,7 @@ pub table Refusal  | message: Str {
 
 // Returns none for a line that's blank or a comment.
 pub fn parse(county: County, line: [u8]) -> Message? {
+  if line.size > max_line_bytes { fail Refusal.too_long }
   (content, _) = line.cut('#')
   text = content.utf8() else fail Refusal.not_text
   words = text.words().list()
