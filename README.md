@@ -71,6 +71,13 @@ read, and end before the orders are turned into text.
 - **Salt.** The work that a truck holds never needs more salt than is on record for it, and each new
   reading that it reports goes on record unless the truck is stopped. No other message changes that
   record, and the planner never offers more.
+- **Dry depots.** A report that finishes a refill step makes that depot dry if the truck is under
+  half full, and not dry otherwise. Nothing else changes which are dry. Where trucks are then sent
+  is only tested.
+- **Radio checks.** A `ready` gets a radio check just when three jobs are on record as unanswered,
+  and leaves the truck with no work until it says `copy`. Each new job adds to that count, as does
+  each `ready` after which a truck keeps its job, and no `ready`, `ping` or `down` lowers it. That
+  progress restarts the count, and that such a truck can't keep the pass open, are only tested.
 - **Pairs.** A report is answered with `go` only if it says that one truck has arrived at the lane,
   and the other has already said so and is still waiting for it. The second arrival always brings
   that `go`, unless one of the two is stopped for cause, as below.
@@ -84,7 +91,7 @@ read, and end before the orders are turned into text.
 - **No work is lost.** A truck keeps each lane that it's to plow until it reports that lane or is
   told to stop, and every `stop` is in the pass's answer. A timer, or someone else's message, stops
   a truck only for cause: it's past a limit, its road is blocked, its lane is cleared, or its
-  partner no longer has their lane. Whenever a truck, a lane or a road may have come free, the
+  partner no longer has their lane. Whenever a truck, lane, road or depot may have come free, the
   planner is asked in the same answer. That it then finds the work is only tested. The pass is never
   given up while a truck has a job.
 
@@ -99,12 +106,13 @@ their own truck, that the pass finishes, the account, and the timers, pipes and 
 
 An auditor follows generated passes from their radio traffic alone. Besides the rules above, it
 checks that no job passes over a better priority or leaves work behind except as NOTES.md allows,
-that no free truck is left with work it could do, and that the printed account matches what was
-said. It counts a wide lane as such work only if two trucks in reach have the salt for it now, and a
-lane beyond a street with no way back only if NOTES.md lets the truck go there. In some passes the
-drivers have mishaps. In others they say anything at all, and don't keep repeating `ready`. Where
-every junction is in reach, every lane has to be cleared in the end. The scripts in test/ use real
-pipes, and a county of 22,752 lanes.
+that no free truck is left with work it could do, that trucks go to the right depots, and that the
+printed account matches what was said. It counts a wide lane as such work only if two trucks in
+reach have the salt for it now, and a lane beyond a street with no way back only if NOTES.md lets
+the truck go there. In some passes the drivers have mishaps, depots run out, or trucks only ever say
+`ready`. In others they say anything at all, and don't keep repeating `ready`. Where every junction
+is in reach and the salt lasts, every lane has to be cleared in the end. The scripts in test/ use
+real pipes, a line of 500 MB, and a county of 22,752 lanes.
 
 Routes are chosen greedily, and priority comes before distance. In that county the trucks drive a
 little further idle than they plow.

@@ -44,9 +44,10 @@ pub type Board {
     }
   }
 
-  // Nothing but a message clears a lane, or shuts or opens a road.
+  // Nothing but a message clears a lane, shuts or opens a road, or changes which depots are dry.
   claim every pub method except [hear] { identical(@ledger, old @ledger) }
   claim every pub method except [hear] { identical(@blocked, old @blocked) }
+  claim every pub method except [hear] { identical(@dry, old @dry) }
 
   // Nor does anything else make a truck count as waiting at a lane.
   claim every pub method except [hear] {
@@ -177,6 +178,14 @@ pub fn Board.hear(edit self, message: Message, now: Moment) -> List<Order> {
 
   // News of a road goes on record, and no other message changes that record.
   claim @has_noted_roads(message, old self)
+
+  // A depot is dry or not as its last refill step left a truck.
+  claim @has_noted_depots(message, old self)
+
+  // A truck that has missed three jobs is left with no work by its next `ready`, and is told why.
+  claim if message is :report(id, :ready(_, _)) and (old @trucks)[id].unanswered_jobs >= 3 {
+    result.has(:stop(id, :radio_check)) and @trucks[id].status is :out(_)
+  }
 
   // The salt on record changes only to what that truck has just reported. A new reading goes on
   // record unless the truck is left with no work.

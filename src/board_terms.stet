@@ -58,6 +58,20 @@ pub spec fn Board.has_noted_roads(self, message: Message, before: Board) -> Bool
   }
 }
 
+spec fn Board.has_noted_depots(self, message: Message, before: Board) -> Bool {
+  every depot: JunctionId {
+    @dry.has(depot)
+      == if message is :report(id, :refilled(salt))
+          and before.trucks.get(id) is some(truck)
+          and truck.last_report != :refilled(salt)
+          and truck.steps.first_where(step => step is not :drive(_)) == :refill(depot) {
+            salt + salt < truck.capacity
+          } else {
+            before.dry.has(depot)
+          }
+  }
+}
+
 // Each lane that a truck held is still its own, unless it has reported that lane or is told to
 // stop.
 pub spec fn Board.accounts_for_work(
@@ -108,6 +122,7 @@ spec fn reading_in(message: Message) -> Kilograms? {
 pub spec fn Board.has_only_assigned(self, before: Board, orders: [Order], now: Moment) -> Bool {
   identical(@ledger, before.ledger)
     and identical(@blocked, before.blocked)
+    and identical(@dry, before.dry)
     and @patience == before.patience
     and @trucks.items.size == before.trucks.items.size
     and (every order in orders { @is_assignment(order) })
@@ -132,9 +147,10 @@ spec fn Board.is_assignment(self, order: Order) -> Bool {
     and every step in steps { truck.steps.has(step) }
 }
 
-// No truck, lane or road has become available since `before`.
+// No truck, lane, road or depot has become available since `before`.
 pub spec fn Board.has_freed_nothing_since(self, before: Board) -> Bool {
   @blocked == before.blocked
+    and @dry == before.dry
     and @ledger == before.ledger
     and @trucks.items.size == before.trucks.items.size
     and every i in 0..@trucks.items.size {

@@ -48,7 +48,7 @@ pub fn Pass.hear(edit self, county: County, message: Message, now: Moment) -> Li
     result.starts_with(answer) and @board.has_only_assigned(board, result[answer.size..], now)
   }
 
-  // Work is handed out in the same answer whenever a truck, a lane or a road may have come free.
+  // Work is handed out in the same answer whenever a truck, lane, road or depot may have come free.
   claim after Board.hear returned _ {
     Planner.hand_out called or @ending == :all_cleared or @board.has_freed_nothing_since(old @board)
   }

@@ -130,6 +130,7 @@ pub fn Truck.can_take(self, steps: [Step]) -> Bool {
 pub fn Truck.assign(edit self, steps: [Step], now: Moment) {
   require @can_take(steps)
   claim @steps == old @steps + steps and @status == old @status
+  claim @unanswered_jobs == old @unanswered_jobs + if (old @steps).is_empty() { 1 } else { 0 }
 
   if not @has_job() {
     @quiet_since = now  // A truck needn't talk while it has nothing to do.
@@ -212,6 +213,22 @@ pub fn Truck.hear(edit self, report: Report, now: Moment) -> Reply {
     @status == old @status
       and @salt == old @salt
       and every step in old @steps { step is :drive(_) or @steps.has(step) }
+  }
+
+  // A `ready` gets a radio check just when three jobs are unanswered, and any other answer that
+  // leaves it holding work counts as one more. So saying `ready` can't keep work for good.
+  claim if report is :ready(_, _) {
+    (result is :stop(:radio_check)) == (old @unanswered_jobs >= 3)
+      and @unanswered_jobs == old @unanswered_jobs + if @steps.is_empty() { 0 } else { 1 }
+  }
+
+  claim if report is :ping | :down { @unanswered_jobs == old @unanswered_jobs }
+
+  // Nothing but a copy ends a radio check, and that gets no answer.
+  claim if result is :stop(:radio_check) { @owes_copy }
+  claim if report is :copied { @unanswered_jobs == 0 }
+  claim if old @owes_copy and old @unanswered_jobs >= 3 {
+    if report is :copied { result is :carry_on } else { @owes_copy and @unanswered_jobs >= 3 }
   }
 
   // Nothing that it says gives it work.
