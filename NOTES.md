@@ -1,15 +1,9 @@
 # Notes
 
 ## Open questions
-SPEC.md is a short brief, so these were decided without the owner.
-- **How do trucks talk to the command?** By lines of text: reports on standard input and orders on standard output, for a radio gateway or a person to relay.
-- **What is a lane on a wide road?** Each direction is one lane, and it takes a report from both trucks. If only one finishes, a pair does it again.
-- **Should priority give way to distance?** It doesn't. A truck crosses the county for a better priority, and drives over lesser lanes without plowing them, which adds idle distance.
-- **Does a pass outlive the command?** No. A new run begins with every lane uncleared, and the account's file is the record of the old one.
-- **Which of two streets with no way back should a truck take?** The nearest, even if it's a dead end and the other leads to a whole town. Preferring the town would clear more when there's one truck, but could leave the dead end for good when others are coming.
+These were decided without the owner.
 - **What if a refill leaves a truck at least half full, but short for a long lane?** The depot isn't dry then, even if it gave nothing, and the truck isn't sent again until its salt has changed. So a lane that takes over half a load can remain while another depot has salt. The alternative is to send that truck to each other depot once.
 - **How do dry depots go with streets that have no way back?** A truck tries a dry depot on its own side before it leaves for good, even for one that has salt. And one that has just had a short load takes such a street if it has the salt for it, without visiting a second depot.
-- **Should a stopped pair's late reports clear a wide lane?** Not once another pair has been told `go` there. The lane is then cleared only by the new pair, even if both of the old one finish.
 
 ## Rules that must always hold
 1. A lane counts as cleared only when a truck reports finishing it in that direction, and then it stays cleared.
@@ -23,6 +17,10 @@ SPEC.md is a short brief, so these were decided without the owner.
 9. A truck that only ever says `ready` can't keep a lane, or keep the pass open, forever.
 
 ## Other rules
+- Priority comes before distance. A truck crosses the county for a better priority, and drives over lesser lanes without plowing them.
+- A new run begins with every lane uncleared, and the account's file is the record of the old one.
+- Each direction of a wide road is one lane, and takes a report from both trucks. If only one finishes, a pair does it again.
+- A stopped pair's late reports don't clear a wide lane once another pair has been told `go` there, even if both of the old pair finish.
 - A report of a cleared lane counts even if it's late, or the lane wasn't that truck's, unless the lane is wide and the truck isn't of its last pair. Whoever holds the lane is then stopped.
 - Any other report that doesn't fit a truck's job stops that truck. A report that's repeated straight away is ignored.
 - A stopped truck is told again at each report until it says `ready`, and keeps the pass open while it's heard moving. One that's down doesn't keep it open, and its `ping` goes unanswered.
@@ -40,8 +38,10 @@ SPEC.md is a short brief, so these were decided without the owner.
 - No truck takes a street with no way back, even in passing, until the lanes that it could do and return from there are cleared. Those behind a blocked road count.
 - A truck that has the salt for such a street doesn't drive it unplowed, unless another truck holds it. At a wide one it waits for a partner.
 - Those two rules give way when the pass would otherwise be given up. Trucks then leave the places where they stand, and pass through others only if no truck would get a job without that.
-- A truck that's bound down a street with no way back takes the nearest lane, whatever its priority.
+- A truck that's bound down a street with no way back takes the nearest lane, whatever its priority. At a fork of such streets it takes the nearest, even a dead end.
 - A blocked road is shut in both directions, until someone says that it's open.
 - Idle distance is the driving that was reported or implied, so it misses what a silent truck drove. A stopped truck's reports imply only the driving that came next in its job.
 - A save of the account that takes over a minute counts as failed. Complaints that nobody has read 5 seconds after the end are dropped.
+- Trucks talk to the command by lines of text, as README.md describes. A line that's too long gets its complaint when it ends.
+- A new assignment is checked for rule 5 as the program runs, and a breach stops the program.
 - A lane's salt is rounded up to a whole kilogram, and a report of more salt than the truck holds when full is ignored.

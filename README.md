@@ -32,6 +32,10 @@ is ignored whole.
 A road joins two junctions and has a name of its own, so a long street is several roads. Each
 direction is a lane, such as `High to Mill`. On a wide lane, both trucks spread the lane's salt.
 
+**A fork of streets with no way back can leave a town unplowed.** A truck takes the nearest of
+them, even if it's a dead end and another leads to a whole town. Check such a map with `rehearse`,
+and have a truck check in beyond the fork.
+
 A depot is dry once a refill there leaves a truck under half full, and until one leaves a truck at
 least half full. Trucks go to other depots if they can, and the account names the dry ones.
 
