@@ -26,7 +26,7 @@ These were decided without the owner.
 - A stopped truck is told again at each report until it says `ready`, and keeps the pass open while it's heard moving. One that's down doesn't keep it open, and its `ping` goes unanswered.
 - A truck that says `ready` where its job begins is sent the job again, until that calls for a radio check. `then` lines don't count toward one.
 - A truck in a radio check is otherwise like any stopped truck, though its `ready` doesn't keep the pass open. Between its `copy` and its `ready` it's still told `radio check` at each report, and a `copy` in answer is never answered.
-- Short of that, a truck keeps its job for as long as it's heard from, if only by a `ping`, a `blocked` or an `open`. To take work from one that's stuck, enter `down` in its name.
+- Short of a radio check, a truck keeps its job for as long as it's heard from, if only by a `ping`, a `blocked` or an `open`. To take work from one that's stuck, enter `down` in its name.
 - A truck's waiting limit is `--wait`, plus that again for each time it has waited in vain since its last `go`. After such a wait it gets a job on its own, if there is one.
 - A truck whose partner drops out first finishes the wide lane that it's on, and any plowing of its own.
 - A truck that still says `arrived` 30 seconds after its `go` has missed it, and is stopped.
@@ -43,5 +43,5 @@ These were decided without the owner.
 - Idle distance is the driving that was reported or implied, so it misses what a silent truck drove. A stopped truck's reports imply only the driving that came next in its job.
 - A save of the account that takes over a minute counts as failed. Complaints that nobody has read 5 seconds after the end are dropped.
 - Trucks talk to the command by lines of text, as README.md describes. A line that's too long gets its complaint when it ends.
-- A new assignment is checked for rule 5 as the program runs, and a breach stops the program.
+- Checking each new assignment as the program runs is enough, and a bad one stops the program.
 - A lane's salt is rounded up to a whole kilogram, and a report of more salt than the truck holds when full is ignored.

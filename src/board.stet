@@ -77,6 +77,10 @@ pub fn Board.assign(edit self, id: TruckId, steps: [Step], now: Moment) -> Order
     and @trucks[id].steps == old @trucks[id].steps + sent
     and sent == steps
 
+  claim if result is :job(_, _) {
+    @trucks[id].unanswered_jobs == old @trucks[id].unanswered_jobs + 1
+  }
+
   claim @has_only_assigned(old self, [result], now)
   claim every i in 0..@trucks.items.size {
     if i != Int(id) { @trucks.items[i] == (old @trucks).items[i] }
@@ -182,9 +186,26 @@ pub fn Board.hear(edit self, message: Message, now: Moment) -> List<Order> {
   // A depot is dry or not as its last refill step left a truck.
   claim @has_noted_depots(message, old self)
 
-  // A truck that has missed three jobs is left with no work by its next `ready`, and is told why.
-  claim if message is :report(id, :ready(_, _)) and (old @trucks)[id].unanswered_jobs >= 3 {
-    result.has(:stop(id, :radio_check)) and @trucks[id].status is :out(_)
+  // A `ready` gets a radio check just when three jobs are unanswered, and if the truck keeps its
+  // job, that's one more.
+  claim if message is :report(id, :ready(_, _)) {
+    missed = (old @trucks)[id].unanswered_jobs
+    result.has(:stop(id, :radio_check)) == (missed >= 3)
+      and (if missed >= 3 { @trucks[id].has_failed_radio_check() })
+      and (if @trucks[id].has_job() { @trucks[id].unanswered_jobs == missed + 1 })
+  }
+
+  // Only a truck's own progress or copy lowers that count, and only its copy ends a radio check.
+  claim every i in 0..@trucks.items.size {
+    (truck, was) = (@trucks.items[i], (old @trucks).items[i])
+    if message is :report(id, report)
+        and Int(id) == i
+        and report is not (:ready(_, _) | :ping | :down) {
+      if was.has_failed_radio_check() { report is :copied or truck.has_failed_radio_check() }
+    } else {
+      truck.unanswered_jobs >= was.unanswered_jobs
+        and if was.has_failed_radio_check() { truck.has_failed_radio_check() }
+    }
   }
 
   // The salt on record changes only to what that truck has just reported. A new reading goes on
@@ -277,7 +298,7 @@ fn Board.start_pair(edit self, id: TruckId, now: Moment) -> Order? {
 
 // Takes back every job that shouldn't go on.
 pub fn Board.review(edit self, now: Moment) -> List<Order> {
-  claim every order in result { order is :stop(_, _) }
+  claim every order in result { order is :stop(_, reason) and reason is not :radio_check }
   claim @trucks.items.size == old @trucks.items.size
 
   // A truck is left as it was, or else its work is taken back for cause and it's told to stop.

@@ -112,6 +112,9 @@ pub spec fn Truck.is_due_at(self, lane: Lane, partner: TruckId) -> Bool {
     and @steps.first_where(step => step is not :drive(_)) == :plow_with(lane, partner)
 }
 
+// Such a truck holds no work, and can be given none.
+pub spec fn Truck.has_failed_radio_check(self) -> Bool { @owes_copy and @unanswered_jobs >= 3 }
+
 // Whether it may be booked for a wide lane after its job. A truck has one meeting ahead of it at a
 // time, so no ring of trucks can wait for each other.
 pub fn Truck.is_bookable(self) -> Bool {
@@ -227,8 +230,8 @@ pub fn Truck.hear(edit self, report: Report, now: Moment) -> Reply {
   // Nothing but a copy ends a radio check, and that gets no answer.
   claim if result is :stop(:radio_check) { @owes_copy }
   claim if report is :copied { @unanswered_jobs == 0 }
-  claim if old @owes_copy and old @unanswered_jobs >= 3 {
-    if report is :copied { result is :carry_on } else { @owes_copy and @unanswered_jobs >= 3 }
+  claim if (old self).has_failed_radio_check() {
+    if report is :copied { result is :carry_on } else { @has_failed_radio_check() }
   }
 
   // Nothing that it says gives it work.
