@@ -2,23 +2,26 @@
 
 ## Open questions
 These were decided without the owner.
-- **What if a refill leaves a truck at least half full, but short for a long lane?** The depot isn't dry then, even if it gave nothing, and the truck isn't sent again until its salt has changed. So a lane that takes over half a load can remain while another depot has salt. The alternative is to send that truck to each other depot once.
-- **How do dry depots go with streets that have no way back?** A truck tries a dry depot on its own side before it leaves for good, even for one that has salt. And one that has just had a short load takes such a street if it has the salt for it, without visiting a second depot.
+- **What if the journal's disk has hung before the command starts?** Starting waits until the journal has been created or read, since a refusal may give no orders. Nothing waits for it after that.
+- **How is an account known to be this pass's?** The journal has a digest of each one, so a copy counts and an edited one doesn't. Since a journal can lose its last entries, a file also counts if it has a name that the pass was saving to, gives the second at which the pass began, and is later than the last account on record for that name. An exact answer would need a line in the account that names its pass.
 
 ## Rules that must always hold
 1. A lane counts as cleared only when a truck reports finishing it in that direction, and then it stays cleared.
 2. No assignment needs more salt than the truck carries.
 3. A two-plow road starts only when both trucks have arrived.
-4. A truck that waits for its partner is freed within its waiting limit.
+4. A truck that waits for its partner is freed within its waiting limit, or on resuming if that passed in the gap.
 5. A route is connected, and never goes the wrong way or down a road that's known to be blocked.
 6. No lane is in two trucks' hands at once, unless they plow it side by side.
 7. No work is lost: what a silent, broken or blocked truck held goes to the others. Freed work and free trucks are matched at once, without another `ready`.
 8. A free truck that's under half full, and lacks the salt for its next lane, is never left standing while it may drive to a depot that isn't dry. Nor is it sent between dry depots forever.
 9. A truck that only ever says `ready` can't keep a lane, or keep the pass open, forever.
+10. However the dispatcher stops, a working disk loses at most the last second of the journal. A lane cleared before that stays cleared, with its time and trucks, and resuming never clears a lane that no truck reported.
+11. Pausing and resuming between any two reports, with the same options and no timer falling due, changes no order, and nothing in the final account but times.
+12. No order or timer waits for the journal, even if its disk hangs.
 
 ## Other rules
 - Priority comes before distance. A truck crosses the county for a better priority, and drives over lesser lanes without plowing them.
-- A new run begins with every lane uncleared, and the account's file is the record of the old one.
+- A run without `--resume` begins with every lane uncleared, and the account's file is the record of the old one.
 - Each direction of a wide road is one lane, and takes a report from both trucks. If only one finishes, a pair does it again.
 - A stopped pair's late reports don't clear a wide lane once another pair has been told `go` there, even if both of the old pair finish.
 - A report of a cleared lane counts even if it's late, or the lane wasn't that truck's, unless the lane is wide and the truck isn't of its last pair. Whoever holds the lane is then stopped.
@@ -34,7 +37,9 @@ These were decided without the owner.
 - A truck goes for salt when it lacks enough for its next lane, or is under half full at a depot that isn't dry or before a trip with no way back. A truck that's booked as a partner goes first only in the last case. Half is rounded down to a whole kilogram here, but not for a dry depot.
 - It takes the nearest depot that isn't dry, or the nearest of all if those that it may use are dry. It uses one beyond a street with no way back only if it has none left to try on its own side.
 - A truck whose salt is unchanged since its last refill plows what it can. It's sent again only if it's under half full and lacks enough for its next lane, and only to a depot that isn't dry.
-- Only a refill step of a truck's job makes a depot dry or not, and jobs already given stand. The same `refilled` twice running is a repeat, even from the next depot, so that truck is told to refill again at its next `ready`.
+- A refill that leaves a truck at least half full doesn't make the depot dry, even if it gave nothing. So a lane that takes over half a load can remain while another depot has salt.
+- A truck tries a dry depot on its own side before it leaves for good, even for one that has salt. One that has just had a short load takes a street with no way back if it has the salt for it, without visiting a second depot.
+- During a pass, only a refill step of a truck's job makes a depot dry or not, and jobs already given stand. The same `refilled` twice running is a repeat, even from the next depot, so that truck is told to refill again at its next `ready`.
 - No truck takes a street with no way back, even in passing, until the lanes that it could do and return from there are cleared. Those behind a blocked road count.
 - A truck that has the salt for such a street doesn't drive it unplowed, unless another truck holds it. At a wide one it waits for a partner.
 - Those two rules give way when the pass would otherwise be given up. Trucks then leave the places where they stand, and pass through others only if no truck would get a job without that.
@@ -45,3 +50,9 @@ These were decided without the owner.
 - Trucks talk to the command by lines of text, as README.md describes. A line that's too long gets its complaint when it ends.
 - Checking each new assignment as the program runs is enough, and a bad one stops the program.
 - A lane's salt is rounded up to a whole kilogram, and a report of more salt than the truck holds when full is ignored.
+- Only the office can say `end`, and what's said after it isn't heard.
+- A journal that can't be created is a refusal. Once it exists, a failed write is tried again twice a second, with one complaint until it works. A write that takes over 5 seconds gets a complaint too, and at the end the journal has 5 seconds to catch up.
+- A journal that's moved, removed, replaced or cut during the pass counts as a failed write.
+- Whatever follows the journal's last finished sync may be garbled by a power cut, so it's dropped from the first bad entry on. A journal with no whole entry is refused.
+- Orders whose entries were lost are forgotten. A truck that follows one is stopped at its next report that doesn't fit, and a wide lane whose `go` was lost is done again.
+- When the crews have gone home, a truck that owed a `copy` still owes it.

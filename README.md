@@ -39,6 +39,9 @@ and have a truck check in beyond the fork.
 A depot is dry once a refill there leaves a truck under half full, and until one leaves a truck at
 least half full. Trucks go to other depots if they can, and the account names the dry ones.
 
+**Split a road whose lane takes over half a load.** A truck that's half full isn't sent on from an
+empty depot, so such a lane can remain while another depot has salt.
+
 ## The radio
 | A truck says | When |
 |-|-|
