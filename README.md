@@ -54,6 +54,7 @@ empty depot, so such a lane can remain while another depot has salt.
 | `Ada copy` | it has heard `stop: radio check`. At any other time this is a `ping` that also shows that it can hear |
 | `Ada down` | it has broken down |
 | `Ada blocked Elm`, `Ada open Elm` | a road is shut, or open again. `office` can say these too |
+| `office end` | the office wants the pass to end at once |
 
 | An order | The truck should |
 |-|-|

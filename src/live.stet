@@ -8,20 +8,19 @@ import streams
 import system
 import tasks
 import ./account
-import ./board { Message }
 import ./county { County }
 import ./pass { Pass, Settings }
-import ./radio
+import ./radio { Input }
 
 const save_interval = 1m
 const byte_order_mark = "\u{feff}"
 
-shared port Inbox = queue.Queue<Message> { handle }
+shared port Inbox = queue.Queue<Input> { handle }
 shared port Outbox = queue.Queue<Text> { handle }
 shared port Accounts = queue.Queue<Text> { handle }
 shared port Complaints = queue.Queue<Text> { handle }
 
-fn inbox(take request: queue.Request<Message>) -> queue.Response<Message> { Inbox.handle(request) }
+fn inbox(take request: queue.Request<Input>) -> queue.Response<Input> { Inbox.handle(request) }
 
 fn outbox(take request: queue.Request<Text>) -> queue.Response<Text> { Outbox.handle(request) }
 
@@ -66,7 +65,7 @@ fn run_tasks(
   // A write to the log would hold up every task until somebody read it.
   claim never uses Log except [write_complaints]
 
-  with Inbox = queue.Queue<Message>.new(1024),
+  with Inbox = queue.Queue<Input>.new(1024),
       Outbox = queue.Queue<Text>.new(system.no_limit),
       Accounts = queue.Queue<Text>.new(system.no_limit),
       Complaints = queue.Queue<Text>.new(system.no_limit) {
@@ -112,7 +111,8 @@ fn dispatch(county: County, edit pass: Pass, clock: SteadyClock, keeps_file: Boo
     heard = tasks.limit_waits(deadline - clock.now(), () => queue.pop(inbox))
     now = clock.now()
     orders = match heard {
-      :ok(message) => pass.hear(county, message, now)
+      :ok(:message(message)) => pass.hear(county, message, now)
+      :ok(:office_end) => return pass.end(:office_ended)
       _ if tasks.is_canceled() => return pass.end(:interrupted)
       :done => return pass.end(:radio_closed)
       :not_yet => []
@@ -152,13 +152,13 @@ fn read_reports(county: County) {
       if not has_line { return }
       line = lines.line()
       unmarked = if lines.number == 1 { line.strip_prefix(byte_order_mark) } else { none }
-      radio.parse(county, unmarked else line)
+      radio.parse_input(county, unmarked else line)
     } catch radio.Refusal(refusal) {
       complain("ignored line {lines.number}: {refusal.message}")
       none
     }
 
-    if parsed is some(message) { _ = queue.put(inbox, message) }
+    if parsed is some(input) { _ = queue.put(inbox, input) }
   }
 }
 

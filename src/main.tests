@@ -135,6 +135,17 @@ test "a pass that's cut short still gives its account" with scenarios {
   })
 }
 
+test "the office ends the pass at once, and nothing is heard after that" with scenarios {
+  with_tool(() => {
+    plow = start_command("dispatch elm.map")
+    plow.type_text("Ada ready Yard 500\noffice end\nAda cleared Elm to Mill 450\n")
+    expect plow.wait_for_exit(1s) == 1
+    expect plow.stdout()
+      .starts_with("{ada_sets_out}\nall done\n\nThe pass ended: the office ended it.\n")
+    expect plow.stdout().contains("Cleared: 0 lanes,")
+  })
+}
+
 test "the account's file is kept current, and an earlier one is never replaced" with scenarios {
   with_tool(() => {
     plow = start_command("dispatch elm.map --account tonight")

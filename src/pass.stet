@@ -11,6 +11,7 @@ pub table Ending | description: Str {
   stalled        | "no truck could do what remains"
   radio_closed   | "the radio closed"
   interrupted    | "it was interrupted"
+  office_ended   | "the office ended it"
 }
 
 pub type Pass {
@@ -122,7 +123,7 @@ pub fn Pass.wake(edit self, county: County, now: Moment) -> List<Order> {
 
 // Ends the pass for a reason that comes from outside, unless it has ended already.
 pub fn Pass.end(edit self, ending: Ending) {
-  require ending is :radio_closed | :interrupted
+  require ending is :radio_closed | :interrupted | :office_ended
   claim @ending == (old @ending else ending)
 
   if @ending is none { @ending = ending }

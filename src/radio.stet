@@ -18,12 +18,24 @@ pub table Refusal  | message: Str {
   bad_salt         | "salt is a whole number of kg, from 0 to the truck's capacity"
 }
 
+// `office end` is about the whole pass, so the board never hears it.
+pub type Input = message(Message) | office_end
+
 // Returns none for a line that's blank or a comment.
-pub fn parse(county: County, line: [u8]) -> Message? {
+pub fn parse_input(county: County, line: [u8]) -> Input? {
+  if words_of(line) is ["office", "end"] { :office_end } else { :message(try parse(county, line)) }
+}
+
+fn words_of(line: [u8]) -> List<Str> {
   if line.size > max_line_bytes { fail Refusal.too_long }
   (content, _) = line.cut('#')
   text = content.utf8() else fail Refusal.not_text
-  words = text.words().list()
+  text.words().list()
+}
+
+// The same, for the lines that the board hears.
+pub fn parse(county: County, line: [u8]) -> Message? {
+  words = words_of(line)
   sender = try words.first()
   by: TruckId? = if sender == "office" { none } else { find_truck(county, sender) }
 

@@ -19,6 +19,12 @@ test "each kind of report is read" {
   expect parse(town, each("", "  ", "# Bo down")) is none
 }
 
+test "only the office can end the pass" {
+  expect parse_input(town, " office  end # go home") == :office_end
+  expect parse_input(town, "Bo down") == :message(:report(bo, :down))
+  expect parse_input(town, each("Bo end", "office end now")) fails :not_a_report
+}
+
 test "a line that can't be true is refused" {
   expect parse(town, [0xff]) fails :not_text
   expect parse(town, each("Bo", "Bo cleared Elm to Mill", "office down")) fails :not_a_report
