@@ -18,7 +18,12 @@ pub fn write(county: County, pass: Pass, now: Moment) -> Text {
     }
   }
 
-  state = if pass.ending is some(ending) { "ended: {ending.description}" } else { "is still going" }
+  state: Text = match pass.ending {
+    none => "is still going"
+    some(ending) if pass.is_paused => "is paused: {ending.description}"
+    some(ending) => "ended: {ending.description}"
+  }
+
   idle = pass.board.trucks.items.sum(truck => truck.idle_metres)
   summary = """
     The pass {state}.

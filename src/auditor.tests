@@ -91,6 +91,7 @@ pub data Auditor {
   county: County,
   settings: Settings,
   last_busy: Moment,  // when a truck was last known to have a job
+  listening_since: Moment,
   trucks: SideTable<TruckId, TruckNotes>,
   reachable: SideTable<JunctionId, Set<JunctionId>>,
   ever_reachable: SideTable<JunctionId, Set<JunctionId>>,  // with every road open
@@ -112,6 +113,7 @@ pub fn Auditor.new(county: County, settings: Settings, start: Moment) -> Auditor
     county,
     settings,
     last_busy: start,
+    listening_since: start,
     trucks,
     reachable: in_reach,
     ever_reachable: in_reach,
@@ -138,7 +140,7 @@ fn reached_from(start: JunctionId, lanes: [Lane]) -> Set<JunctionId> {
 pub fn Auditor.listen(edit self, now: Moment, call: Call) {
   for notes in @trucks.items {
     limit = @settings.patience.wait * (1 + notes.waits_in_vain)
-    if notes.arrived is some(since) { expect now <= since + limit + lag }
+    if notes.arrived is some(since) { expect now <= max(since + limit, @listening_since) + lag }
   }
 
   if call is :heard(_) | :ordered(:stop(_, _)) and @has_jobs() { @last_busy = now }
@@ -170,6 +172,13 @@ pub fn Auditor.listen(edit self, now: Moment, call: Call) {
       @finishers[lane.id] = []
     }
   }
+}
+
+pub fn Auditor.note_resume(edit self, settings: Settings, now: Moment, was_all_done: Bool) {
+  (@settings, @last_busy, @listening_since) = (settings, now, now)
+  if not was_all_done { return }
+  for id in @county.truck_ids.values() { @note_stop(id, :not_checked_in) }
+  @dry.clear()
 }
 
 fn Auditor.has_jobs(self) -> Bool { @trucks.items.any(notes => not notes.job.is_empty()) }

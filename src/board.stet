@@ -44,10 +44,11 @@ pub type Board {
     }
   }
 
-  // Nothing but a message clears a lane, shuts or opens a road, or changes which depots are dry.
+  // Nothing but a message clears a lane, shuts or opens a road, or, until the crews go home,
+  // changes which depots are dry.
   claim every pub method except [hear] { identical(@ledger, old @ledger) }
   claim every pub method except [hear] { identical(@blocked, old @blocked) }
-  claim every pub method except [hear] { identical(@dry, old @dry) }
+  claim every pub method except [hear, send_home] { identical(@dry, old @dry) }
 
   // Nor does anything else make a truck count as waiting at a lane.
   claim every pub method except [hear] {
@@ -63,6 +64,18 @@ pub fn Board.new(county: County, patience: Patience) -> Board {
 }
 
 pub fn Board.has_jobs(self) -> Bool { @trucks.items.any(truck => truck.has_job()) }
+
+// Takes up a pass again after a gap in which nobody was listening.
+pub fn Board.resume(edit self, patience: Patience, now: Moment) {
+  @patience = patience
+  for edit truck in @trucks.items { truck.excuse_silence(now) }
+}
+
+// The crews have been told "all done". Salt may have come by the time that they're back.
+pub fn Board.send_home(edit self) {
+  for edit truck in @trucks.items { truck.take_back(:not_checked_in) }
+  @dry.clear()
+}
 
 pub fn Board.assign(edit self, id: TruckId, steps: [Step], now: Moment) -> Order {
   require not steps.is_empty() and steps.all(step => @allows(id, step))

@@ -18,6 +18,8 @@ pub type Pass {
   pub readonly began: Moment,
   pub readonly board: Board,
   pub readonly ending: Ending? = none,
+  // It has stopped for its `ending`, but the trucks haven't been told, and carry on.
+  pub readonly is_paused: Bool = false,
   planner: Planner,
   give_up: Duration,
   last_busy: Moment,
@@ -121,10 +123,26 @@ pub fn Pass.wake(edit self, county: County, now: Moment) -> List<Order> {
   stops + jobs
 }
 
-// Ends the pass for a reason that comes from outside, unless it has ended already.
-pub fn Pass.end(edit self, ending: Ending) {
+// Ends the pass for a reason that comes from outside, unless it has ended already. One with a
+// journal can be resumed, so losing touch with the trucks only pauses it.
+pub fn Pass.end(edit self, ending: Ending, has_journal: Bool = false) {
   require ending is :radio_closed | :interrupted | :office_ended
   claim @ending == (old @ending else ending)
 
-  if @ending is none { @ending = ending }
+  if @ending is not none { return }
+  @ending = ending
+  @is_paused = has_journal and ending is :radio_closed | :interrupted
+}
+
+// Goes on after a pause, a crash or an ending that left lanes under snow.
+pub fn Pass.resume(edit self, settings: Settings, now: Moment) {
+  require @ending != :all_cleared
+
+  if @ending is not none and not @is_paused { @board.send_home() }
+  @board.resume(settings.patience, now)
+  @planner.set_stretch(settings.stretch)
+  @give_up = settings.give_up
+  @last_busy = now
+  @ending = none
+  @is_paused = false
 }

@@ -242,6 +242,46 @@ test "news of a road counts as hearing from the truck that gives it, and from no
   expect office.hear(18, "Ada {news}") == ["Ada stop: fell silent"]
 }
 
+fn Office.pause_until(edit self, time: Int, settings: Settings = usual) {
+  @pass.end(:interrupted, has_journal: true)
+  @pass.resume(settings, minute(time))
+}
+
+test "silence and giving up count from the resume, by the new limits" {
+  var office = Office.new("road Elm Yard Mill 500 1")
+  office.pause_until(100, Settings { ..usual, give_up: 7m })
+  expect office.pass.next_deadline() == minute(107)
+  _ = office.hear(101, "Ada ready Yard 500")
+  office.pause_until(200, Settings { ..usual, patience: Patience { silence: 3m, wait: 20m } })
+  expect office.wake_at(203) == ["Ada stop: fell silent"]
+}
+
+test "a wait for a partner runs on during the gap" {
+  var office = Office.new("road High Yard Mill 500 1 wide")
+  for line in ["Ada ready Yard 500", "Bo ready Yard 500", "Ada arrived Yard"] {
+    _ = office.hear(0, line)
+  }
+
+  office.pause_until(15)
+  expect office.wake_at(20) == ["Ada stop: partner is late", "Bo stop: partner is not coming"]
+}
+
+test "a new stretch applies to new jobs, and those already given stand" {
+  var office = Office.new("road Elm Yard Mill 500 1\nroad Oak Yard Pond 500 2")
+  job = office.hear(0, "Ada ready Yard 500")
+  office.pause_until(1, Settings { ..usual, stretch: 500 })
+  expect office.hear(1, "Ada ready Yard 500") == job
+  expect office.hear(1, "Bo ready Yard 500") == ["Bo job from Yard: plow Oak to Pond"]
+}
+
+test "a truck that went home owing a copy still owes it" {
+  var office = ada_in_radio_check()
+  office.pass.end(:office_ended, has_journal: true)
+  office.pass.resume(usual, minute(500))
+  expect office.hear(500, "Ada ping") == ["Ada stop: not checked in"]
+  expect office.hear(500, "Ada ready Yard 500") == ["Ada stop: radio check"]
+}
+
 // A pass whose trucks may say anything that the radio accepts, which a rehearsal's drivers never
 // do.
 type Night { county: County, pass: Pass, auditor: Auditor, now: Moment }
@@ -362,6 +402,42 @@ test "whatever the trucks say on a map with traps, the rules hold and the accoun
     expect night.pass.ending is not none
   }
 
+  night.auditor.check_ending(night.pass, night.now)
+}
+
+// The dispatcher crashes, is paused or is ended, and comes back later with other limits.
+fn Night.stop_and_resume(edit self, seed: Int) {
+  var rng = random.stream(seed, 4)
+  was_all_done = @pass.ending is not none or rng.chance(0.3)
+  if was_all_done {
+    @pass.end(:office_ended, has_journal: true)
+  } else if rng.chance(0.5) {
+    @pass.end(:radio_closed, has_journal: true)
+  }
+
+  @auditor.check_ending(@pass, @now)
+  if @pass.ending == :all_cleared { return }
+  settings = random_settings(seed, give_up: 24h)
+  @now += 1m * rng.below(30)
+  @pass.resume(settings, @now)
+  @auditor.note_resume(settings, @now, was_all_done)
+  @wait(1s)
+}
+
+test "however often a pass is resumed, the rules hold and every lane gets cleared" (
+  seed: u32,
+  more_trucks: Few,
+  resumes: Few,
+) {
+  map = random_map(seed, 1 + more_trucks, has_ring: true)
+  var night = Night.new(map, random_settings(seed, give_up: 10m))
+  for round in 1..=resumes {
+    night.run_badly(seed + round)
+    night.stop_and_resume(seed + round)
+  }
+
+  night.run_well()
+  expect night.pass.ending == :all_cleared
   night.auditor.check_ending(night.pass, night.now)
 }
 

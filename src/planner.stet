@@ -72,6 +72,8 @@ pub fn Planner.new(county: County, stretch: Metres) -> Planner {
   Planner { stretch, roads: all_roads, all_roads, uncleared }
 }
 
+pub fn Planner.set_stretch(edit self, stretch: Metres) { @stretch = stretch }
+
 // At the last chance, a truck may leave its district though there's still work in it. If that gives
 // no truck a job, it may pass through others too.
 pub fn Planner.hand_out(

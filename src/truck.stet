@@ -157,6 +157,9 @@ pub fn Truck.take_back(edit self, reason: Reason) {
   }
 }
 
+// Nobody was listening until now, so its silence so far isn't held against it.
+pub fn Truck.excuse_silence(edit self, now: Moment) { @quiet_since = now }
+
 pub fn Truck.go(edit self, now: Moment) {
   require @status is :waiting(_)
   claim @status is :side_by_side(_) and @steps == old @steps and @missed_meetings == 0
