@@ -1,7 +1,8 @@
 // One plowing pass, from the first report to its end. The caller supplies the time.
 import ./board { Board, Message, Order, Patience }
-import ./county { County, Metres }
+import ./county { County, Metres, TruckId }
 import ./planner { Planner }
+import ./route { Step }
 
 // The pass is given up once no truck has had anything to do for `give_up`.
 pub data Settings { stretch: Metres, patience: Patience, give_up: Duration }
@@ -145,4 +146,32 @@ pub fn Pass.resume(edit self, settings: Settings, now: Moment) {
   @last_busy = now
   @ending = none
   @is_paused = false
+}
+
+// The rest is for replaying a journal. That has the jobs that were given, so the planner isn't
+// asked again, and a replay doesn't depend on its speed or its choices.
+
+// The board's own answer to a message, or to a timer if there's none.
+pub fn Pass.recall(edit self, message: Message?, now: Moment) -> List<Order> {
+  orders = if message is some(heard) { @board.hear(heard, now) } else { @board.review(now) }
+  if @board.ledger.is_complete() { @ending = :all_cleared }
+  orders
+}
+
+// Returns none if the assignment would break a rule.
+pub fn Pass.recall_assignment(edit self, id: TruckId, steps: [Step], now: Moment) -> Order? {
+  is_allowed = not steps.is_empty() and steps.all(step => @board.allows(id, step))
+  if not is_allowed or not @board.trucks[id].can_take(steps) { return none }
+  @board.assign(id, steps, now)
+}
+
+// Returns false if the pass can't have ended that way.
+pub fn Pass.recall_ending(edit self, ending: Ending) -> Bool {
+  match ending {
+    :all_cleared => {}
+    :stalled => if @ending is none and not @board.has_jobs() { @ending = :stalled }
+    :radio_closed | :interrupted | :office_ended => @end(ending, has_journal: true)
+  }
+
+  @ending == ending
 }

@@ -1,7 +1,10 @@
 import random { Rng }
+import ./account
 import ./auditor { Auditor }
 import ./county { JunctionId, Kilograms, TruckId }
 import ./fixtures { Few, county_of, minute, random_map, random_settings }
+import ./history
+import ./journal { Entry, Event, Limits }
 import ./map_file
 import ./radio
 import ./truck { Report }
@@ -284,18 +287,25 @@ test "a truck that went home owing a copy still owes it" {
 
 // A pass whose trucks may say anything that the radio accepts, which a rehearsal's drivers never
 // do.
-type Night { county: County, pass: Pass, auditor: Auditor, now: Moment }
+type Night { county: County, pass: Pass, auditor: Auditor, now: Moment, entries: List<Entry> }
 
 fn Night.new(map: Str, settings: Settings) -> Night {
   (county, now) = (map_file.parse(map), minute(0))
   pass = Pass.new(county, settings, now)
-  Night { county, pass, auditor: Auditor.new(county, settings, now), now }
+  began = Entry { at: now, event: :began("map", Limits.from_settings(settings)) }
+  Night { county, pass, auditor: Auditor.new(county, settings, now), now, entries: [began] }
+}
+
+fn Night.note(edit self, event: Event, orders: [Order] = []) {
+  for order in orders { @auditor.listen(@now, :ordered(order)) }
+  @entries.push(Entry { at: @now, event, orders: radio.orders_text(@county, orders) })
 }
 
 fn Night.hear(edit self, message: Message) {
   if @pass.ending is not none { return }
   @auditor.listen(@now, :heard(message))
-  for order in @pass.hear(@county, message, @now) { @auditor.listen(@now, :ordered(order)) }
+  orders = @pass.hear(@county, message, @now)
+  @note(:heard(radio.message_text(@county, message)), orders)
 }
 
 // A deadline at the very end is left, so that the next message comes just before the timer.
@@ -303,7 +313,8 @@ fn Night.wait(edit self, time: Duration) {
   until = @now + time
   while @pass.ending is none and @pass.next_deadline() < until {
     @now = max(@now, @pass.next_deadline())
-    for order in @pass.wake(@county, @now) { @auditor.listen(@now, :ordered(order)) }
+    orders = @pass.wake(@county, @now)
+    @note(:woke, orders)
     expect @pass.ending is not none or @pass.next_deadline() > @now  // or the command would spin
   }
 
@@ -405,6 +416,15 @@ test "whatever the trucks say on a map with traps, the rules hold and the accoun
   night.auditor.check_ending(night.pass, night.now)
 }
 
+// Swaps the pass for the one that its journal gives, which has to know all the same things.
+fn Night.replay(edit self) {
+  if @pass.ending is some(ending) { @note(:ended(ending)) }
+  replayed = history.replay(@county, "map", @entries).pass
+  expect replayed.board == @pass.board
+  expect account.write(@county, replayed, @now) == account.write(@county, @pass, @now)
+  @pass = replayed
+}
+
 // The dispatcher crashes, is paused or is ended, and comes back later with other limits.
 fn Night.stop_and_resume(edit self, seed: Int) {
   var rng = random.stream(seed, 4)
@@ -415,12 +435,14 @@ fn Night.stop_and_resume(edit self, seed: Int) {
     @pass.end(:radio_closed, has_journal: true)
   }
 
+  @replay()
   @auditor.check_ending(@pass, @now)
   if @pass.ending == :all_cleared { return }
   settings = random_settings(seed, give_up: 24h)
   @now += 1m * rng.below(30)
   @pass.resume(settings, @now)
   @auditor.note_resume(settings, @now, was_all_done)
+  @note(:resumed(Limits.from_settings(settings)))
   @wait(1s)
 }
 
@@ -439,6 +461,34 @@ test "however often a pass is resumed, the rules hold and every lane gets cleare
   night.run_well()
   expect night.pass.ending == :all_cleared
   night.auditor.check_ending(night.pass, night.now)
+}
+
+// The limits are too long for any timer to fall due.
+test "a pass that's replayed and resumed gives the same orders and account as one that isn't" (
+  seed: u32,
+  trucks: Few,
+  has_ring: Bool,
+) {
+  settings = Settings {
+    ..random_settings(seed, forever),
+    patience: Patience { silence: forever, wait: forever },
+  }
+
+  var steady = Night.new(random_map(seed, trucks, has_ring), settings), paused = copy steady
+  for round in 0..3 {
+    steady.run_badly(seed + round)
+    paused.run_badly(seed + round)
+    if paused.pass.ending is not none { break }
+    paused.pass.end(:interrupted, has_journal: true)
+    paused.replay()
+    paused.pass.resume(settings, paused.now)
+    paused.note(:resumed(Limits.from_settings(settings)))
+  }
+
+  expect paused.entries.filter(entry => entry.event is :began(_, _) | :heard(_) | :woke)
+    == steady.entries
+  expect account.write(paused.county, paused.pass, paused.now)
+    == account.write(steady.county, steady.pass, steady.now)
 }
 
 // The trucks start with any amount of salt, and obey. Each depot gives what it has, up to `stock`.

@@ -116,6 +116,10 @@ fn report_text(county: County, report: Report) -> Text {
 
 pub const sign_off = "all done\n"
 
+pub fn orders_text(county: County, orders: [Order]) -> Text {
+  orders.map(order => order_text(county, order)).join("")
+}
+
 // A line for each truck that the order is for.
 pub fn order_text(county: County, order: Order) -> Text {
   match order {
@@ -139,4 +143,22 @@ fn steps_text(county: County, steps: [Step]) -> Text {
   })
 
   "from {county.junctions[steps[0].start()].name}: {parts.join(", ")}"
+}
+
+// Reads the truck and the steps back from a `job` or `then` line.
+pub fn parse_assignment(county: County, line: Str) -> (TruckId, List<Step>) {
+  (heading, some(route)) = line.cut(':') else fail Refusal.not_a_report
+  [name, "job" | "then", "from", _] = heading.words().list() else fail Refusal.not_a_report
+  (find_truck(county, name), route.split(',').map(step => parse_step(county, step.words().list())))
+}
+
+fn parse_step(county: County, words: [Str]) -> Step {
+  match words {
+    ["drive", road, "to", to] => :drive(find_lane(county, road, to))
+    ["plow", road, "to", to] => :plow(find_lane(county, road, to))
+    ["meet", partner, "for", road, "to", to] =>
+      :plow_with(find_lane(county, road, to), find_truck(county, partner))
+    ["refill", "at", depot] => :refill(find_junction(county, depot))
+    else => fail Refusal.not_a_report
+  }
 }
