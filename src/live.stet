@@ -1,5 +1,6 @@
-// Runs a pass against real trucks. Tasks of their own listen, dispatch, transmit, save and
-// complain, so reports and deadlines are still handled while an output or the disk is stuck.
+// Runs a pass against real trucks. Tasks of their own listen, dispatch, transmit, save, keep
+// the journal and complain, so reports and deadlines are still handled while an output or the disk
+// is stuck.
 import cores
 import io
 import queue
@@ -8,16 +9,25 @@ import streams
 import system
 import tasks
 import ./account
+import ./board { Order }
 import ./county { County }
-import ./pass { Pass, Settings }
+import ./journal { Entry, Event }
+import ./journal_file { Writer }
+import ./pass { Pass }
 import ./radio { Input }
 
 const save_interval = 1m
+const retry_interval = 500ms
+
+// A journal that takes this long gets a complaint, and at the end it's given no longer.
+const journal_patience = 5s
+
 const byte_order_mark = "\u{feff}"
 
 shared port Inbox = queue.Queue<Input> { handle }
 shared port Outbox = queue.Queue<Text> { handle }
 shared port Accounts = queue.Queue<Text> { handle }
+shared port Entries = queue.Queue<Entry> { handle }
 shared port Complaints = queue.Queue<Text> { handle }
 
 fn inbox(take request: queue.Request<Input>) -> queue.Response<Input> { Inbox.handle(request) }
@@ -26,32 +36,39 @@ fn outbox(take request: queue.Request<Text>) -> queue.Response<Text> { Outbox.ha
 
 fn accounts(take request: queue.Request<Text>) -> queue.Response<Text> { Accounts.handle(request) }
 
+fn entries(take request: queue.Request<Entry>) -> queue.Response<Entry> { Entries.handle(request) }
+
 fn complaints(take request: queue.Request<Text>) -> queue.Response<Text> {
   Complaints.handle(request)
 }
 
 // The time of day, as it was at the start plus the time since. Setting the clock moves no deadline.
-type SteadyClock { start: Moment, start_reading: MonotonicTime }
+pub type SteadyClock { pub readonly start: Moment, start_reading: MonotonicTime }
+
+pub fn SteadyClock.new(start: Moment) -> SteadyClock {
+  SteadyClock { start, start_reading: Clock.monotonic() }
+}
 
 fn SteadyClock.now(self) -> Moment { @start + (Clock.monotonic() - @start_reading) }
 
+pub data Files { account: Path?, journal: Path? }
+
+// A pass whose files are ready. It has a writer if it has a journal.
+pub data Session { pass: Pass, clock: SteadyClock, files: Files, writer: Writer? = none }
+
 pub data Outcome { is_complete: Bool, was_output_lost: Bool }
 
-// Fails, before it sends any order, if it can't create the account's file.
-pub fn run(county: County, settings: Settings, account_file: Path?) -> Outcome {
-  clock = SteadyClock { start: Clock.now(), start_reading: Clock.monotonic() }
-  var pass = Pass.new(county, settings, clock.now())
-
-  // A file that's there already may be the only record of an earlier pass.
-  if account_file is some(path) { io.save_new(path, account.write(county, pass, clock.now())) }
-
-  ((text, was_saved), was_sent) = run_tasks(county, edit pass, clock, account_file)
+pub fn run(county: County, take session: Session) -> Outcome {
+  ((text, was_saved), was_sent) =
+    run_tasks(county, edit session.pass, session.clock, session.files, edit session.writer)
+  keeps_account = session.files.account is not none
+  is_behind = session.writer is some(writer) and writer.is_behind
 
   // Standard error is the last place that the account can go.
-  if not was_saved and (account_file is not none or not was_sent) { io.print_error(text) }
+  if not was_saved and (keeps_account or not was_sent) { io.print_error(text) }
   Outcome {
-    is_complete: pass.ending == :all_cleared,
-    was_output_lost: not was_sent or account_file is not none and not was_saved,
+    is_complete: session.pass.ending == :all_cleared,
+    was_output_lost: not was_sent or keeps_account and not was_saved or is_behind,
   }
 }
 
@@ -60,7 +77,8 @@ fn run_tasks(
   county: County,
   edit pass: Pass,
   clock: SteadyClock,
-  account_file: Path?,
+  files: Files,
+  edit writer: Writer?,
 ) -> ((Text, Bool), Bool) {
   // A write to the log would hold up every task until somebody read it.
   claim never uses Log except [write_complaints]
@@ -68,36 +86,42 @@ fn run_tasks(
   with Inbox = queue.Queue<Input>.new(1024),
       Outbox = queue.Queue<Text>.new(system.no_limit),
       Accounts = queue.Queue<Text>.new(system.no_limit),
+      Entries = queue.Queue<Entry>.new(system.no_limit),
       Complaints = queue.Queue<Text>.new(system.no_limit) {
     with_complaints(
-      () => tasks.all(() => {
-        (text, was_saved) = tasks.all(
-          () => see_through(county, edit pass, clock, keeps_file: account_file is not none),
-          () => account_file is some(path) and keep_saving(path),
-        )
+      () => with_journal(
+        edit writer,
+        () => tasks.all(() => {
+          (text, was_saved) = tasks.all(
+            () => see_through(county, edit pass, clock, files),
+            () => files.account is some(path) and keep_saving(path),
+          )
 
-        send(radio.sign_off)
-        if account_file is none { send("\n" + text) }
-        queue.close(outbox)
-        (text, was_saved)
-      }, transmit)
+          if not pass.is_paused { send(radio.sign_off) }
+          if files.account is none { send("\n" + text) }
+          queue.close(outbox)
+          (text, was_saved)
+        }, transmit),
+      )
     )
   }
 }
 
-// Runs the pass to its end, and returns its account.
-fn see_through(county: County, edit pass: Pass, clock: SteadyClock, keeps_file: Bool) -> Text {
+// Runs the pass until it ends or is paused, and returns its account.
+fn see_through(county: County, edit pass: Pass, clock: SteadyClock, files: Files) -> Text {
   _ = sockets.until_signal([:int, :term, :hup], 5s, () => {
-    tasks.cancel_when(() => dispatch(county, edit pass, clock, keeps_file), () => listen(county))
+    tasks.cancel_when(() => dispatch(county, edit pass, clock, files), () => listen(county))
   })
 
-  text = account.write(county, pass, clock.now())
-  if keeps_file { save_soon(text) }
+  now = clock.now()
+  record(files, Entry { at: now, event: :ended(pass.ending else panic("the pass has stopped")) })
+  text = account.write(county, pass, now)
+  if files.account is not none { save_soon(text) }
   queue.close(accounts)
   text
 }
 
-fn dispatch(county: County, edit pass: Pass, clock: SteadyClock, keeps_file: Bool) {
+fn dispatch(county: County, edit pass: Pass, clock: SteadyClock, files: Files) {
   // A pass that has ended gives no more orders, and keeps its ending.
   claim before Pass.hear(state, _, _, _) { state.ending is none }
   claim before Pass.wake(state, _, _) { state.ending is none }
@@ -105,29 +129,37 @@ fn dispatch(county: County, edit pass: Pass, clock: SteadyClock, keeps_file: Boo
   // No report or deadline waits for a disk.
   claim never uses files
 
+  has_journal = files.journal is not none
   var next_save = clock.now() + save_interval
   while pass.ending is none {
     deadline = min(pass.next_deadline(), next_save)
     heard = tasks.limit_waits(deadline - clock.now(), () => queue.pop(inbox))
     now = clock.now()
-    orders = match heard {
-      :ok(:message(message)) => pass.hear(county, message, now)
-      :ok(:office_end) => return pass.end(:office_ended)
-      _ if tasks.is_canceled() => return pass.end(:interrupted)
-      :done => return pass.end(:radio_closed)
-      :not_yet => []
+    match heard {
+      :ok(:message(message)) => {
+        event: Event = :heard(radio.message_text(county, message).trim_end())
+        answer(county, files, now, event, pass.hear(county, message, now))
+      }
+      :ok(:office_end) => return pass.end(:office_ended, has_journal)
+      _ if tasks.is_canceled() => return pass.end(:interrupted, has_journal)
+      :done => return pass.end(:radio_closed, has_journal)
+      :not_yet => {}
     }
 
-    for order in orders { send(radio.order_text(county, order)) }
     if pass.ending is none and now >= pass.next_deadline() {
-      for order in pass.wake(county, now) { send(radio.order_text(county, order)) }
+      answer(county, files, now, :woke, pass.wake(county, now))
     }
 
     if now >= next_save {
-      if keeps_file { save_soon(account.write(county, pass, now)) }
+      if files.account is not none { save_soon(account.write(county, pass, now)) }
       next_save = now + save_interval
     }
   }
+}
+
+fn answer(county: County, files: Files, now: Moment, take event: Event, orders: [Order]) {
+  for order in orders { send(radio.order_text(county, order)) }
+  record(files, Entry { at: now, event, orders: radio.orders_text(county, orders) })
 }
 
 // It returns only when it's canceled, so that the last reports are handled after the input ends.
@@ -207,6 +239,55 @@ fn save(path: Path, text: Str) -> Bool {
   }
 
   true
+}
+
+// Like `send`, this never waits or fails.
+fn record(files: Files, take entry: Entry) {
+  if files.journal is none { return }
+  if not queue.try_put(entries, entry) { panic("the queue of entries is open") }
+}
+
+// Runs `work` while its entries are written to any journal, and then waits a little for the last of
+// them.
+fn with_journal<R>(edit journal: Writer?, work: fn() -> R) -> R {
+  edit writer = journal else return work()
+  outcome = tasks.cancel_when_with(
+    edit writer,
+    () => {
+      done = work()
+      queue.close(entries)
+      _ = tasks.sleep(journal_patience)
+      done
+    },
+    lent => keep_journal(edit lent),
+  )
+
+  if writer.is_behind { complain("the journal lacks the last of the pass") }
+  outcome
+}
+
+// Returns once the last entry is safe, or when it's canceled. What comes during one flush goes in
+// the next.
+fn keep_journal(edit writer: Writer) {
+  var is_failing = false
+  while writer.is_behind or queue.wait_for_item(entries) {
+    for entry in queue.drain(entries) { writer.add(entry) }
+    tasks.cancel_when(() => writer.flush(), complain_if_slow) catch e {
+      if e is io.Error(reason) and not is_failing { complain("can't write the journal: {reason}") }
+      is_failing = true
+      if tasks.sleep(retry_interval) is :woke { continue }
+      return
+    }
+
+    if replace(edit is_failing, false) { complain("the journal has caught up") }
+  }
+}
+
+// A slow write isn't given up and tried again, since it might still land after the later ones.
+fn complain_if_slow() {
+  if tasks.sleep(journal_patience) is not :woke { return }
+  complain("can't write the journal: the disk doesn't answer")
+  _ = tasks.sleep(forever)
 }
 
 fn complain(message: Str) {

@@ -7,10 +7,10 @@ import ./board { Patience }
 import ./county { County, Metres }
 import ./driver { Trouble }
 import ./live
-import ./map_file
 import ./pass { Settings }
 import ./radio
 import ./rehearsal
+import ./start { CannotStart, CountyMap, read_map }
 
 // Dispatches snowplows until every lane is cleared.
 data Options {
@@ -22,12 +22,14 @@ data Options {
 }
 
 type Command =
-  | check(map: cli.File)               // read a map and say what's in it
-  | dispatch(map: cli.File, Dispatch)  // hear reports on standard input, and print orders
-  | rehearse(map: cli.File, Rehearse)  // run a pass with made-up drivers, without waiting
+  | check(map: cli.File)                       // read a map and say what's in it
+  | dispatch(map: cli.File, Dispatch)          // hear reports on standard input, and print orders
+  | account(map: cli.File, journal: cli.File)  // print the account of a journal's pass
+  | rehearse(map: cli.File, Rehearse)          // run a pass with made-up drivers, without waiting
 
 data Dispatch {
   account: cli.File?,  // keep the account in this new file
+  journal: cli.File?,  // record the pass in this new file
 }
 
 data Rehearse {
@@ -39,23 +41,12 @@ data Rehearse {
 type Timeout = Duration where it > 0s, "has to be more than 0"
 
 Options is cli.Cli { stretch as "--stretch METRES", command as "COMMAND" }
-Dispatch is cli.Cli { account as "--account FILE" }
+Dispatch is cli.Cli { account as "--account FILE", journal as "--journal FILE" }
 Rehearse is cli.Cli { trouble as "--trouble PERCENT" }
 
 fn Options.settings(self) -> Settings {
   patience = Patience { silence: @silence, wait: @wait }
   Settings { stretch: @stretch, patience, give_up: @give_up }
-}
-
-// The command couldn't begin its work.
-type CannotStart { message: Text }
-
-fn read_map(file: cli.File) -> County {
-  text = io.read_text(file.path()) catch e { fail CannotStart { message: "{e}" } }
-  map_file.parse(text) catch bad {
-    place = if bad.line is some(line) { "map line {line}: " } else { "" }
-    fail CannotStart { message: "{place}{bad.mistake.message}" }
-  }
 }
 
 fn check_map(county: County) -> u8 {
@@ -66,12 +57,17 @@ fn check_map(county: County) -> u8 {
   0
 }
 
-fn dispatch(county: County, settings: Settings, account_file: cli.File?) -> u8 {
-  outcome = live.run(county, settings, account_file?.path()) catch e {
-    fail CannotStart { message: "can't create the account: {e}" }
-  }
-
+fn dispatch(map: CountyMap, settings: Settings, options: Dispatch) -> u8 {
+  files = live.Files { account: options.account?.path(), journal: options.journal?.path() }
+  (session, _lock) = start.new_pass(map, settings, files)
+  outcome = live.run(map.county, session)
   if outcome.was_output_lost { 3 } else if outcome.is_complete { 0 } else { 1 }
+}
+
+fn print_account(map: CountyMap, journal: cli.File) -> u8 {
+  history = start.read_history(map, journal.path())
+  Console.print(account.write(map.county, history.pass, history.last_time).trim_end())
+  if history.pass.ending == :all_cleared { 0 } else { 1 }
 }
 
 fn rehearse(county: County, settings: Settings, options: Rehearse) -> u8 {
@@ -108,9 +104,10 @@ fn print_call(county: County, now: Moment, call: rehearsal.Call) {
 
 fn run(options: Options) -> u8 {
   match options.command {
-    :check(map) => check_map(read_map(map))
-    :dispatch(map, more) => dispatch(read_map(map), options.settings(), more.account)
-    :rehearse(map, more) => rehearse(read_map(map), options.settings(), more)
+    :check(map) => check_map(read_map(map.path()).county)
+    :dispatch(map, more) => dispatch(read_map(map.path()), options.settings(), more)
+    :account(map, journal) => print_account(read_map(map.path()), journal)
+    :rehearse(map, more) => rehearse(read_map(map.path()).county, options.settings(), more)
   }
 }
 

@@ -416,3 +416,98 @@ test "every line is read or ignored whole, however it ends and however it arrive
     expect plow.stdout() == orders + "all done\n" and plow.stderr() == complaints
   })
 }
+
+const journaled = "dispatch elm.map --journal night"
+const ada_does_half = "Ada ready Yard 500\nAda cleared Elm to Mill 450"
+
+fn account_so_far() -> CommandResult { run_command("account elm.map night") }
+
+test "with a journal, a signal or the end of input only pauses the pass" with scenarios {
+  with_tool(() => {
+    plow = start_command(journaled)
+    say(plow, ada_does_half, ada_sets_out)
+    is_signal = each(true, false)
+    if is_signal { plow.signal(each(:int, :term, :hup)) } else { plow.close_input() }
+    expect plow.wait_for_exit(1s) == 1 and plow.stderr() == ""
+
+    why = if is_signal { "it was interrupted" } else { "the radio closed" }
+    account = account_so_far()
+    expect account.exit_code == 1 and account.stdout.starts_with("The pass is paused: {why}.\n")
+    expect plow.stdout() == "{ada_sets_out}\n\n{account.stdout}"
+  })
+}
+
+test "so does lost output" with scenarios {
+  with_tool(() => {
+    plow = start_command(journaled)
+    plow.close_output()
+    plow.type_text("Ada ready Yard 500\n")
+    expect plow.wait_for_exit(1s) == 3
+    expect plow.stderr().contains("The pass is paused: the radio closed.")
+    expect account_so_far().stdout.starts_with("The pass is paused: the radio closed.")
+  })
+}
+
+test "any other ending sends the crews home, and is in the journal" with scenarios {
+  with_tool(() => {
+    (input, why, exit_code) = each(
+      (ada_does_it_all, "every lane is cleared", 0),
+      ("office end\n", "the office ended it", 1),
+      ("Ada ready Yard 500\n", "no truck could do what remains", 1),
+    )
+
+    plow = start_command(journaled)
+    plow.type_text(input)
+    expect plow.wait_for_exit(1h) == exit_code
+    account = account_so_far()
+    expect account.exit_code == exit_code and account.stdout.starts_with("The pass ended: {why}.")
+    expect plow.stdout().ends_with("all done\n\n{account.stdout}")
+  })
+}
+
+test "account follows a pass that's running, and changes nothing" with scenarios {
+  with_tool(() => {
+    plow = start_command(journaled)
+    say(plow, ada_does_half, ada_sets_out)
+    wait(1s)
+    before = read_file("night")
+    account = account_so_far()
+    expect account.exit_code == 1 and account.stdout.starts_with("The pass is still going.")
+    expect account.stdout.contains("Cleared: 1 lane,")
+    wait(30s)
+    expect account_so_far() == account and read_file("night") == before
+  })
+}
+
+test "account refuses a bad journal or map" with scenarios {
+  with_tool(() => {
+    _ = run_command(journaled, input: ada_does_half)
+    write_file("damaged", (read_file("night") else "").replace("450", "451"))
+    (files, reason) = each(
+      ("elm.map missing", "no such file"),
+      ("elm.map elm.map", "isn't a journal"),
+      ("elm.map damaged", "damaged at line"),
+      ("high.map night", "different map"),
+      ("night night", "map line 1"),
+    )
+
+    result = run_command("account {files}")
+    expect result.exit_code == 2 and result.stdout == "" and result.stderr.contains(reason)
+  })
+}
+
+test "a new pass that's refused leaves no file, and changes none" with scenarios {
+  with_tool(() => {
+    options = each(
+      "--journal high.map --account new",
+      "--journal new --account high.map",
+      "--journal new --account new",
+      "--journal new --account nowhere/new",
+      "--journal nowhere/new --account new",
+    )
+
+    result = run_command("dispatch elm.map {options}", input: ada_does_it_all)
+    expect result.exit_code == 2 and result.stdout == "" and result.stderr.contains("can't create")
+    expect read_file("new") is none and read_file("high.map") == high
+  })
+}

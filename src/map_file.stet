@@ -1,4 +1,6 @@
 // Reads a map, whose format README.md describes.
+import codec
+import sha256
 import ./county { County, Junction, JunctionId, Kilograms, Lane, LaneId, Metres, Priority, Road }
 import ./county { RoadId, TruckId, Vehicle }
 
@@ -27,11 +29,8 @@ type Draft { county: County = County {}, kg_per_km: u16? = none }
 
 pub fn parse(text: Str) -> County {
   var draft = Draft {}
-  for index, line in text.trim_prefix("\u{feff}").lines() {
-    (content, _) = line.cut('#')
-    draft.add_line(content.words().list()) catch mistake {
-      fail BadMap { line: index + 1, mistake }
-    }
+  for index, words in words_by_line(text) {
+    draft.add_line(words) catch mistake { fail BadMap { line: index + 1, mistake } }
   }
 
   if not draft.county.junctions.any(junction => junction.is_depot) {
@@ -40,6 +39,16 @@ pub fn parse(text: Str) -> County {
 
   if draft.county.fleet.is_empty() { fail BadMap { line: none, mistake: :no_truck } }
   draft.county
+}
+
+// It's the same for maps that differ only in comments, blank lines and spacing.
+pub fn digest(text: Str) -> Text {
+  lines = words_by_line(text).filter(words => not words.is_empty()).map(words => words.join(" "))
+  codec.hex(sha256.sha256(lines.join("\n")))
+}
+
+fn words_by_line(text: Str) -> List<List<Str>> {
+  text.trim_prefix("\u{feff}").lines().map(line => line.cut('#').0.words().list())
 }
 
 fn Draft.add_line(edit self, words: [Str]) {

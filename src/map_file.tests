@@ -13,6 +13,13 @@ test "a map that was saved on Windows reads the same" {
   expect parse("\u{feff}" + start.replace("\n", "\r\n")) == parse(start)
 }
 
+test "a map's digest ignores comments, blank lines and spacing, and nothing else" {
+  expect digest("\u{feff}# Ours\n\n" + start.replace(" ", " \t").replace("\n", " # so\r\n"))
+    == digest(start)
+  (word, other) = each(("100", "101"), ("80", "81"), ("Elm", "Oak"), ("A B", "B A"), ("500", "50"))
+  expect digest(start.replace(word, other)) != digest(start)
+}
+
 fn mistake_in(line: Str) -> Mistake? {
   _ = parse(start + line) catch bad {
     expect bad.line == 5

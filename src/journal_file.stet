@@ -1,0 +1,67 @@
+// A journal on the disk.
+import cores
+import io
+import system { Stat }
+import ./journal { Entry, Tail }
+
+// The file's lock keeps other dispatchers out for as long as this is kept.
+pub type Lock { file: io.File }
+
+pub type Writer { pub readonly is_behind: Bool = false, path: Path, identity: Stat, tail: Tail }
+
+// Fails if the name is taken. It doesn't wait for a sync.
+pub fn create(path: Path, first: Entry) -> (Lock, Writer) {
+  file = io.create_new(path, replacing: none)
+
+  identity = {
+    // Only a resume can have the lock, and that will find the file empty and give up.
+    file.lock(wait: 5s)
+    file.stat()
+  } catch e {
+    io.remove(path)
+    fail e
+  }
+
+  var writer = Writer { path, identity, tail: Tail.new() }
+  writer.add(first)
+
+  // This is so that a kill doesn't leave it empty. The first flush writes it again, or complains.
+  file.write_at(0, writer.tail.rest) catch _ {}
+  (Lock { file }, writer)
+}
+
+// Takes no lock, and doesn't mind if the file is growing.
+pub fn read(path: Path) -> List<u8> { contents_of(io.open(path)) }
+
+fn contents_of(file: io.File) -> List<u8> {
+  var bytes = List<u8>()
+  file.read_with(max_bytes: file.size(), piece => bytes.extend(piece))
+  bytes
+}
+
+pub fn Writer.add(edit self, entry: Entry) {
+  @tail.add(entry)
+  @is_behind = true
+}
+
+// Waits for as long as the disk takes, and holds up no other task.
+pub fn Writer.flush(edit self) {
+  cores.without_blocking(() => @write_tail())
+  @tail.mark_synced()
+  @is_behind = false
+}
+
+// A failed sync spoils the handle and the bytes that it was to save. So each try opens the file
+// again, and writes all that isn't known to be safe.
+fn Writer.write_tail(self) {
+  file = io.open_to_write(@path, create: false)
+  found = file.stat()
+  if not found.is_same_file(@identity) or found.size < @tail.start { fail file.error(:changed) }
+  file.write_at(@tail.start, @tail.rest)
+  if found.size > @tail.end() { file.resize(@tail.end()) }
+  file.sync()
+  if @tail.start == 0 { io.sync_parent(@path) }
+
+  // The entries are safe without the mark, and the next flush writes it again.
+  file.write_at(@tail.end(), journal.sync_mark) catch _ {}
+}
