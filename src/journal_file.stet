@@ -2,7 +2,7 @@
 import cores
 import io
 import system { Stat }
-import ./journal { Entry, Tail }
+import ./journal { Contents, Entry, Tail }
 
 // The file's lock keeps other dispatchers out for as long as this is kept.
 pub type Lock { file: io.File }
@@ -30,13 +30,22 @@ pub fn create(path: Path, first: Entry) -> (Lock, Writer) {
   (Lock { file }, writer)
 }
 
-// Takes no lock, and doesn't mind if the file is growing.
-pub fn read(path: Path) -> List<u8> { contents_of(io.open(path)) }
+// Fails with `busy` if another dispatcher has it. Nothing is changed until the first flush.
+pub fn reopen(path: Path) -> (Lock, Writer, List<Entry>) {
+  file = io.open_to_write(path, create: false)
+  file.lock(wait: 0s)
+  Contents { entries, tail } = contents_of(file)
+  writer = Writer { path, identity: file.stat(), tail }
+  (Lock { file }, writer, entries)
+}
 
-fn contents_of(file: io.File) -> List<u8> {
+// Takes no lock, and doesn't mind if the file is growing.
+pub fn read(path: Path) -> List<Entry> { contents_of(io.open(path)).entries }
+
+fn contents_of(file: io.File) -> Contents {
   var bytes = List<u8>()
   file.read_with(max_bytes: file.size(), piece => bytes.extend(piece))
-  bytes
+  journal.read(bytes)
 }
 
 pub fn Writer.add(edit self, entry: Entry) {

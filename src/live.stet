@@ -107,14 +107,18 @@ fn run_tasks(
   }
 }
 
-// Runs the pass until it ends or is paused, and returns its account.
+// Runs the pass until it ends or is paused, unless it's complete already. Returns its account.
 fn see_through(county: County, edit pass: Pass, clock: SteadyClock, files: Files) -> Text {
-  _ = sockets.until_signal([:int, :term, :hup], 5s, () => {
-    tasks.cancel_when(() => dispatch(county, edit pass, clock, files), () => listen(county))
-  })
+  var now = clock.start
+  if pass.ending is none {
+    _ = sockets.until_signal([:int, :term, :hup], 5s, () => {
+      tasks.cancel_when(() => dispatch(county, edit pass, clock, files), () => listen(county))
+    })
 
-  now = clock.now()
-  record(files, Entry { at: now, event: :ended(pass.ending else panic("the pass has stopped")) })
+    now = clock.now()
+    record(files, Entry { at: now, event: :ended(pass.ending else panic("the pass has stopped")) })
+  }
+
   text = account.write(county, pass, now)
   if files.account is not none { save_soon(text) }
   queue.close(accounts)
@@ -128,6 +132,11 @@ fn dispatch(county: County, edit pass: Pass, clock: SteadyClock, files: Files) {
 
   // No report or deadline waits for a disk.
   claim never uses files
+
+  // A wait that ran out before a resume is ended before any report is heard.
+  if pass.ending is none and clock.start >= pass.next_deadline() {
+    answer(county, files, clock.start, :woke, pass.wake(county, clock.start))
+  }
 
   has_journal = files.journal is not none
   var next_save = clock.now() + save_interval

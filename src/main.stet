@@ -30,6 +30,7 @@ type Command =
 data Dispatch {
   account: cli.File?,  // keep the account in this new file
   journal: cli.File?,  // record the pass in this new file
+  resume: Bool,        // continue the pass that's in the journal
 }
 
 data Rehearse {
@@ -59,7 +60,12 @@ fn check_map(county: County) -> u8 {
 
 fn dispatch(map: CountyMap, settings: Settings, options: Dispatch) -> u8 {
   files = live.Files { account: options.account?.path(), journal: options.journal?.path() }
-  (session, _lock) = start.new_pass(map, settings, files)
+  (session, _lock) = if options.resume {
+    start.resumed_pass(map, settings, files)
+  } else {
+    start.new_pass(map, settings, files)
+  }
+
   outcome = live.run(map.county, session)
   if outcome.was_output_lost { 3 } else if outcome.is_complete { 0 } else { 1 }
 }

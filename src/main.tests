@@ -511,3 +511,119 @@ test "a new pass that's refused leaves no file, and changes none" with scenarios
     expect read_file("new") is none and read_file("high.map") == high
   })
 }
+
+const resumed = "dispatch elm.map --journal night --resume"
+
+test "a resumed pass goes on where it stopped, and a complete one only gives its account"
+    with scenarios {
+  with_tool(() => {
+    _ = run_command(journaled, input: ada_does_half)
+    wait(1h)
+    expect run_command(resumed).stdout.starts_with("\nThe pass is paused: the radio closed.")
+    expect run_command(resumed, input: "Ada ready Mill 450").stdout
+      .starts_with("Ada job from Mill: plow Elm to Yard\n\n")
+
+    last = run_command(resumed, input: "Ada cleared Elm to Yard 400")
+    expect last.exit_code == 0 and last.stdout.starts_with("all done\n\nThe pass ended: every lane")
+    before = read_file("night")
+    wait(1h)
+    expect run_command(resumed, input: "Zed ping\nBo ping\n") == last
+      and read_file("night") == before
+  })
+}
+
+test "a wait that ran out in the gap ends on starting, but silence counts from the resume"
+    with scenarios {
+  with_tool(() => {
+    command = "dispatch high.map --journal night --silence 3m"
+    _ = run_command(command, input: "Ada ready Yard 500\nBo ready Yard 500\nAda arrived Yard\n")
+    wait(each(10m, 1h))
+    if each(true, false) {
+      expect run_command(
+        "{command} --resume --wait 10m",
+        input: each("", "Ada ready Yard 500\n"),
+      ).stdout.starts_with("Ada stop: partner is late\nBo stop: partner is not coming\n")
+      return
+    }
+
+    plow = start_command("{command} --resume --wait 2h")
+    wait(179s)
+    expect plow.stdout() == ""
+    wait(2s)
+    expect plow.stdout() == "Ada stop: fell silent\nBo stop: fell silent\n"
+  })
+}
+
+test "if the clock has gone back, time continues from the last entry" with scenarios {
+  with_tool(() => {
+    command = "dispatch high.map --journal night --wait 2m"
+    first = start_command(command)
+    first.type_text("Ada ready Yard 500\nBo ready Yard 500\nAda arrived Yard\n")
+    wait(90s)
+    first.close_input()
+    expect first.wait_for_exit(1s) == 1
+    move_clock(-5h)
+
+    plow = start_command("{command} --resume")
+    wait(29s)
+    expect plow.stdout() == ""
+    wait(2s)
+    expect plow.stdout().starts_with("Ada stop: partner is late\n")
+  })
+}
+
+test "a last entry that was cut short is dropped" with scenarios {
+  with_tool(() => {
+    _ = run_command(journaled, input: ada_does_half)
+    write_file("night", (read_file("night") else "").cut_text(" to Mill 450").0)
+    expect run_command(resumed, input: "Ada ready Yard 500").stdout.starts_with("{ada_sets_out}\n")
+    expect account_so_far().stdout.contains("Cleared: 0 lanes,")
+  })
+}
+
+test "a resume that's refused gives a reason and no orders, and changes no file" with scenarios {
+  with_tool(() => {
+    _ = run_command(journaled, input: ada_does_half)
+    night = read_file("night") else ""
+    write_file("damaged", night.replace("450", "451"))
+    write_file("torn", night + "1234")
+    (arguments, reason) = each(
+      ("elm.map --account new", "needs --journal"),
+      ("elm.map --journal new", "no such file"),
+      ("elm.map --journal damaged --account new", "damaged"),
+      ("elm.map --journal high.map --account new", "isn't a journal"),
+      ("high.map --journal torn --account new", "different map"),
+      ("elm.map --journal torn --account torn", "account"),
+      ("elm.map --journal torn --account high.map", "account"),
+      ("elm.map --journal torn --account nowhere/new", "account"),
+    )
+
+    result = run_command("dispatch --resume {arguments}", input: ada_does_it_all)
+    expect result.exit_code == 2 and result.stdout == "" and result.stderr.contains(reason)
+    expect read_file("new") is none and read_file("high.map") == high
+    expect read_file("torn") == night + "1234"
+      and read_file("damaged") == night.replace("450", "451")
+  })
+}
+
+test "only one dispatcher at a time has a journal" with scenarios {
+  with_tool(() => {
+    first = start_command(journaled)
+    say(first, ada_does_half, ada_sets_out)
+    in_use = CommandResult {
+      exit_code: 2,
+      stderr: "plow: can't use the journal: another dispatcher is using it\n",
+    }
+
+    expect run_command(resumed, input: "Bo ping") == in_use
+    wait(1s)
+    first.signal(:kill)
+    _ = first.wait_for_exit(1s)
+
+    rivals = List.filled_by(3, _ => start_command(resumed))
+    wait(1s)
+    expect rivals.count(rival => rival.exit_code() == 2) == 2
+    winner = rivals.first_where(rival => rival.exit_code() is none) else panic("one is left")
+    say(winner, "Ada ready Mill 450", "Ada job from Mill: plow Elm to Yard")
+  })
+}

@@ -26,8 +26,13 @@ pub fn read_map(path: Path) -> CountyMap {
 }
 
 pub fn read_history(map: CountyMap, path: Path) -> History {
-  history.replay(map.county, map.digest, journal.read(journal_file.read(path)).entries) catch e {
+  using_journal(() => history.replay(map.county, map.digest, journal_file.read(path)))
+}
+
+fn using_journal<R>(use: fn() -> R fails io.Error | journal.Damaged | history.Fault) -> R {
+  use() catch e {
     reason: Text = match e {
+      io.Error(error) if error.reason is :busy => "another dispatcher is using it"
       io.Error(error) => "{error}"
       journal.Damaged(damage) => "it's damaged at line {damage.line}"
       history.Fault(fault) => fault.message
@@ -59,6 +64,24 @@ pub fn new_pass(map: CountyMap, settings: Settings, files: Files) -> (Session, L
     fail refusal
   }
 
+  (session, lock)
+}
+
+pub fn resumed_pass(map: CountyMap, settings: Settings, files: Files) -> (Session, Lock?) {
+  path = files.journal else fail CannotStart { message: "--resume needs --journal" }
+  (lock, reopened, entries) = using_journal(() => journal_file.reopen(path))
+  var past = using_journal(() => history.replay(map.county, map.digest, entries)), writer = reopened
+
+  // A pass that's complete only gives its account again, with the same times.
+  var now = past.last_time
+  if past.pass.ending != :all_cleared {
+    now = max(now, Clock.now())
+    past.pass.resume(settings, now)
+    writer.add(Entry { at: now, event: :resumed(Limits.from_settings(settings)) })
+  }
+
+  session = Session { pass: past.pass, clock: SteadyClock.new(now), files, writer }
+  create_account(map.county, session)
   (session, lock)
 }
 
