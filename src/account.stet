@@ -8,6 +8,9 @@ import ./pass { Pass }
 import ./roads { Roads }
 import ./truck { Truck }
 
+pub const first_words = "The pass "
+const still_going = "is still going"
+
 pub fn write(county: County, pass: Pass, now: Moment) -> Text {
   var cleared = List<(Lane, Clearing)>(), remaining = List<Lane>()
   for lane in county.lanes {
@@ -19,14 +22,14 @@ pub fn write(county: County, pass: Pass, now: Moment) -> Text {
   }
 
   state: Text = match pass.ending {
-    none => "is still going"
+    none => still_going
     some(ending) if pass.is_paused => "is paused: {ending.description}"
     some(ending) => "ended: {ending.description}"
   }
 
   idle = pass.board.trucks.items.sum(truck => truck.idle_metres)
   summary = """
-    The pass {state}.
+    {first_words}{state}.
     From {timestamp(pass.began)} to {timestamp(now)}
     Cleared: {extent(cleared.map(((lane, _)) => lane))}
     Remaining: {extent(remaining)}
@@ -42,6 +45,19 @@ pub fn write(county: County, pass: Pass, now: Moment) -> Text {
       ["TRUCK", "LANES", "IDLE", "REFILLS", "STATE"],
       truck_rows(county, pass.board, cleared),
     )
+}
+
+// Sorts one run's accounts by age: it's the second that one runs to, and whether it's the last.
+pub type Stamp = (Moment, Bool)
+
+pub fn stamp_at(pass: Pass, now: Moment) -> Stamp { (now.round_down(1s), pass.ending is not none) }
+
+// Returns none unless the text starts like the account of a pass that began in that second.
+pub fn stamp_of(text: Str, began: Moment) -> Stamp? {
+  [heading, times, ..] = text.lines() else return none
+  state = try heading.strip_prefix(first_words)
+  end = try time.parse(try times.strip_prefix("From {timestamp(began)} to "))
+  (end, state != "{still_going}.")
 }
 
 // The junctions are in the order in which the roads first name them.

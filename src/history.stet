@@ -1,4 +1,7 @@
 // Rebuilds a pass from its journal's entries.
+import codec
+import sha256
+import ./account { Stamp }
 import ./board { Message }
 import ./county { County }
 import ./journal { Entry }
@@ -11,7 +14,12 @@ pub table Fault | message: Str {
   impossible    | "it has an entry that doesn't follow from the earlier ones"
 }
 
-pub data History { pass: Pass, last_time: Moment }
+pub type History {
+  pub pass: Pass,
+  pub readonly last_time: Moment,
+  account_digests: Set<Text> = Set(),
+  last_accounts: Map<Text, Stamp> = Map(),  // by the name of the file
+}
 
 pub fn replay(county: County, map_digest: Str, entries: [Entry]) -> History {
   first = entries.first() else fail Fault.no_entries
@@ -38,6 +46,10 @@ fn History.follow(edit self, county: County, entry: Entry) {
       @follow_answer(county, radio.parse(county, line) else fail Fault.impossible, entry)
     :woke => @follow_answer(county, none, entry)
     :ended(ending) => if not @pass.recall_ending(ending) { fail Fault.impossible }
+    :saved(file_name, digest) => {
+      @account_digests.add(digest)
+      @last_accounts[file_name] = account.stamp_at(@pass, entry.at)
+    }
   }
 }
 
@@ -51,3 +63,20 @@ fn History.follow_answer(edit self, county: County, message: Message?, entry: En
     _ = @pass.recall_assignment(id, steps, entry.at) else fail Fault.impossible
   }
 }
+
+// The entry that lets a resume know this account.
+pub fn account_entry(path: Path, text: Str, now: Moment) -> Entry {
+  Entry { at: now, event: :saved(file_name_of(path), digest_of(text)) }
+}
+
+// An account doesn't wait for its entry, so one may be newer than any that the journal has.
+pub fn History.wrote_account(self, path: Path, text: Str) -> Bool {
+  if @account_digests.has(digest_of(text)) { return true }
+  last = @last_accounts.get(file_name_of(path)) else return false
+  account.stamp_of(text, @pass.began) is some(stamp) and stamp > last
+}
+
+fn digest_of(text: Str) -> Text { codec.hex(sha256.sha256(text)) }
+
+// A resume may be run from another folder.
+fn file_name_of(path: Path) -> Text { path.display().cut_last('/').1 else path.display() }

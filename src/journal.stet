@@ -24,6 +24,7 @@ pub type Event =
   | heard(line: Text)
   | woke
   | ended(Ending)
+  | saved(file_name: Text, digest: Text)  // an account
 
 type Microseconds = Int where it > 0
 

@@ -10,7 +10,7 @@ pub type Lock { file: io.File }
 pub type Writer { pub readonly is_behind: Bool = false, path: Path, identity: Stat, tail: Tail }
 
 // Fails if the name is taken. It doesn't wait for a sync.
-pub fn create(path: Path, first: Entry) -> (Lock, Writer) {
+pub fn create(path: Path, first_entries: [Entry]) -> (Lock, Writer) {
   file = io.create_new(path, replacing: none)
 
   identity = {
@@ -23,7 +23,7 @@ pub fn create(path: Path, first: Entry) -> (Lock, Writer) {
   }
 
   var writer = Writer { path, identity, tail: Tail.new() }
-  writer.add(first)
+  for entry in first_entries { writer.add(entry) }
 
   // This is so that a kill doesn't leave it empty. The first flush writes it again, or complains.
   file.write_at(0, writer.tail.rest) catch _ {}

@@ -11,6 +11,7 @@ import tasks
 import ./account
 import ./board { Order }
 import ./county { County }
+import ./history
 import ./journal { Entry, Event }
 import ./journal_file { Writer }
 import ./pass { Pass }
@@ -120,7 +121,7 @@ fn see_through(county: County, edit pass: Pass, clock: SteadyClock, files: Files
   }
 
   text = account.write(county, pass, now)
-  if files.account is not none { save_soon(text) }
+  save_soon(files, text, now)
   queue.close(accounts)
   text
 }
@@ -160,7 +161,7 @@ fn dispatch(county: County, edit pass: Pass, clock: SteadyClock, files: Files) {
     }
 
     if now >= next_save {
-      if files.account is not none { save_soon(account.write(county, pass, now)) }
+      if files.account is not none { save_soon(files, account.write(county, pass, now), now) }
       next_save = now + save_interval
     }
   }
@@ -222,7 +223,9 @@ fn transmit() -> Bool {
 }
 
 // Like `send`, this never waits or fails.
-fn save_soon(take text: Text) {
+fn save_soon(files: Files, take text: Text, now: Moment) {
+  path = files.account else return
+  record(files, history.account_entry(path, text, now))
   if not queue.try_put(accounts, text) { panic("the queue of accounts is open") }
 }
 

@@ -627,3 +627,189 @@ test "only one dispatcher at a time has a journal" with scenarios {
     say(winner, "Ada ready Mill 450", "Ada job from Mill: plow Elm to Yard")
   })
 }
+
+test "a resume may replace an account that its pass wrote, under any name" with scenarios {
+  with_tool(() => {
+    plow = start_command("{journaled} --account tonight")
+    say(plow, ada_does_half, ada_sets_out)
+    wait(each(1s, 61s))
+    write_file("copy", read_file("tonight") else "")
+    plow.signal(each(:kill, :term))
+    _ = plow.wait_for_exit(1s)
+
+    name = each("tonight", "./tonight", "copy", "new")
+    expect run_command("{resumed} --account {name}").exit_code == 1
+    expect run_command("{resumed} --account {name}", input: "Ada cleared Elm to Yard 400")
+      == CommandResult { stdout: "all done\n" }
+    expect read_file(name.trim_prefix("./")) == account_so_far().stdout
+    expect run_command("{resumed} --account tonight").exit_code == 0
+    expect read_file("tonight") == account_so_far().stdout
+  })
+}
+
+test "even one whose entry was lost" with scenarios {
+  with_tool(() => {
+    _ = run_command("{journaled} --account tonight", input: ada_does_half)
+    write_file("night", (read_file("night") else "").cut_text(" to Mill 450").0)
+    wait(1m)
+    shorter = read_file("night") else ""
+    expect run_command("{resumed} --account tonight").exit_code == 1
+    write_file("night", shorter)
+    expect run_command("{resumed} --account tonight").exit_code == 1
+  })
+}
+
+test "but not one that was edited, or another pass's" with scenarios {
+  with_tool(() => {
+    _ = run_command("{journaled} --account tonight", input: ada_does_half)
+    wait(each(0s, 1m))
+    _ = run_command("dispatch elm.map --account other", input: "Bo ready Yard 500")
+    (own, other) = (read_file("tonight") else "", read_file("other") else "")
+    (name, text) = each(
+      ("tonight", own + "Order more salt.\n"),
+      ("tonight", own.replace("Ada", "Ann")),
+      ("tonight", other),
+      ("tonight", ""),
+      ("other", other),
+    )
+
+    write_file(name, text)
+    night = read_file("night")
+    expect run_command("{resumed} --account {name}", input: ada_does_it_all) == CommandResult {
+      exit_code: 2,
+      stderr: "plow: can't use the account: this pass didn't write that file\n",
+    }
+
+    expect read_file(name) == text and read_file("night") == night
+  })
+}
+
+const farm_county = """
+  salt 100
+  road High Yard Mill 1000 1 wide one-way
+  road Elm Mill Barn 1000 2
+  road Back Mill Yard 1200 2 one-way
+  road Spur Barn Farm 500 3
+  depot Yard
+  depot Barn
+  truck Ada 600
+  truck Bo 600
+  truck Cy 600
+  """
+
+// Runs `dispatch` on the journal `night`.
+fn expect_run(arguments: Str, reports: [Str], exit_code: Int, orders: [Str]) {
+  result = run_command("dispatch {arguments} --journal night", input: reports.join("\n") + "\n")
+  expect result.exit_code == exit_code and result.stdout == orders.map(line => "{line}\n").join("")
+}
+
+test "a night that's paused twice, ended by the office, and finished the next day" with scenarios {
+  with_tool(() => {
+    write_file("county.map", farm_county)
+    write_file("changed.map", farm_county.replace("Farm 500", "Farm 600"))
+    write_file(
+      "spaced.map",
+      "# The same county.\n\n"
+        + farm_county.replace("Elm Mill Barn 1000 2", " Elm   Mill Barn 1000 2  # past the school"),
+    )
+    write_file("notes.txt", "Order more salt.\n")
+    again = "--resume --account account.txt"
+
+    expect_run(
+      "county.map --account account.txt",
+      [
+        "office blocked Spur",
+        "Cy ready Yard 0",
+        "Cy refilled 0",
+        "Ada ready Yard 600",
+        "Bo ready Yard 600",
+        "Bo arrived Yard",
+        "Cy ready Yard 0",
+        "Cy ready Yard 0",
+      ],
+      1,
+      [
+        "Cy job from Yard: refill at Yard",
+        "Cy job from Yard: drive High to Mill, drive Elm to Barn, refill at Barn",
+        "Ada job from Yard: drive High to Mill, plow Elm to Barn, plow Elm to Mill",
+        "Bo job from Yard: meet Ada for High to Mill",
+        "Ada then from Mill: drive Back to Yard, meet Bo for High to Mill",
+        "Cy job from Yard: drive High to Mill, drive Elm to Barn, refill at Barn",
+        "Cy job from Yard: drive High to Mill, drive Elm to Barn, refill at Barn",
+      ],
+    )
+
+    expect_run(
+      "county.map {again} --stretch 500",
+      [
+        "Cy ready Yard 0",
+        "Ada cleared Elm to Barn 500",
+        "Ada cleared Elm to Mill 400",
+        "Ada arrived Yard",
+        "Bo cleared High to Mill 500",
+      ],
+      1,
+      [
+        "Cy stop: radio check",
+        "Ada go High to Mill with Bo",
+        "Bo go High to Mill with Ada",
+        "Bo job from Mill: plow Back to Yard",
+      ],
+    )
+
+    expect_run(
+      "county.map {again}",
+      [
+        "Bo cleared High to Mill 500",
+        "Cy ready Yard 0",
+        "Bo down",
+        "Cy copy",
+        "Cy ready Yard 0",
+        "Ada cleared High to Mill 300",
+        "office end",
+        "Ada cleared Back to Yard 180",
+      ],
+      1,
+      [
+        "Cy stop: radio check",
+        "Bo stop: broke down",
+        "Cy job from Yard: drive High to Mill, drive Elm to Barn, refill at Barn",
+        "Ada job from Mill: plow Back to Yard",
+        "all done",
+      ],
+    )
+
+    account = read_file("account.txt") else ""
+    expect account.contains("Cleared: 3 lanes,")
+      and account.contains("Driven idle: 2.200 km\nDry depots: Yard\n")
+    expect account.lines()
+      .any(row => row.starts_with("High to Mill") and row.ends_with("Bo and Ada"))
+
+    expect_run("changed.map {again}", ["Ada ready Mill 300"], 2, [])
+    expect_run("county.map", ["Ada ready Mill 300"], 2, [])
+    expect_run("county.map --resume --account notes.txt", ["Ada ready Mill 300"], 2, [])
+
+    expect_run(
+      "spaced.map {again}",
+      [
+        "Cy ready Yard 0",
+        "Cy refilled 600",
+        "Cy cleared Back to Yard 480",
+        "Ada ping",
+        "office open Spur",
+        "Cy cleared Spur to Farm 430",
+        "Cy cleared Spur to Barn 380",
+      ],
+      0,
+      [
+        "Cy job from Yard: refill at Yard",
+        "Cy job from Yard: drive High to Mill, plow Back to Yard",
+        "Ada stop: not checked in",
+        "Cy job from Yard: drive High to Mill, drive Elm to Barn, plow Spur to Farm, plow Spur to Barn",
+        "all done",
+      ],
+    )
+
+    expect_run("county.map {again}", ["Bo ready Yard 600"], 0, ["all done"])
+  })
+}

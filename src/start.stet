@@ -44,51 +44,78 @@ fn using_journal<R>(use: fn() -> R fails io.Error | journal.Damaged | history.Fa
 
 pub fn new_pass(map: CountyMap, settings: Settings, files: Files) -> (Session, Lock?) {
   clock = SteadyClock.new(Clock.now())
-  var session = Session { pass: Pass.new(map.county, settings, clock.start), clock, files }
-  path = files.journal else {
-    create_account(map.county, session)
-    return (session, none)
+  pass = Pass.new(map.county, settings, clock.start)
+  text = account.write(map.county, pass, clock.start)
+  journal_path = files.journal else {
+    if files.account is some(path) { create_account(path, text) }
+    return (Session { pass, clock, files }, none)
   }
 
   began = Entry { at: clock.start, event: :began(map.digest, Limits.from_settings(settings)) }
-  (lock, writer) = journal_file.create(path, began) catch e {
+  var entries: List<Entry> = [began]
+  if files.account is some(path) { entries.push(history.account_entry(path, text, clock.start)) }
+  (lock, writer) = journal_file.create(journal_path, entries) catch e {
     fail CannotStart { message: "can't create the journal: {e}" }
   }
 
-  session.writer = writer
-  create_account(map.county, session) catch refusal {
-    io.remove(path) catch e {
-      fail CannotStart { message: "{refusal.message}, or remove the new journal: {e}" }
-    }
+  if files.account is some(path) {
+    create_account(path, text) catch refusal {
+      io.remove(journal_path) catch e {
+        fail CannotStart { message: "{refusal.message}, or remove the new journal: {e}" }
+      }
 
-    fail refusal
+      fail refusal
+    }
   }
 
-  (session, lock)
+  (Session { pass, clock, files, writer }, lock)
 }
 
 pub fn resumed_pass(map: CountyMap, settings: Settings, files: Files) -> (Session, Lock?) {
-  path = files.journal else fail CannotStart { message: "--resume needs --journal" }
-  (lock, reopened, entries) = using_journal(() => journal_file.reopen(path))
+  journal_path = files.journal else fail CannotStart { message: "--resume needs --journal" }
+  (lock, reopened, entries) = using_journal(() => journal_file.reopen(journal_path))
   var past = using_journal(() => history.replay(map.county, map.digest, entries)), writer = reopened
 
   // A pass that's complete only gives its account again, with the same times.
-  var now = past.last_time
-  if past.pass.ending != :all_cleared {
-    now = max(now, Clock.now())
-    past.pass.resume(settings, now)
-    writer.add(Entry { at: now, event: :resumed(Limits.from_settings(settings)) })
+  is_complete = past.pass.ending == :all_cleared
+  clock =
+    SteadyClock.new(if is_complete { past.last_time } else { max(past.last_time, Clock.now()) })
+  if not is_complete {
+    past.pass.resume(settings, clock.start)
+    writer.add(Entry { at: clock.start, event: :resumed(Limits.from_settings(settings)) })
   }
 
-  session = Session { pass: past.pass, clock: SteadyClock.new(now), files, writer }
-  create_account(map.county, session)
-  (session, lock)
+  if files.account is some(path) {
+    text = account.write(map.county, past.pass, clock.start)
+    replace_account(path, text, past) catch io.Error(e) {
+      fail CannotStart { message: "can't use the account: {e}" }
+    }
+
+    writer.add(history.account_entry(path, text, clock.start))
+  }
+
+  (Session { pass: past.pass, clock, files, writer }, lock)
 }
 
 // A file that's there already may be the only record of an earlier pass.
-fn create_account(county: County, session: Session) {
-  path = session.files.account else return
-  io.save_new(path, account.write(county, session.pass, session.clock.start)) catch e {
+fn create_account(path: Path, text: Str) {
+  io.save_new(path, text) catch e {
     fail CannotStart { message: "can't create the account: {e}" }
   }
+}
+
+fn replace_account(path: Path, text: Str, past: History) {
+  found = io.stat(path) else return create_account(path, text)
+  if found.kind != :file or not holds_own_account(path, past) {
+    fail CannotStart { message: "can't use the account: this pass didn't write that file" }
+  }
+
+  io.save(path, text)
+}
+
+fn holds_own_account(path: Path, past: History) -> Bool {
+  // Some other file might be too large to read.
+  file = io.open(path)
+  if file.read_exact(0, account.first_words.size) != account.first_words.bytes { return false }
+  file.read_all().utf8() is some(text) and past.wrote_account(path, text)
 }
