@@ -7,7 +7,13 @@ import ./journal { Contents, Entry, Tail }
 // The file's lock keeps other dispatchers out for as long as this is kept.
 pub type Lock { file: io.File }
 
-pub type Writer { pub readonly is_behind: Bool = false, path: Path, identity: Stat, tail: Tail }
+pub type Writer {
+  pub readonly is_behind: Bool = false,
+  path: Path,
+  identity: Stat,
+  tail: Tail,
+  has_spoiled_bytes: Bool = false,
+}
 
 // Fails if the name is taken. It doesn't wait for a sync.
 pub fn create(path: Path, first_entries: [Entry]) -> (Lock, Writer) {
@@ -53,24 +59,48 @@ pub fn Writer.add(edit self, entry: Entry) {
   @is_behind = true
 }
 
+data FailedSync { error: io.Error }
+
 // Waits for as long as the disk takes, and holds up no other task.
 pub fn Writer.flush(edit self) {
-  cores.without_blocking(() => @write_tail())
+  @cut_off_spoiled_bytes()
+  cores.without_blocking(() => @write_tail()) catch FailedSync(failure) {
+    @has_spoiled_bytes = true
+    @cut_off_spoiled_bytes()
+    fail failure.error
+  }
+
   @tail.mark_synced()
   @is_behind = false
 }
 
-// A failed sync spoils the handle and the bytes that it was to save. So each try opens the file
-// again, and writes all that isn't known to be safe.
+// The bytes of a failed sync still read back, but no later sync saves them, even if they're written
+// again.
+fn Writer.cut_off_spoiled_bytes(edit self) {
+  if not @has_spoiled_bytes { return }
+  cores.without_blocking(() => @open().resize(@tail.start))
+  @has_spoiled_bytes = false
+}
+
 fn Writer.write_tail(self) {
-  file = io.open_to_write(@path, create: false)
-  found = file.stat()
-  if not found.is_same_file(@identity) or found.size < @tail.start { fail file.error(:changed) }
+  file = @open()
   file.write_at(@tail.start, @tail.rest)
-  if found.size > @tail.end() { file.resize(@tail.end()) }
-  file.sync()
+  if file.size() > @tail.end() { file.resize(@tail.end()) }
+  file.sync() catch error {
+    file.close() catch _ {}  // It fails for the same reason.
+    fail FailedSync { error }
+  }
+
   if @tail.start == 0 { io.sync_parent(@path) }
 
   // The entries are safe without the mark, and the next flush writes it again.
   file.write_at(@tail.end(), journal.sync_mark) catch _ {}
+}
+
+// Each use has a handle of its own, since a failed sync spoils one, and closing one can block.
+fn Writer.open(self) -> io.File {
+  file = io.open_to_write(@path, create: false)
+  found = file.stat()
+  if not found.is_same_file(@identity) or found.size < @tail.start { fail file.error(:changed) }
+  file
 }

@@ -2,6 +2,7 @@
 import random
 import server/scenarios { CommandResult, HostProcess, becomes_true, read_file, run_command }
 import server/scenarios { set_disk_fault, start_command, wait, write_file, move_clock }
+import server/scenarios { power_loss, remove_file }
 
 const valley: Str = embed "../examples/valley.map"
 
@@ -811,5 +812,148 @@ test "a night that's paused twice, ended by the office, and finished the next da
     )
 
     expect_run("county.map {again}", ["Bo ready Yard 600"], 0, ["all done"])
+  })
+}
+
+// The rows of the lanes that the account has as cleared, with single spaces.
+fn cleared_rows(account: Str) -> List<Text> {
+  table = account.split_text("\n\n").first_where(part => part.starts_with("CLEARED")) else return []
+  table.lines()[1..].map(row => row.words().list().join(" "))
+}
+
+// The reports of a rehearsal that clears the valley.
+fn valley_reports(seed: Int) -> List<Text> {
+  traffic = run_command("rehearse valley.map --seed {seed} --trouble 0 --radio").stdout
+  traffic.lines().filter_map(line => "{try line.cut_text("Z < ").1}\n")
+}
+
+const valley_night = "dispatch valley.map --journal night --account tonight"
+
+test "a kill or a power cut loses no lane that was cleared a second before, and adds none" (
+  seed: u32,
+) with scenarios {
+  with_tool(() => {
+    var rng = random.new(seed), plow = start_command(valley_night)
+    reports = valley_reports(0)
+    var sent = 0
+    for _ in 0..3 {
+      settled = rng.between(sent, min(sent + 40, reports.size - 1))
+      plow.type_text(reports[sent..settled].join(""))
+      wait(1s)
+      before = cleared_rows(run_command("account valley.map night").stdout)
+
+      sent = rng.between(settled, min(settled + 10, reports.size - 1))
+      plow.type_text(reports[settled..sent].join(""))
+      wait(1us * rng.below(3000))
+      if rng.chance(0.5) { power_loss() } else { plow.signal(:kill) }
+      _ = plow.wait_for_exit(1s)
+
+      plow = start_command("{valley_night} --resume")
+      wait(1s)
+      expect plow.exit_code() is none
+      after = cleared_rows(read_file("tonight") else "")
+      expect before.all(row => after.has(row))
+      expect after.all(row => {
+        lane = row.words().list()[..3].join(" ")
+        reports[..sent].any(report => report.contains(" cleared {lane} "))
+      })
+    }
+  })
+}
+
+test "pausing between any two reports changes no order, and only the account's times" (seed: u32)
+    with scenarios {
+  with_tool(() => {
+    var rng = random.new(seed), orders = "", sent = 0
+    reports = valley_reports(seed)
+    steady = run_command("dispatch valley.map --account steady", input: reports.join(""))
+    expect steady.exit_code == 0
+    while sent < reports.size and not orders.ends_with("all done\n") {
+      until = min(sent + rng.between(1, 60), reports.size)
+      command = if sent == 0 { valley_night } else { "{valley_night} --resume" }
+      orders += run_command(command, input: reports[sent..until].join("")).stdout
+      sent = until
+      wait(1s)
+    }
+
+    expect orders == steady.stdout
+    expect timeless_rows("tonight") == timeless_rows("steady")
+  })
+}
+
+// They're sorted, since lanes that were cleared at the same moment come in the map's order.
+fn timeless_rows(file: Str) -> List<Text> {
+  (read_file(file) else "").lines()
+    .map(row => row.words().filter(word => not word.ends_with("Z")).join(" "))
+    .sorted()
+}
+
+test "whatever fails during a run, it can be resumed with what came before" with scenarios {
+  with_tool(() => {
+    _ = run_command("{journaled} --account tonight", input: ada_does_half)
+    before = cleared_rows(account_so_far().stdout)
+    wait(1s)
+    result = simulate(
+      () => run_command("{resumed} --account tonight", input: "Ada cleared Elm to Yard 400")
+    )
+    power_loss()
+
+    again = run_command("{resumed} --account tonight")
+    after = cleared_rows(read_file("tonight") else "")
+    expect before.size == 1 and after.has(before[0])
+    expect again.exit_code == if after.size == 2 { 0 } else { 1 }
+    if result.exit_code == 0 { expect after.size == 2 }
+  })
+}
+
+test "the plows go on while the journal fails, and it catches up within a second" with scenarios {
+  with_tool(() => {
+    write_file("mount/earlier", "")
+    plow = start_command("dispatch elm.map --journal mount/night --silence 90s")
+    say(plow, "Ada ready Yard 500", ada_sets_out)
+    wait(1s)
+    set_disk_fault(each(:full, :error, :stalled("mount")))
+    plow.type_text("Ada cleared Elm to Mill 450\n" + "Ada ping\n".repeat(2000))
+    wait(91s)
+    expect plow.stdout().ends_with("Ada stop: fell silent\n")
+    say(plow, "Bo ready Mill 500", "Bo job from Mill: plow Elm to Yard")
+    expect plow.stderr().count("plow: can't write the journal: ") == 1
+
+    set_disk_fault(:ok)
+    wait(1s)
+    if each(true, false) {
+      plow.close_input()
+      expect plow.wait_for_exit(1s) == 1
+    }
+
+    power_loss()
+    account = run_command("account elm.map mount/night").stdout
+    expect account.contains("Cleared: 1 lane,") and account.contains("Bo has it in hand")
+  })
+}
+
+test "all done doesn't wait for a journal that's behind, and the exit code is 3" with scenarios {
+  with_tool(() => {
+    write_file("mount/earlier", "")
+    plow = start_command("dispatch elm.map --journal mount/night")
+    say(plow, "Ada ready Yard 500", ada_sets_out)
+    wait(1s)
+    set_disk_fault(each(:full, :error, :stalled("mount")))
+    plow.type_text("Ada ping\n".repeat(2000) + each("office end\n", ada_does_it_all))
+    expect becomes_true(1s, () => plow.stdout().contains("all done\n\nThe pass ended: "))
+    expect plow.wait_for_exit(6s) == 3
+    expect plow.stderr().ends_with("plow: the journal lacks the last of the pass\n")
+  })
+}
+
+test "a file that has taken the journal's place isn't written to" with scenarios {
+  with_tool(() => {
+    plow = start_command(journaled)
+    say(plow, "Ada ready Yard 500", ada_sets_out)
+    wait(1s)
+    remove_file("night")
+    write_file("night", valley)
+    plow.close_input()
+    expect plow.wait_for_exit(6s) == 3 and read_file("night") == valley
   })
 }
