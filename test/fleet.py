@@ -2,6 +2,7 @@
 """Runs `dispatch` on real pipes, a real clock and real signals."""
 import os
 import queue
+import resource
 import signal
 import subprocess
 import threading
@@ -135,8 +136,32 @@ def noise_that_never_ends():
         plow.kill()
 
 
+def killed_with_a_journal():
+    """The journal outgrows a limit on file sizes, catches up, keeps a rival out, and is resumed."""
+    elm = ["road Elm Yard Mill 500 1", "depot Yard", "truck Ada 500"]
+    plow = start(elm, "--journal", "night", stderr=subprocess.PIPE)
+    _, most = resource.prlimit(plow.pid, resource.RLIMIT_FSIZE)
+    resource.prlimit(plow.pid, resource.RLIMIT_FSIZE, (1000, most))
+    plow.stdin.write("Ada ready Yard 500\n" + "Ada ping\n" * 100 + "Ada cleared Elm to Mill 450\n")
+    plow.stdin.flush()
+    assert plow.stdout.readline().startswith("Ada job ")
+    assert "can't write the journal" in plow.stderr.readline()
+    resource.prlimit(plow.pid, resource.RLIMIT_FSIZE, (most, most))
+    assert "caught up" in plow.stderr.readline()
+
+    rival = start(elm, "--journal", "night", "--resume", stderr=subprocess.PIPE)
+    assert "another dispatcher" in rival.communicate()[1] and rival.returncode == 2
+    plow.kill()
+    plow.wait()
+
+    plow = start(elm, "--journal", "night", "--resume")
+    output = plow.communicate("Ada cleared Elm to Yard 400\n")[0]
+    assert output.startswith("all done\n") and plow.returncode == 0, output
+
+
 trucks_at_work_together()
 nobody_reads_the_orders()
 nobody_reads_the_complaints()
 noise_with_no_line_ending()
 noise_that_never_ends()
+killed_with_a_journal()

@@ -1,5 +1,5 @@
 #!/usr/bin/env python3
-"""Rehearses a county of some 22,000 lanes and 60 trucks. An argument sets the grid's side."""
+"""Rehearses and resumes a county of 22,752 lanes and 60 trucks. An argument sets the grid's side."""
 import os
 import random
 import subprocess
@@ -47,6 +47,23 @@ assert side != 80 or idle_km < 1.4 * cleared_km, idle_km
 priorities = [int(row.split()[3]) for row in account[7 : 7 + lanes]]
 last = {priority: position for position, priority in enumerate(priorities)}
 assert last[1] < last[2] < last[3] and last[2] < lanes / 2, last
+
+# A pass that's paused near its end resumes in time, and gives the orders of one that never was.
+traffic = subprocess.run([*command, "--radio"], check=True, capture_output=True, text=True).stdout
+reports = [line.split(" < ")[1] for line in traffic.splitlines(keepends=True) if " < " in line]
+
+
+def dispatch(reports, *options, timeout=None):
+    command = [os.environ["PROGRAM"], "dispatch", "large.map", *options]
+    run = subprocess.run(command, input="".join(reports), capture_output=True, text=True, timeout=timeout)
+    assert run.returncode in (0, 1) and "plow:" not in run.stderr, run.stderr
+    return run.stdout
+
+
+files = ["--journal", "night", "--account", "account"]
+orders = dispatch(reports[:-200], *files) + dispatch(reports[-200:], *files, "--resume", timeout=10)
+steady = dispatch(reports, "--journal", "steady", "--account", "steady-account")
+assert orders == steady
 
 # Here 20 more trucks are on an island that's soon done, and stand by while the rest works.
 if side == 80:
