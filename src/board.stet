@@ -67,12 +67,20 @@ pub fn Board.has_jobs(self) -> Bool { @trucks.items.any(truck => truck.has_job()
 
 // Takes up a pass again after a gap in which nobody was listening.
 pub fn Board.resume(edit self, patience: Patience, now: Moment) {
+  claim @patience == patience and @trucks.items.size == old @trucks.items.size
+  claim every i in 0..@trucks.items.size {
+    @trucks.items[i].is_excused((old @trucks).items[i], now)
+  }
+
   @patience = patience
   for edit truck in @trucks.items { truck.excuse_silence(now) }
 }
 
 // The crews have been told "all done". Salt may have come by the time that they're back.
 pub fn Board.send_home(edit self) {
+  claim @dry.is_empty() and @trucks.items.size == old @trucks.items.size
+  claim every i in 0..@trucks.items.size { @trucks.items[i].has_gone_home((old @trucks).items[i]) }
+
   for edit truck in @trucks.items { truck.take_back(:not_checked_in) }
   @dry.clear()
 }

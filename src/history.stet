@@ -35,6 +35,10 @@ pub fn replay(county: County, map_digest: Str, entries: [Entry]) -> History {
 }
 
 fn History.follow(edit self, county: County, entry: Entry) {
+  // No entry undoes a clearing, and only one that holds a report adds any.
+  claim @pass.board.ledger.keeps_clearings_of(old @pass.board.ledger)
+  claim entry.event is :heard(_) or identical(@pass.board.ledger, old @pass.board.ledger)
+
   @last_time = entry.at
   match entry.event {
     :began(_, _) => fail Fault.impossible

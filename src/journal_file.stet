@@ -63,6 +63,8 @@ data FailedSync { error: io.Error }
 
 // Waits for as long as the disk takes, and holds up no other task.
 pub fn Writer.flush(edit self) {
+  claim before Tail.mark_synced(_) { io.File.sync returned _ }
+
   @cut_off_spoiled_bytes()
   cores.without_blocking(() => @write_tail()) catch FailedSync(failure) {
     @has_spoiled_bytes = true

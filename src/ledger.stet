@@ -31,6 +31,13 @@ pub spec fn Ledger.has_no_finish_since(self, before: Ledger) -> Bool {
   }
 }
 
+// Each lane that was cleared `before` still is, with the same time and trucks.
+pub spec fn Ledger.keeps_clearings_of(self, before: Ledger) -> Bool {
+  @lanes.items.size == before.lanes.items.size and every i in 0..@lanes.items.size {
+    if before.lanes.items[i] is :cleared(_) { @lanes.items[i] == before.lanes.items[i] }
+  }
+}
+
 // Notes that two trucks were told to go. Reports from an earlier pair no longer count.
 pub fn Ledger.start_pair(edit self, lane: LaneId, one: TruckId, other: TruckId) {
   claim @has_no_finish_since(old self)

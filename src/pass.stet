@@ -129,6 +129,7 @@ pub fn Pass.wake(edit self, county: County, now: Moment) -> List<Order> {
 pub fn Pass.end(edit self, ending: Ending, has_journal: Bool = false) {
   require ending is :radio_closed | :interrupted | :office_ended
   claim @ending == (old @ending else ending)
+  claim if old @ending is none { @is_paused == (has_journal and ending != :office_ended) }
 
   if @ending is not none { return }
   @ending = ending
@@ -138,6 +139,21 @@ pub fn Pass.end(edit self, ending: Ending, has_journal: Bool = false) {
 // Goes on after a pause, a crash or an ending that left lanes under snow.
 pub fn Pass.resume(edit self, settings: Settings, now: Moment) {
   require @ending != :all_cleared
+  claim @ending is none and @began == old @began
+  claim identical(@board.ledger, old @board.ledger)
+    and identical(@board.blocked, old @board.blocked)
+  claim @board.trucks.items.size == old @board.trucks.items.size
+
+  // Unless the crews were told "all done", nothing changes but when silence counts from.
+  claim if old @ending is none or old @is_paused {
+    identical(@board.dry, old @board.dry) and every i in 0..@board.trucks.items.size {
+      @board.trucks.items[i].is_excused((old @board).trucks.items[i], now)
+    }
+  } else {
+    @board.dry.is_empty() and every i in 0..@board.trucks.items.size {
+      @board.trucks.items[i].has_gone_home((old @board).trucks.items[i])
+    }
+  }
 
   if @ending is not none and not @is_paused { @board.send_home() }
   @board.resume(settings.patience, now)
@@ -153,6 +169,15 @@ pub fn Pass.resume(edit self, settings: Settings, now: Moment) {
 
 // The board's own answer to a message, or to a timer if there's none.
 pub fn Pass.recall(edit self, message: Message?, now: Moment) -> List<Order> {
+  claim @board.ledger.keeps_clearings_of(old @board.ledger)
+  claim every i in 0..@board.ledger.lanes.items.size {
+    if @board.ledger.lanes.items[i] is :cleared(clearing) {
+      (old @board).ledger.lanes.items[i] is :cleared(_)
+        or message is some(:report(id, :cleared(lane, _)))
+          and (Int(lane.id), id, now) == (i, clearing.by, clearing.at)
+    }
+  }
+
   orders = if message is some(heard) { @board.hear(heard, now) } else { @board.review(now) }
   if @board.ledger.is_complete() { @ending = :all_cleared }
   orders

@@ -115,6 +115,19 @@ pub spec fn Truck.is_due_at(self, lane: Lane, partner: TruckId) -> Bool {
 // Such a truck holds no work, and can be given none.
 pub spec fn Truck.has_failed_radio_check(self) -> Bool { @owes_copy and @unanswered_jobs >= 3 }
 
+// It's just as it was `before`, but its silence counts from now.
+pub spec fn Truck.is_excused(self, before: Truck, now: Moment) -> Bool {
+  @quiet_since == now and identical(Truck { ..self, quiet_since: before.quiet_since }, before)
+}
+
+// It holds no work and has to check in, but its record from `before` is kept.
+pub spec fn Truck.has_gone_home(self, before: Truck) -> Bool {
+  @status == :out(:not_checked_in)
+    and @steps.is_empty()
+    and (@idle_metres, @refills, @salt) == (before.idle_metres, before.refills, before.salt)
+    and (@owes_copy, @unanswered_jobs) == (before.owes_copy, before.unanswered_jobs)
+}
+
 // Whether it may be booked for a wide lane after its job. A truck has one meeting ahead of it at a
 // time, so no ring of trucks can wait for each other.
 pub fn Truck.is_bookable(self) -> Bool {
