@@ -51,7 +51,7 @@ These were decided without the owner.
 - Checking each new assignment as the program runs is enough, and a bad one stops the program.
 - A lane's salt is rounded up to a whole kilogram, and a report of more salt than the truck holds when full is ignored.
 - Only the office can say `end`, and what's said after it isn't heard.
-- A journal that can't be created is a refusal. Once it exists, a failed write is tried again twice a second, with one complaint until it works. A write that takes over 5 seconds gets a complaint too, and at the end the journal has 5 seconds to catch up.
+- A journal that can't be created, or opened for writing, is a refusal. After that, a failed write is tried again twice a second, with one complaint, and a word when it has caught up. A write that takes over 5 seconds gets a complaint too, and at the end the journal has 5 seconds to catch up.
 - A journal that's moved, removed, replaced or cut during the pass counts as a failed write.
 - Whatever follows the journal's last finished sync may be garbled by a power cut, so it's dropped from the first bad entry on. A journal with no whole entry is refused.
 - Orders whose entries were lost are forgotten. A truck that follows one is stopped at its next report that doesn't fit, and a wide lane whose `go` was lost is done again.

@@ -8,19 +8,40 @@ when each lane was cleared, the distance driven idle and what remains.
     stet release -o out/plow                         # build it
     out/plow check examples/valley.map               # say what a map has
     out/plow rehearse examples/valley.map --radio    # watch a pass with made-up drivers
-    out/plow dispatch examples/valley.map --account tonight.txt
+    out/plow dispatch examples/valley.map --account tonight.txt --journal tonight.journal
+    out/plow account examples/valley.map tonight.journal    # see how far it has got
 
 `dispatch` reads the trucks' reports on standard input and prints their orders, so connect it to a
 radio gateway, or type `Ada ready Yard 600` yourself. It ends when every lane is cleared, when no
-truck has had work for `--give-up` (30m), at the end of its input, or at Ctrl-C. The account follows
-the orders, or with `--account` goes in a new file that's also saved each minute. `--stretch` (3000
-metres), `--silence` (10m) and `--wait` (20m) set the other limits.
+truck has had work for `--give-up` (30m), at `office end`, at the end of its input, or at Ctrl-C. The
+account follows the orders, or with `--account` goes in a new file that's also saved each minute.
+`--stretch` (3000 metres), `--silence` (10m) and `--wait` (20m) set the other limits.
 
 The exit code is 0 if every lane is cleared, 1 if some remain, 2 if it couldn't start, and 3 if
-`dispatch` couldn't write its orders or its account. The other commands exit with 101 if their
-output is lost. An account that has nowhere else to go is printed on standard error, and so is the
-reason for any report that can't be read. A line of over 4,096 bytes, not counting its LF or CR LF,
-is ignored whole.
+`dispatch` couldn't write its orders, its account or the end of its journal. The other commands exit
+with 101 if their output is lost. An account that has nowhere else to go is printed on standard
+error, and so is the reason for any report that can't be read. A line of over 4,096 bytes, not
+counting its LF or CR LF, is ignored whole.
+
+## The journal
+`--journal FILE` records the pass in a new file, which a working disk has within a second. If the
+disk fails or hangs, `dispatch` complains, goes on, and catches up when it can. With a journal, a
+signal, the end of input or lost output only pauses the pass: `all done` isn't sent, so the trucks
+carry on. `account MAP JOURNAL` prints the account as of the last entry, even while the pass runs.
+
+Add `--resume` to continue the journal's pass, as often as you like.
+- After a pause or a crash it answers as if it had never stopped, and resends nothing. A wait for a
+  partner runs on during the gap, but silence and giving up count from the resume. If the clock has
+  gone back, time continues from the last entry.
+- After `all done` the crews have gone home. Each truck has to say `ready` again, and no depot is
+  dry. If every lane is cleared, it only gives `all done` and the account again.
+- `--stretch` and the time limits aren't remembered, so give them again. They may differ, and jobs
+  already given stand.
+- `--account` may replace an account that this pass wrote, but no other file.
+
+A last entry that was cut short is dropped. A resume is refused, and no file is changed, if the
+journal is missing, otherwise damaged or in use, or if the map differs in more than comments, blank
+lines and spacing.
 
 ## The map
     salt 80                            # kg for each km of lane. This line comes first
@@ -80,8 +101,8 @@ read, and end before the orders are turned into text.
   reading that it reports goes on record unless the truck is stopped. No other message changes that
   record, and the planner never offers more.
 - **Dry depots.** A report that finishes a refill step makes that depot dry if the truck is under
-  half full, and not dry otherwise. Nothing else changes which are dry. Where trucks are then sent
-  is only tested.
+  half full, and not dry otherwise. No other report or timer changes which are dry. Where trucks are
+  then sent is only tested.
 - **Radio checks.** A `ready` gets a radio check just when three jobs are on record as unanswered,
   and leaves the truck with no work until it says `copy`. Each new job adds to that count, as does
   each `ready` after which a truck keeps its job, and no `ready`, `ping` or `down` lowers it. That
@@ -103,14 +124,26 @@ read, and end before the orders are turned into text.
   planner is asked in the same answer. That it then finds the work is only tested. The pass is never
   given up while a truck has a job.
 
+These are about resuming. They begin with the journal's entries as they were read.
+- **Replaying.** No entry undoes a clearing or changes its time or trucks. A replayed report clears
+  only the lane that it says is finished, and no other kind of entry clears any. The rules on salt
+  in hand and on one lane, one truck hold of the replayed jobs too. That the entries reach the disk,
+  read back, and give the same pass is only tested.
+- **Resuming.** It keeps the cleared and half-finished lanes and the blocked roads. After a pause or
+  a crash, it changes nothing about a truck but when its silence counts from, and keeps the dry
+  depots. After any other ending, no truck is checked in or holds work, and no depot is dry.
+
 ## What's checked as it runs
 Each new assignment is checked to be connected, to use no blocked road, and to plow no lane that's
 cleared and no wide lane alone. A bad one would stop the program. It's proved that a truck's work
-stays that way afterward, but it's only tested that the planner never offers a bad one.
+stays that way afterward, but it's only tested that the planner never offers a bad one. A replay
+checks the journal's jobs in the same way, and that the other orders are those that it would give
+now. It refuses the journal if they aren't.
 
 ## What's only tested
 Everything else: reading maps and reports, one-way streets, the choice of work, which reports stop
-their own truck, that the pass finishes, the account, and the timers, pipes and signals.
+their own truck, that the pass finishes, the account, the journal's file, which accounts a resume may
+replace, and the timers, pipes and signals.
 
 An auditor follows generated passes from their radio traffic alone. Besides the rules above, it
 checks that no job passes over a better priority or leaves work behind except as NOTES.md allows,
@@ -119,8 +152,10 @@ printed account matches what was said. It counts a wide lane as such work only i
 reach have the salt for it now, and a lane beyond a street with no way back only if NOTES.md lets
 the truck go there. In some passes the drivers have mishaps, depots run out, or trucks only ever say
 `ready`. In others they say anything at all, and don't keep repeating `ready`. Where every junction
-is in reach and the salt lasts, every lane has to be cleared in the end. The scripts in test/ use
-real pipes, a line of 500 MB, and a county of 22,752 lanes.
+is in reach and the salt lasts, every lane has to be cleared in the end. Some passes are stopped,
+replayed and resumed along the way. On a simulated machine, the command meets kills, power cuts, and
+disks that fill, fail or hang. The scripts in test/ use real pipes, a line of 500 MB, and a county of
+22,752 lanes, which is paused and resumed near its end.
 
 Routes are chosen greedily, and priority comes before distance. In that county the trucks drive a
 little further idle than they plow.
