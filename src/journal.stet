@@ -7,8 +7,8 @@ import ./board { Patience }
 import ./county { Metres }
 import ./pass { Ending, Settings }
 
-// No entry can contain this, since JSON escapes a newline.
-pub const sync_mark = "# synced\n"
+// JSON escapes the tab and the newline, so no entry contains this, even with a byte changed.
+pub const sync_mark = "#\tsynced\n"
 
 // `orders` is the answer to the event, as it was sent.
 pub data Entry { at: Moment, event: Event, orders: Text = "" }

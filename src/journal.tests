@@ -77,3 +77,10 @@ test "whatever a power cut does to the last write, the earlier ones stand" (seed
   entries = read(bytes).entries
   expect entries.size >= 2 and numbered([1, 2, 3, 4, 5]).starts_with(entries)
 }
+
+test "one garbled byte can't make a mark of an entry that quotes one" {
+  var bytes = bytes_of([numbered([1, 2])])
+  bytes.truncate(bytes.size - sync_mark.size)
+  bytes[each(0..bytes.size)] = each('\n', '\t', '#')
+  expect numbered([1, 2]).starts_with(read(bytes).entries)
+}
