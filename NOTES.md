@@ -2,8 +2,7 @@
 
 ## Open questions
 These were decided without the owner.
-- **What if the journal's disk has hung before the command starts?** Starting waits until the journal has been created or read, since a refusal may give no orders. Nothing waits for it after that.
-- **How is an account known to be this pass's?** The journal has a digest of each one, so a copy counts and an edited one doesn't. Since a journal can lose its last entries, a file also counts if it has a name that the pass was saving to, gives the second at which the pass began, and is later than the last account on record for that name. An exact answer would need a line in the account that names its pass.
+- **What if the office sends a truck that lacks the salt?** The ticket gives the lane however much work the truck has, and doesn't list salt among its refusals. Rule 2 outranks that, so the send is refused unless the truck's salt covers both the work that it holds and the lane. The office can send another truck, or this one once it has refilled.
 
 ## Rules that must always hold
 1. A lane counts as cleared only when a truck reports finishing it in that direction, and then it stays cleared.
@@ -18,6 +17,8 @@ These were decided without the owner.
 10. However the dispatcher stops, a working disk loses at most the last second of the journal. A lane cleared before that stays cleared, with its time and trucks, and resuming never clears a lane that no truck reported.
 11. Pausing and resuming between any two reports, with the same options and no timer falling due, changes no order, and nothing in the final account but times.
 12. No order or timer waits for the journal, even if its disk hangs.
+13. A send takes no work from any truck, and one that's refused changes nothing.
+14. Work that was sent is still that truck's after a pause or crash, like any other job.
 
 ## Other rules
 - Priority comes before distance. A truck crosses the county for a better priority, and drives over lesser lanes without plowing them.
@@ -44,6 +45,10 @@ These were decided without the owner.
 - A truck that has the salt for such a street doesn't drive it unplowed, unless another truck holds it. At a wide one it waits for a partner.
 - Those two rules give way when the pass would otherwise be given up. Trucks then leave the places where they stand, and pass through others only if no truck would get a job without that.
 - A truck that's bound down a street with no way back takes the nearest lane, whatever its priority. At a fork of such streets it takes the nearest, even a dead end.
+- A send overrides all the rules on streets with no way back, so the truck doesn't load salt first, and may leave work behind that no other can reach.
+- A `meet` is unfinished until the truck reports that lane cleared, so a truck that has been told `go` can't be sent yet.
+- A send doesn't count as hearing from the truck, and its `job` line counts toward a radio check like any other.
+- Other jobs that a send makes possible follow in the same answer. One may book the sent truck as a partner, and further sends to it are then refused until it has finished that `meet`.
 - A blocked road is shut in both directions, until someone says that it's open.
 - Idle distance is the driving that was reported or implied, so it misses what a silent truck drove. A stopped truck's reports imply only the driving that came next in its job.
 - A save of the account that takes over a minute counts as failed. Complaints that nobody has read 5 seconds after the end are dropped.
@@ -51,6 +56,9 @@ These were decided without the owner.
 - Checking each new assignment as the program runs is enough, and a bad one stops the program.
 - A lane's salt is rounded up to a whole kilogram, and a report of more salt than the truck holds when full is ignored.
 - Only the office can say `end`, and what's said after it isn't heard.
+- Starting waits until the journal has been created or read, even if its disk has hung, since a refusal may give no orders. Nothing waits for it after that.
+- An account is known as this pass's by its digest in the journal, so a copy counts and an edited one doesn't. Since a journal can lose its last entries, a file also counts if it has a name that the pass was saving to, gives the second at which the pass began, and is later than the last account on record for that name.
+- A send that's refused isn't recorded in the journal, and isn't tried again later.
 - A journal that can't be created, or opened for writing, is a refusal. After that, a failed write is tried again twice a second, with one complaint, and a word when it has caught up. A write that takes over 5 seconds gets a complaint too, and at the end the journal has 5 seconds to catch up.
 - A journal that's moved, removed, replaced or cut during the pass counts as a failed write.
 - Whatever follows the journal's last finished sync may be garbled by a power cut, so it's dropped from the first bad entry on. A journal with no whole entry is refused.
