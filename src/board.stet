@@ -18,6 +18,20 @@ pub type Order =
   | stop(TruckId, Reason)
   | go(Lane, TruckId, TruckId)
 
+// Why the office can't send a truck to a lane.
+pub table Obstacle | description: Str {
+  not_checked_in   | "it isn't checked in"
+  stopped          | "it's stopped"
+  meeting_ahead    | "it has a meet to finish"
+  refill_ahead     | "it has a refill to finish"
+  lane_cleared     | "the lane is cleared"
+  lane_wide        | "the lane is wide"
+  lane_held        | "the lane is already in a truck's job"
+  road_blocked     | "the road is blocked"
+  too_little_salt  | "it has too little salt to spare"
+  no_way           | "no open way leads there"
+}
+
 // How long a truck with a job may be silent, and how long it may wait for its partner.
 pub data Patience { silence: Duration, wait: Duration }
 
@@ -135,6 +149,21 @@ pub fn Board.has_no_rival(self, id: TruckId, step: Step) -> Bool {
         or step.partner() is some(partner) and Int(partner) == index and held.partner() == id
     })
   }
+}
+
+// What keeps the office from sending the truck to the lane, even if there's a way there.
+pub fn Board.obstacle_to_send(self, id: TruckId, lane: Lane) -> Obstacle? {
+  truck = @trucks[id]
+  if truck.status is :out(:not_checked_in) { return :not_checked_in }
+  if truck.status is :out(_) { return :stopped }
+  if truck.steps.any(step => step is :plow_with(_, _)) { return :meeting_ahead }
+  if truck.steps.any(step => step is :refill(_)) { return :refill_ahead }
+  if @ledger.is_cleared(lane.id) { return :lane_cleared }
+  if lane.is_wide { return :lane_wide }
+  if not @has_no_rival(id, :plow(lane)) { return :lane_held }
+  if @blocked.has(lane.road) { return :road_blocked }
+  if lane.salt > truck.spare_salt() { return :too_little_salt }
+  none
 }
 
 pub fn Board.hear(edit self, message: Message, now: Moment) -> List<Order> {

@@ -1,6 +1,6 @@
 // One plowing pass, from the first report to its end. The caller supplies the time.
-import ./board { Board, Message, Order, Patience }
-import ./county { County, Metres, TruckId }
+import ./board { Board, Message, Obstacle, Order, Patience }
+import ./county { County, Lane, Metres, TruckId }
 import ./planner { Planner }
 import ./route { Step }
 
@@ -81,6 +81,17 @@ fn shows_truck_at_work(board: Board, message: Message) -> Bool {
   message is :report(id, :ping | :copied | :drove(_) | :cleared(_, _))
     and board.trucks[id].status is :out(reason)
     and reason is not (:down | :not_checked_in)
+}
+
+// The office adds a lane to a truck's work. No truck is stopped here, so a limit that has just run
+// out is left to `wake`.
+pub fn Pass.send(edit self, county: County, id: TruckId, lane: Lane, now: Moment) -> List<Order> {
+  if @board.obstacle_to_send(id, lane) is some(obstacle) { fail obstacle }
+  steps = @planner.steps_for_send(@board, id, lane) else fail Obstacle.no_way
+  order = @board.assign(id, steps, now)
+
+  // The truck may now end up where another lacks a partner, or hold a street that barred the way.
+  [order] + @planner.hand_out(county, edit @board, now)
 }
 
 // When `wake` should be called, if no message comes first.

@@ -2,7 +2,7 @@ import random { Rng }
 import ./account
 import ./auditor { Auditor }
 import ./county { JunctionId, Kilograms, TruckId }
-import ./fixtures { Few, county_of, minute, random_map, random_settings }
+import ./fixtures { Few, ada, bo, county_of, cy, lane_named, minute, random_map, random_settings }
 import ./history
 import ./journal { Entry, Event, Limits }
 import ./map_file
@@ -283,6 +283,134 @@ test "a truck that went home owing a copy still owes it" {
   office.pass.resume(usual, minute(500))
   expect office.hear(500, "Ada ping") == ["Ada stop: not checked in"]
   expect office.hear(500, "Ada ready Yard 500") == ["Ada stop: radio check"]
+}
+
+fn Office.send(edit self, time: Int, id: TruckId, lane: Str) -> List<Text> {
+  orders = @pass.send(@county, id, lane_named(@county, lane), minute(time))
+  @lines_of(orders)
+}
+
+fn ada_on_main_street() -> Office {
+  var office = Office.new("""
+    road Main Yard Mill 1000 1
+    road Elm Mill Barn 1000 2
+    road Cut Yard Barn 2500 3
+    road Spur Barn Farm 500 3
+    road Long Yard Moor 3010 3
+    road High Mill Top 600 3 wide
+    """)
+  expect office.hear(0, "Ada ready Yard 500")
+    == ["Ada job from Yard: plow Main to Mill, plow Main to Yard"]
+  office
+}
+
+test "sends follow a truck's job in the order given, by the shortest way that's open" {
+  var office = ada_on_main_street()
+  expect office.send(1, ada, "Spur to Farm")
+    == ["Ada then from Yard: drive Main to Mill, drive Elm to Barn, plow Spur to Farm"]
+  expect office.send(1, ada, "Spur to Barn") == ["Ada then from Farm: plow Spur to Barn"]
+
+  var detour = ada_on_main_street()
+  expect detour.hear(1, "office blocked Elm").is_empty()
+  expect detour.send(1, ada, "Spur to Farm")
+    == ["Ada then from Yard: drive Cut to Barn, plow Spur to Farm"]
+}
+
+test "a send that can't be carried out says why" {
+  (reports, id, lane, obstacle): (List<Str>, TruckId, Str, Obstacle) = each(
+    ([], bo, "Spur to Farm", :not_checked_in),
+    (["Ada down"], ada, "Spur to Farm", :stopped),
+    (["Bo ready Yard 0"], bo, "Spur to Farm", :refill_ahead),
+    (["Ada cleared Main to Mill 400"], ada, "Main to Mill", :lane_cleared),
+    ([], ada, "High to Top", :lane_wide),
+    ([], ada, "Main to Yard", :lane_held),
+    (["Bo ready Mill 500"], ada, "Elm to Barn", :lane_held),
+    (["office blocked Spur"], ada, "Spur to Farm", :road_blocked),
+    (["office blocked Elm", "office blocked Cut"], ada, "Spur to Farm", :no_way),
+    ([], ada, "Long to Moor", :too_little_salt),
+  )
+
+  var office = ada_on_main_street()
+  for line in reports { _ = office.hear(1, line) }
+  expect office.send(2, id, lane) fails refusal and refusal == obstacle
+}
+
+test "a send may take the last of the salt that a truck's work leaves" {
+  var office = ada_on_main_street()
+  _ = office.send(1, ada, "Cut to Barn")
+  expect office.send(1, ada, "Spur to Farm") == ["Ada then from Barn: plow Spur to Farm"]
+  expect office.send(1, ada, "Spur to Barn") fails :too_little_salt
+}
+
+test "a truck can't be sent on its way to a wide lane, while it waits there, or after its go" {
+  var office =
+    Office.new("road High Yard Mill 500 1 wide one-way\nroad Out Mill Pond 500 2 one-way")
+  _ = office.hear(0, "Ada ready Yard 500")
+  for line in ["Bo ready Yard 500", "Ada arrived Yard", "Bo arrived Yard"] {
+    _ = office.hear(0, line)
+    expect office.send(0, ada, "Out to Pond") fails :meeting_ahead
+  }
+}
+
+test "a send isn't word from the truck, and a stopped truck's lane loses its place" {
+  var office = ada_on_main_street()
+  _ = office.send(9, ada, "Spur to Farm")
+  expect office.wake_at(10) == ["Ada stop: fell silent"]
+  expect office.hear(11, "Ada ready Barn 500")
+    == ["Ada job from Barn: drive Elm to Mill, plow Main to Yard, plow Main to Mill"]
+}
+
+test "a send that comes just before the timer stops no truck, and the timer still does" {
+  var office = ada_on_main_street()
+  expect office.send(10, ada, "Cut to Barn") == ["Ada then from Yard: plow Cut to Barn"]
+  expect office.wake_at(10) == ["Ada stop: fell silent"]
+}
+
+// Bo has nothing to do, and may not leave while Ada's lanes are uncleared.
+fn bo_above_the_ramp() -> Office {
+  var office = Office.new("""
+    road Main Yard Mill 1000 1
+    road Ramp Mill Flats 700 3 one-way
+    road Side Flats Pond 300 3
+    road High Flats Top 2000 3 wide
+    """)
+  for line in ["Ada ready Yard 500", "Bo ready Yard 500"] { _ = office.hear(0, line) }
+  expect office.pass.board.trucks[bo].is_free()
+  office
+}
+
+test "a free truck that's sent gets a job, and is timed from then, even with no way back" {
+  var office = bo_above_the_ramp()
+  _ = office.hear(9, "Ada ping")
+  expect office.send(9, bo, "Side to Pond")
+    == ["Bo job from Yard: drive Main to Mill, drive Ramp to Flats, plow Side to Pond"]
+  expect office.pass.next_deadline() == minute(19)
+}
+
+test "a job that was sent counts toward a radio check" {
+  var office = bo_above_the_ramp()
+  job = office.send(1, bo, "Ramp to Flats")
+  for _ in 0..2 { expect office.hear(1, "Bo ready Yard 500") == job }
+  expect office.hear(1, "Bo ready Yard 500") == ["Bo stop: radio check"]
+  expect office.send(1, bo, "Ramp to Flats") fails :stopped
+}
+
+test "a truck that's sent to where another lacks a partner is booked in the same answer" {
+  var office = bo_above_the_ramp()
+  for line in ["office blocked Side", "Cy ready Flats 500"] { _ = office.hear(0, line) }
+  expect office.pass.board.trucks[cy].is_free()
+  expect office.send(1, bo, "Ramp to Flats") == [
+    "Bo job from Yard: drive Main to Mill, plow Ramp to Flats",
+    "Cy job from Flats: meet Bo for High to Top",
+    "Bo then from Flats: meet Cy for High to Top",
+  ]
+}
+
+test "a send that's refused doesn't put off giving up" {
+  var office = ada_on_main_street()
+  _ = office.hear(1, "Ada down")
+  expect office.send(30, ada, "Spur to Farm") fails :stopped
+  expect office.wake_at(31).is_empty() and office.pass.ending == :stalled
 }
 
 // A pass whose trucks may say anything that the radio accepts, which a rehearsal's drivers never

@@ -106,6 +106,18 @@ pub fn Planner.hand_out(
   }
 }
 
+// The steps that take a truck from the end of its job through a lane that the office has chosen.
+// Any open road will do, even one with no way back.
+pub fn Planner.steps_for_send(self, board: Board, id: TruckId, lane: Lane) -> List<Step>? {
+  way = try @all_roads.route(
+    board.trucks[id].destination(),
+    next => not board.blocked.has(next.road),
+    junction => junction == lane.from,
+  )
+
+  driving(way) + [:plow(lane)]
+}
+
 // Gives trucks work in their own districts. Also returns the trucks that may leave theirs.
 fn Planner.hand_out_at_home(
   edit self,
