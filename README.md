@@ -75,6 +75,7 @@ empty depot, so such a lane can remain while another depot has salt.
 | `Ada copy` | it has heard `stop: radio check`. At any other time this is a `ping` that also shows that it can hear |
 | `Ada down` | it has broken down |
 | `Ada blocked Elm`, `Ada open Elm` | a road is shut, or open again. `office` can say these too |
+| `office send Ada Spur to Farm` | the office wants Ada to plow that lane, as below |
 | `office end` | the office wants the pass to end at once |
 
 | An order | The truck should |
@@ -90,6 +91,21 @@ A truck may be able to send but not hear. So once it has been sent three `job` l
 repeated, since it last said `drove`, `cleared`, `arrived`, `refilled` or `copy`, its next `ready`
 gets a radio check. Its work goes to the others, and it gets no more until it says `copy`. Entering
 `down` doesn't end that.
+
+## Sending a truck
+`office send Ada Spur to Farm` gives Ada that lane at once, whatever its priority. A free truck gets
+a `job`, and one with a job gets a `then` from where it ends, so several sends are done in the order
+given. The steps drive a shortest way over open roads, and plow that lane alone. From then on it's
+like any other work: it survives a pause or a crash, and if the truck is stopped the lane goes back
+to its usual priority.
+
+**A send may take a street with no way back,** even if that leaves work behind.
+
+A send is refused, with `plow: can't send Ada:` and the reason on standard error, if:
+- the truck isn't checked in, is stopped, or has a `meet` or `refill` to finish
+- the lane is cleared, wide, or already in some truck's job to plow
+- the lane's road is blocked, or no open way leads there
+- the truck lacks the salt for both the lane and the work that it has.
 
 ## What's proved
 These are about the pass's answer to each report and each timer. They begin with a report as it was

@@ -46,8 +46,11 @@ fn History.follow(edit self, county: County, entry: Entry) {
       if @pass.ending == :all_cleared { fail Fault.impossible }
       @pass.resume(limits.settings(), entry.at)
     }
-    :heard(line) =>
-      @follow_answer(county, radio.parse(county, line) else fail Fault.impossible, entry)
+    :heard(line) => match radio.parse_input(county, line) {
+      some(:message(message)) => @follow_answer(county, message, entry)
+      some(:office_send(_, _)) => @follow_send(county, entry)
+      some(:office_end) | none => fail Fault.impossible
+    }
     :woke => @follow_answer(county, none, entry)
     :ended(ending) => if not @pass.recall_ending(ending) { fail Fault.impossible }
     :saved(file_name, digest) => {
@@ -62,9 +65,19 @@ fn History.follow_answer(edit self, county: County, message: Message?, entry: En
   if @pass.ending is not none { fail Fault.impossible }
   answer = radio.orders_text(county, @pass.recall(message, entry.at))
   assignments = entry.orders.strip_prefix(answer) else fail Fault.impossible
+  @follow_assignments(county, assignments, entry.at)
+}
+
+// A send is on record only if it was carried out, and its whole answer is assignments.
+fn History.follow_send(edit self, county: County, entry: Entry) {
+  if @pass.ending is not none or entry.orders.is_empty() { fail Fault.impossible }
+  @follow_assignments(county, entry.orders, entry.at)
+}
+
+fn History.follow_assignments(edit self, county: County, assignments: Str, now: Moment) {
   for line in assignments.lines() {
     (id, steps) = radio.parse_assignment(county, line)
-    _ = @pass.recall_assignment(id, steps, entry.at) else fail Fault.impossible
+    _ = @pass.recall_assignment(id, steps, now) else fail Fault.impossible
   }
 }
 

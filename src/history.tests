@@ -49,6 +49,9 @@ test "an entry that would break a rule is refused" {
     (:heard("Bo ready Yard 500"), "Bo go Elm to Mill with Ada\n"),
     (:heard("Ada down"), ""),
     (:heard("Zed ping"), ""),
+    (:heard("office send Ada Elm to Yard"), ""),
+    (:heard("office send Ada Elm to Yard"), "Ada then from Mill: plow Elm to Yard\n"),
+    (:heard("office send Bo Elm to Yard"), "Bo job from Mill: plow Elm to Yard\n"),
     (:ended(:all_cleared), ""),
     (:ended(:stalled), ""),
     (:began("town", limits), ""),

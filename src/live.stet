@@ -10,7 +10,7 @@ import system
 import tasks
 import ./account
 import ./board { Order }
-import ./county { County }
+import ./county { County, Lane, TruckId }
 import ./history
 import ./journal { Entry, Event }
 import ./journal_file { Writer }
@@ -129,6 +129,7 @@ fn see_through(county: County, edit pass: Pass, clock: SteadyClock, files: Files
 fn dispatch(county: County, edit pass: Pass, clock: SteadyClock, files: Files) {
   // A pass that has ended gives no more orders, and keeps its ending.
   claim before Pass.hear(state, _, _, _) { state.ending is none }
+  claim before Pass.send(state, _, _, _, _) { state.ending is none }
   claim before Pass.wake(state, _, _) { state.ending is none }
 
   // No report or deadline waits for a disk.
@@ -150,6 +151,7 @@ fn dispatch(county: County, edit pass: Pass, clock: SteadyClock, files: Files) {
         event: Event = :heard(radio.message_text(county, message).trim_end())
         answer(county, files, now, event, pass.hear(county, message, now))
       }
+      :ok(:office_send(id, lane)) => answer_send(county, edit pass, files, now, id, lane)
       :ok(:office_end) => return pass.end(:office_ended, has_journal)
       _ if tasks.is_canceled() => return pass.end(:interrupted, has_journal)
       :done => return pass.end(:radio_closed, has_journal)
@@ -170,6 +172,22 @@ fn dispatch(county: County, edit pass: Pass, clock: SteadyClock, files: Files) {
 fn answer(county: County, files: Files, now: Moment, take event: Event, orders: [Order]) {
   for order in orders { send(radio.order_text(county, order)) }
   record(files, Entry { at: now, event, orders: radio.orders_text(county, orders) })
+}
+
+// One that's refused has changed nothing, so the journal doesn't need it.
+fn answer_send(
+  county: County,
+  edit pass: Pass,
+  files: Files,
+  now: Moment,
+  id: TruckId,
+  lane: Lane,
+) {
+  orders = pass.send(county, id, lane, now) catch obstacle {
+    return complain("can't send {county.fleet[id].name}: {obstacle.description}")
+  }
+
+  answer(county, files, now, :heard(radio.send_text(county, id, lane).trim_end()), orders)
 }
 
 // It returns only when it's canceled, so that the last reports are handled after the input ends.

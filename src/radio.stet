@@ -18,12 +18,17 @@ pub table Refusal  | message: Str {
   bad_salt         | "salt is a whole number of kg, from 0 to the truck's capacity"
 }
 
-// `office end` is about the whole pass, so the board never hears it.
-pub type Input = message(Message) | office_end
+// The office's commands go to the pass, so the board never hears them.
+pub type Input = message(Message) | office_send(TruckId, Lane) | office_end
 
 // Returns none for a line that's blank or a comment.
 pub fn parse_input(county: County, line: [u8]) -> Input? {
-  if words_of(line) is ["office", "end"] { :office_end } else { :message(try parse(county, line)) }
+  match words_of(line) {
+    ["office", "send", truck, road, "to", to] =>
+      :office_send(find_truck(county, truck), find_lane(county, road, to))
+    ["office", "end"] => :office_end
+    else => :message(try parse(county, line))
+  }
 }
 
 fn words_of(line: [u8]) -> List<Str> {
@@ -95,6 +100,11 @@ pub fn message_text(county: County, message: Message) -> Text {
     :blocked(road, by) => "{sender_name(county, by)} blocked {county.roads[road].name}\n"
     :open(road, by) => "{sender_name(county, by)} open {county.roads[road].name}\n"
   }
+}
+
+// The line that `parse_input` reads as this send.
+pub fn send_text(county: County, id: TruckId, lane: Lane) -> Text {
+  "office send {county.fleet[id].name} {county.lane_name(lane)}\n"
 }
 
 fn sender_name(county: County, by: TruckId?) -> Str {

@@ -25,6 +25,16 @@ test "only the office can end the pass" {
   expect parse_input(town, each("Bo end", "office end now")) fails :not_a_report
 }
 
+test "only the office can send a truck, and only one on the map to a lane on the map" {
+  expect parse_input(town, send_text(town, bo, elm_back)) == :office_send(bo, elm_back)
+  expect parse_input(town, " office send Bo  Elm to Mill # now") == :office_send(bo, elm)
+  expect parse_input(town, each("Bo send Bo Elm to Mill", "office send Bo Elm")) fails :not_a_report
+  expect parse_input(town, "office send {each("Zed", "office")} Elm to Mill") fails :unknown_truck
+  expect parse_input(town, "office send Bo Oak to Mill") fails :unknown_road
+  expect parse_input(town, "office send Bo Elm to Moon") fails :unknown_junction
+  expect parse_input(town, "office send Bo High to Mill") fails :wrong_way
+}
+
 test "a line that can't be true is refused" {
   expect parse(town, [0xff]) fails :not_text
   expect parse(town, each("Bo", "Bo cleared Elm to Mill", "office down")) fails :not_a_report
