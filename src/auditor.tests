@@ -174,6 +174,34 @@ pub fn Auditor.listen(edit self, now: Moment, call: Call) {
   }
 }
 
+// `answer` is all the orders that the office's send got, which is none if it was refused.
+pub fn Auditor.note_send(edit self, now: Moment, id: TruckId, lane: Lane, answer: [Order]) {
+  @check_nobody_is_left_idle()
+  notes = copy @trucks[id]
+  metres = @distances_from(notes.destination()).get(lane.from)
+  can_go = notes.is_in_service
+    and notes.job.all(step => step is :drive(_) | :plow(_))
+    and not lane.is_wide
+    and @unclaimed().has(lane)
+    and metres is not none
+    and lane.salt <= notes.spare_salt()
+  expect answer.is_empty() == not can_go
+
+  first = answer.first() else return
+  :job(_, steps) | :then(_, steps) = first else panic("a send's answer begins with its steps")
+  expect first == if notes.job.is_empty() { :job(id, steps) } else { :then(id, steps) }
+  way = steps[..steps.size - 1]
+  expect way.all(step => step is :drive(_)) and steps.last() == :plow(lane)
+  expect way.sum(step => step.length()) == metres
+  if first is :job(_, _) { @trucks[id].jobs_sent += 1 }
+  @check_assignment(id, steps)
+
+  for order in answer[1..] {
+    expect order is :job(_, _) | :then(_, _)
+    @listen(now, :ordered(order))
+  }
+}
+
 pub fn Auditor.note_resume(edit self, settings: Settings, now: Moment, was_all_done: Bool) {
   (@settings, @last_busy, @listening_since) = (settings, now, now)
   if not was_all_done { return }

@@ -413,8 +413,8 @@ test "a send that's refused doesn't put off giving up" {
   expect office.wake_at(31).is_empty() and office.pass.ending == :stalled
 }
 
-// A pass whose trucks may say anything that the radio accepts, which a rehearsal's drivers never
-// do.
+// A pass whose trucks may say anything that the radio accepts, and whose office may send them
+// anywhere. Neither happens in a rehearsal.
 type Night { county: County, pass: Pass, auditor: Auditor, now: Moment, entries: List<Entry> }
 
 fn Night.new(map: Str, settings: Settings) -> Night {
@@ -434,6 +434,15 @@ fn Night.hear(edit self, message: Message) {
   @auditor.listen(@now, :heard(message))
   orders = @pass.hear(@county, message, @now)
   @note(:heard(radio.message_text(@county, message)), orders)
+}
+
+fn Night.send(edit self, id: TruckId, lane: Lane) {
+  if @pass.ending is not none { return }
+  orders = @pass.send(@county, id, lane, @now) catch _ { [] }
+  @auditor.note_send(@now, id, lane, orders)
+  if orders.is_empty() { return }
+  event: Event = :heard(radio.send_text(@county, id, lane))
+  @entries.push(Entry { at: @now, event, orders: radio.orders_text(@county, orders) })
 }
 
 // A deadline at the very end is left, so that the next message comes just before the timer.
@@ -489,10 +498,15 @@ fn Night.odd_message(self, id: TruckId, edit rng: Rng) -> Message {
 }
 
 fn Night.run_badly(edit self, seed: Int) {
-  var rng = random.stream(seed, 2)
+  var rng = random.stream(seed, 2), office = random.stream(seed, 5)
+  has_sends = office.chance(0.5)
   for _ in 0..rng.below(200) {
     id = TruckId(rng.below(@county.fleet.size))
     if rng.chance(0.15) { @wait(1m * rng.between(1, 4)) }
+    while has_sends and office.chance(0.4) {
+      @send(id, @county.lanes[office.below(@county.lanes.size)])
+    }
+
     if rng.chance(0.3) {
       @hear(@odd_message(id, edit rng))
     } else if @next_report(id) is some(report) {
