@@ -140,6 +140,15 @@ read, and end before the orders are turned into text.
   planner is asked in the same answer. That it then finds the work is only tested. The pass is never
   given up while a truck has a job.
 
+These are about the answer to a send, which stops no truck and leaves the time limits to the timer.
+- **Sending.** A send is carried out just when none of the reasons above for refusing it holds and
+  the search finds a way. Its first order has that truck plow that lane and no other, straight after
+  the work that it had, and the planner is asked in the same answer. That the search finds a
+  shortest way whenever there's an open one is only tested, as is the reason that a refusal gives.
+- **No harm from a send.** Every truck keeps its steps, in their order, and the rules on salt in hand
+  and on one lane, one truck still hold. No lane, road or depot changes. A send that's refused
+  leaves the pass exactly as it was.
+
 These are about resuming. They begin with the journal's entries as they were read.
 - **Replaying.** No entry undoes a clearing or changes its time or trucks. A replayed report clears
   only the lane that it says is finished, and no other kind of entry clears any. The rules on salt

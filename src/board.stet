@@ -112,6 +112,7 @@ pub fn Board.assign(edit self, id: TruckId, steps: [Step], now: Moment) -> Order
     and @trucks[id].steps == old @trucks[id].steps + sent
     and sent == steps
 
+  claim (result is :job(_, _)) == (old @trucks)[id].steps.is_empty()
   claim if result is :job(_, _) {
     @trucks[id].unanswered_jobs == old @trucks[id].unanswered_jobs + 1
   }
@@ -153,6 +154,8 @@ pub fn Board.has_no_rival(self, id: TruckId, step: Step) -> Bool {
 
 // What keeps the office from sending the truck to the lane, even if there's a way there.
 pub fn Board.obstacle_to_send(self, id: TruckId, lane: Lane) -> Obstacle? {
+  claim (result is none) == @may_send(id, lane)
+
   truck = @trucks[id]
   if truck.status is :out(:not_checked_in) { return :not_checked_in }
   if truck.status is :out(_) { return :stopped }

@@ -97,6 +97,20 @@ pub spec fn Board.has_salt_for(self, id: TruckId, steps: [Step]) -> Bool {
   }
 }
 
+// The office may send the truck to the lane, if an open way leads there.
+pub spec fn Board.may_send(self, id: TruckId, lane: Lane) -> Bool {
+  @trucks.get(id) is some(truck)
+    and truck.status is not :out(_)
+    and (every step in truck.steps { step is :drive(_) | :plow(_) })
+    and @has_salt_for(id, [:plow(lane)])
+    and not lane.is_wide
+    and not @is_needless(:plow(lane))
+    and not @is_blocked(:plow(lane))
+    and every holder in @trucks.items {
+      every step in holder.steps { not plow_same_lane(step, :plow(lane)) }
+    }
+}
+
 // No truck that's told to stop is left holding work.
 spec fn Board.has_released_stopped(self, orders: [Order]) -> Bool {
   every order in orders {
@@ -117,8 +131,8 @@ spec fn reading_in(message: Message) -> Kilograms? {
   }
 }
 
-// Nothing has happened since `before` but that trucks were given steps, none of them blocked or
-// needless, and the orders are all assignments.
+// Nothing has happened since `before` but that trucks were given steps after those that they had,
+// none of them blocked or needless, and the orders are all assignments.
 pub spec fn Board.has_only_assigned(self, before: Board, orders: [Order], now: Moment) -> Bool {
   identical(@ledger, before.ledger)
     and identical(@blocked, before.blocked)
@@ -132,6 +146,7 @@ pub spec fn Board.has_only_assigned(self, before: Board, orders: [Order], now: M
           == (was.status, was.salt, was.missed_meetings)
         and (truck.quiet_since
           == if was.steps.is_empty() and truck.steps.size > 0 { now } else { was.quiet_since })
+        and truck.steps.starts_with(was.steps)
         and (every step in was.steps { truck.steps.has(step) })
         and every step in truck.steps {
           was.steps.has(step) or not @is_blocked(step) and not @is_needless(step)

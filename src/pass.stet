@@ -2,7 +2,7 @@
 import ./board { Board, Message, Obstacle, Order, Patience }
 import ./county { County, Lane, Metres, TruckId }
 import ./planner { Planner }
-import ./route { Step }
+import ./route { Step, plows_only }
 
 // The pass is given up once no truck has had anything to do for `give_up`.
 pub data Settings { stretch: Metres, patience: Patience, give_up: Duration }
@@ -86,6 +86,33 @@ fn shows_truck_at_work(board: Board, message: Message) -> Bool {
 // The office adds a lane to a truck's work. No truck is stopped here, so a limit that has just run
 // out is left to `wake`.
 pub fn Pass.send(edit self, county: County, id: TruckId, lane: Lane, now: Moment) -> List<Order> {
+  // It's carried out just when the board allows it and a way is found.
+  claim succeeds == ((old @board).may_send(id, lane) and Planner.steps_for_send returned some(_))
+
+  // A refusal changes nothing, and no send takes work from a truck.
+  claim if fails {
+    identical(self, old self)
+  } else {
+    @board.has_only_assigned(old @board, result, now)
+  }
+
+  // The first order puts that lane, and no other, straight after the work that the truck had.
+  claim if succeeds {
+    had = (old @board).trucks[id].steps
+    result.first() is some(order)
+      and order is :job(to, steps) | :then(to, steps)
+      and to == id
+      and (order is :job(_, _)) == had.is_empty()
+      and plows_only(steps, lane)
+      and @board.trucks[id].steps.starts_with(had + steps)
+  }
+
+  claim if succeeds { Planner.hand_out called }
+  claim @ending == old @ending
+  claim if @board.patience.leaves_time(now) and (old @board).is_up_to_date(now) {
+    @board.is_up_to_date(now)
+  }
+
   if @board.obstacle_to_send(id, lane) is some(obstacle) { fail obstacle }
   steps = @planner.steps_for_send(@board, id, lane) else fail Obstacle.no_way
   order = @board.assign(id, steps, now)

@@ -3,7 +3,7 @@
 import ./board { Board, Order }
 import ./county { County, JunctionId, Lane, LaneId, Metres, RoadId, TruckId }
 import ./roads { District, Roads }
-import ./route { Step, plow_same_lane }
+import ./route { Step, plow_same_lane, plows_only }
 
 part leaving
 
@@ -109,6 +109,10 @@ pub fn Planner.hand_out(
 // The steps that take a truck from the end of its job through a lane that the office has chosen.
 // Any open road will do, even one with no way back.
 pub fn Planner.steps_for_send(self, board: Board, id: TruckId, lane: Lane) -> List<Step>? {
+  claim if result is some(steps) {
+    plows_only(steps, lane) and steps.sum(step => step.salt()) == lane.salt
+  }
+
   way = try @all_roads.route(
     board.trucks[id].destination(),
     next => not board.blocked.has(next.road),

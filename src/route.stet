@@ -57,6 +57,11 @@ pub spec fn is_beside(step: Step, truck: Int) -> Bool {
   step is :plow_with(_, partner) and Int(partner) == truck
 }
 
+// The steps drive to the lane, and end by plowing it.
+pub spec fn plows_only(steps: [Step], lane: Lane) -> Bool {
+  steps.last() == :plow(lane) and every i in 0..steps.size - 1 { steps[i] is :drive(_) }
+}
+
 // A refill earns no credit here, since nobody knows how much the depot will have.
 pub fn salt_needed(steps: [Step]) -> Int { steps.sum(step => step.salt()) }
 
