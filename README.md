@@ -176,11 +176,12 @@ that no free truck is left with work it could do, that trucks go to the right de
 printed account matches what was said. It counts a wide lane as such work only if two trucks in
 reach have the salt for it now, and a lane beyond a street with no way back only if NOTES.md lets
 the truck go there. In some passes the drivers have mishaps, depots run out, or trucks only ever say
-`ready`. In others they say anything at all, and don't keep repeating `ready`. Where every junction
-is in reach and the salt lasts, every lane has to be cleared in the end. Some passes are stopped,
-replayed and resumed along the way. On a simulated machine, the command meets kills, power cuts, and
-disks that fill, fail or hang. The scripts in test/ use real pipes, a line of 500 MB, and a county of
-22,752 lanes, which is paused and resumed near its end.
+`ready`. In others they say anything at all, don't keep repeating `ready`, and are sent anywhere by
+the office. Where every junction is in reach and the salt lasts, every lane has to be cleared in the
+end. Some passes are stopped, replayed and resumed along the way. On a simulated machine, the command
+meets kills, power cuts, and disks that fill, fail or hang. The scripts in test/ use real pipes, a
+line of 500 MB, and a county of 22,752 lanes, which is paused and resumed near its end, and again
+after 2,000 sends.
 
 Routes are chosen greedily, and priority comes before distance. In that county the trucks drive a
 little further idle than they plow.

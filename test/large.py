@@ -65,6 +65,33 @@ orders = dispatch(reports[:-200], *files) + dispatch(reports[-200:], *files, "--
 steady = dispatch(reports, "--journal", "steady", "--account", "steady-account")
 assert orders == steady
 
+# The office makes 2,000 sends at once. Each gets a `then` or a complaint, and after a pause every
+# truck still has all its steps, in order. No road is wide here, or each truck would have a `meet`.
+with open("large.map", "w") as file:
+    file.write("\n".join(lines).replace(" wide", ""))
+trucks = [line.split()[1:] for line in lines if line.startswith("truck ")]
+roads = [line.split() for line in lines if line.startswith("road ")]
+check_ins = [f"{name} ready J0_0 {salt}\n" for name, salt in trucks]
+sends = [f"office send {rng.choice(trucks)[0]} {road[1]} to {road[3]}\n" for road in rng.choices(roads, k=2000)]
+files = ["--journal", "sent", "--account", "sent-account"]
+before = dispatch(check_ins, *files)
+run = subprocess.run(
+    [os.environ["PROGRAM"], "dispatch", "large.map", *files, "--resume"],
+    input="".join(sends), capture_output=True, text=True,
+)
+given, refused = run.stdout.count(" then from "), run.stderr.count("plow: can't send ")
+assert given + refused == len(sends) and min(given, refused) > 0, (given, refused)
+
+
+def steps_by_truck(orders):
+    steps = {}
+    for order in orders.splitlines():
+        steps.setdefault(order.split()[0], []).extend(order.split(": ")[1].split(", "))
+    return steps
+
+
+assert steps_by_truck(dispatch(check_ins, *files, "--resume")) == steps_by_truck(before + run.stdout)
+
 # Here 20 more trucks are on an island that's soon done, and stand by while the rest works.
 if side == 80:
     lines += ["road Causeway Pier Light 100 1", "depot Pier"]
