@@ -108,8 +108,8 @@ A send is refused, with `plow: can't send Ada:` and the reason on standard error
 - the truck lacks the salt for both the lane and the work that it has.
 
 ## What's proved
-These are about the pass's answer to each report and each timer. They begin with a report as it was
-read, and end before the orders are turned into text.
+These are about the pass's answer to each timer, and to each report but a send. They begin with a
+report as it was read, and end before the orders are turned into text.
 - **Clearing.** A lane is cleared only by a report of finishing that lane, and then keeps its time.
   A wide lane takes a report from both trucks of the pair that was last told `go` there. The pass
   ends as "every lane is cleared" when that's so, and never before.
