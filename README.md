@@ -108,8 +108,10 @@ A send is refused, with `plow: can't send Ada:` and the reason on standard error
 - the truck lacks the salt for both the lane and the work that it has.
 
 ## What's proved
-These are about the pass's answer to each timer, and to each report but a send. They begin with a
-report as it was read, and end before the orders are turned into text.
+These rules are proved of the dispatcher's decisions. Reading reports and printing orders are only
+tested. So is that each job that the planner chooses reaches the list of orders.
+
+These hold whenever it answers a timer, or any report but a send.
 - **Clearing.** A lane is cleared only by a report of finishing that lane, and then keeps its time.
   A wide lane takes a report from both trucks of the pair that was last told `go` there. The pass
   ends as "every lane is cleared" when that's so, and never before.
@@ -124,8 +126,9 @@ report as it was read, and end before the orders are turned into text.
   each `ready` after which a truck keeps its job, and no `ready`, `ping` or `down` lowers it. That
   progress restarts the count, and that such a truck can't keep the pass open, are only tested.
 - **Pairs.** A report is answered with `go` only if it says that one truck has arrived at the lane,
-  and the other has already said so and is still waiting for it. The second arrival always brings
-  that `go`, unless one of the two is stopped for cause, as below.
+  and the other has already said so and is still waiting for it. The second arrival brings that `go`
+  if the truck has reported all its earlier plowing, unless one of the two is stopped for cause, as
+  below.
 - **Waits, silence and blocked roads.** Each `blocked` and `open` goes on record, and anything that
   a truck says counts as hearing from it. A truck that says `arrived` has its wait timed, or has
   just been told `go`, or is told to stop. After each answer, no truck has waited or been silent on
@@ -140,20 +143,22 @@ report as it was read, and end before the orders are turned into text.
   planner is asked in the same answer. That it then finds the work is only tested. The pass is never
   given up while a truck has a job.
 
-These are about the answer to a send, which stops no truck and leaves the time limits to the timer.
-- **Sending.** A send is carried out just when none of the reasons above for refusing it holds and
-  the search finds a way. Its first order has that truck plow that lane and no other, straight after
-  the work that it had, and the planner is asked in the same answer. That the search finds a
-  shortest way whenever there's an open one is only tested, as is the reason that a refusal gives.
-- **No harm from a send.** Every truck keeps its steps, in their order, and the rules on salt in hand
-  and on one lane, one truck still hold. No lane, road or depot changes. A send that's refused
-  leaves the pass exactly as it was.
+These hold whenever it answers a send.
+- **Sending.** A send is refused if any reason under "Sending a truck" holds, though that its way
+  is open is checked as it runs. If it's carried out, its first order has that truck plow that lane
+  and no other, straight after the work that it had, and the planner is asked in the same answer.
+  That no send is refused without such a reason, that the complaint names the right one, and that
+  the way is a shortest one are only tested.
+- **No harm from a send.** No truck is stopped, and each keeps its steps, in their order. The rules
+  on salt in hand and on one lane, one truck still hold. No lane, road or depot changes. A send
+  that's refused leaves the pass exactly as it was.
 
-These are about resuming. They begin with the journal's entries as they were read.
-- **Replaying.** No entry undoes a clearing or changes its time or trucks. A replayed report clears
-  only the lane that it says is finished, and no other kind of entry clears any. The rules on salt
-  in hand and on one lane, one truck hold of the replayed jobs too. That the entries reach the disk,
-  read back, and give the same pass is only tested.
+These hold when it replays a journal and resumes. That the entries reach the disk, read back, and
+give the same pass is only tested. That includes whether the pass was paused or had ended.
+- **Replaying.** No entry undoes a clearing or changes its time or trucks, and only a line that was
+  heard on the radio can clear a lane. A report clears only the lane that it says is finished. That
+  each line is replayed as what it says, so that a send clears nothing, is only tested. The rules on
+  salt in hand and on one lane, one truck hold of the replayed jobs too.
 - **Resuming.** It keeps the cleared and half-finished lanes and the blocked roads. After a pause or
   a crash, it changes nothing about a truck but when its silence counts from, and keeps the dry
   depots. After any other ending, no truck is checked in or holds work, and no depot is dry.
