@@ -1180,3 +1180,81 @@ test "work that was sent is still that truck's after a pause, a kill or a power 
     }
   })
 }
+
+const barn_county = """
+  salt 100
+  road Main Yard Mill 1000 1
+  road Elm Mill Barn 1000 2
+  road Spur Barn Farm 500 3
+  depot Yard
+  truck Ada 900
+  truck Bo 900
+  """
+
+const ada_takes_main = "Ada job from Yard: plow Main to Mill, plow Main to Yard"
+
+// The journal is taken away once Ada has her job, and is put back after the pass has paused.
+fn pause_without_the_journal(reports: Str) {
+  write_file("county.map", barn_county)
+  plow = start_command("dispatch county.map --journal night --account account.txt")
+  say(plow, "Ada ready Yard 900", ada_takes_main)
+  wait(1s)
+  night = read_file("night") else panic("there's a journal")
+  remove_file("night")
+  plow.type_text(reports)
+  plow.close_input()
+  expect plow.wait_for_exit(6s) == 3
+  write_file("night", night)
+}
+
+const account_is_ahead = CommandResult {
+  exit_code: 2,
+  stderr: "plow: the account has cleared lanes that the journal lacks, but another name will do\n",
+}
+
+test "a resume keeps an account that's the only record of a lane, until the journal has it too"
+    with scenarios {
+  with_tool(() => {
+    pause_without_the_journal("Ada cleared Main to Mill 800\n")
+    before = (read_file("night"), read_file("account.txt"))
+    (first, second) =
+      ("county.map --resume --account account.txt", "county.map --resume --account second.txt")
+    expect run_command("dispatch {first} --journal night", input: "Bo ready Barn 900\n")
+      == account_is_ahead
+    expect (read_file("night"), read_file("account.txt")) == before
+
+    expect_run(
+      second,
+      ["Bo ready Barn 900", "Bo cleared Elm to Mill 800", "Bo cleared Elm to Barn 700"],
+      1,
+      [
+        "Bo job from Barn: plow Elm to Mill, plow Elm to Barn",
+        "Bo job from Barn: plow Spur to Farm, plow Spur to Barn",
+      ],
+    )
+
+    // The journal now has more lanes than the account, but not Ada's.
+    expect run_command("dispatch {first} --journal night", input: "Ada cleared Main to Mill 800\n")
+      == account_is_ahead
+    expect_run(second, ["Ada cleared Main to Mill 800"], 1, [])
+    expect_run(
+      first,
+      [
+        "Ada cleared Main to Yard 700",
+        "Bo cleared Spur to Farm 650",
+        "Bo cleared Spur to Barn 600",
+      ],
+      0,
+      ["all done"],
+    )
+  })
+}
+
+test "an account that's later than the journal, but has no more lanes, is replaced" with scenarios {
+  with_tool(() => {
+    pause_without_the_journal("")
+    expect_run("county.map --resume --account account.txt", ["Ada ready Yard 900"], 1, [
+      ada_takes_main,
+    ])
+  })
+}
