@@ -1258,3 +1258,36 @@ test "an account that's later than the journal, but has no more lanes, is replac
     ])
   })
 }
+
+fn cleared_lanes(account: Str) -> Set<Text> {
+  Set.of(cleared_rows(account).map(row => row.words().list()[..3].join(" ")))
+}
+
+test "whatever the journal has lost or gained, a resume loses no lane of the account" (seed: u32)
+    with scenarios {
+  with_tool(() => {
+    var rng = random.new(seed)
+    reports = valley_reports(seed)
+    _ = run_command(valley_night, input: reports[..rng.between(0, reports.size)].join(""))
+    night = read_file("night") else panic("there's a journal")
+    write_file("night", night[..rng.between(night.cut('#').0.size, night.size)])
+
+    // Under another name, the pass may then clear the lost lanes again, or others.
+    wait(1m)
+    more = reports.filter(report => report.contains(" cleared ") and rng.chance(0.5))
+    if rng.chance(0.5) {
+      _ = run_command("dispatch valley.map --journal night --resume", input: more.join(""))
+    }
+
+    before = (read_file("night"), read_file("tonight"))
+    had = cleared_lanes(before.1 else panic("there's an account"))
+    on_record = cleared_lanes(run_command("account valley.map night").stdout)
+    result = run_command("{valley_night} --resume")
+    expect cleared_lanes(read_file("tonight") else "").has_all(had)
+    if on_record.has_all(had) {
+      expect result.stderr == "" and result.exit_code == if on_record.size == 17 { 0 } else { 1 }
+    } else {
+      expect result == account_is_ahead and (read_file("night"), read_file("tonight")) == before
+    }
+  })
+}
