@@ -19,6 +19,7 @@ These were decided without the owner.
 12. No order or timer waits for the journal, even if its disk hangs.
 13. A send takes no work from any truck, and one that's refused changes nothing.
 14. Work that was sent is still that truck's after a pause or crash, like any other job.
+15. A resume never replaces an account with one that lacks any of its cleared lanes.
 
 ## Other rules
 - Priority comes before distance. A truck crosses the county for a better priority, and drives over lesser lanes without plowing them.
@@ -58,6 +59,7 @@ These were decided without the owner.
 - Only the office can say `end`, and what's said after it isn't heard.
 - Starting waits until the journal has been created or read, even if its disk has hung, since a refusal may give no orders. Nothing waits for it after that.
 - An account is known as this pass's by its digest in the journal, so a copy counts and an edited one doesn't. Since a journal can lose its last entries, a file also counts if it has a name that the pass was saving to, gives the second at which the pass began, and is later than the last account on record for that name.
+- A resume compares the account's cleared lanes with the journal's by name alone, so a lane that was cleared again takes the journal's time and trucks.
 - A send that's refused isn't recorded in the journal, and isn't tried again later.
 - A journal that can't be created, or opened for writing, is a refusal. After that, a failed write is tried again twice a second, with one complaint, and a word when it has caught up. A write that takes over 5 seconds gets a complaint too, and at the end the journal has 5 seconds to catch up.
 - A journal that's moved, removed, replaced or cut during the pass counts as a failed write.

@@ -38,6 +38,9 @@ Add `--resume` to continue the journal's pass, as often as you like.
 - `--stretch` and the time limits aren't remembered, so give them again. They may differ, and jobs
   already given stand.
 - `--account` may replace an account that this pass wrote, but no other file.
+- Nor may it replace an account that shows as cleared any lane that the journal doesn't, as after a
+  run whose journal couldn't be written. That resume is refused, and no file is changed. Give the
+  account another name, and the lanes that the journal lacks count as uncleared.
 
 A last entry that was cut short is dropped. A resume is refused, and no file is changed, if the
 journal is missing, otherwise damaged or in use, or if the map differs in more than comments, blank

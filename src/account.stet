@@ -10,6 +10,7 @@ import ./truck { Truck }
 
 pub const first_words = "The pass "
 const still_going = "is still going"
+const cleared_headings: List<Text> = ["CLEARED", "PRIORITY", "WHEN", "BY"]
 
 pub fn write(county: County, pass: Pass, now: Moment) -> Text {
   var cleared = List<(Lane, Clearing)>(), remaining = List<Lane>()
@@ -39,7 +40,7 @@ pub fn write(county: County, pass: Pass, now: Moment) -> Text {
   summary
     + "\n"
     + dry_depots(county, pass.board)
-    + section(["CLEARED", "PRIORITY", "WHEN", "BY"], cleared_rows(county, cleared))
+    + section(cleared_headings, cleared_rows(county, cleared))
     + section(["REMAINING", "PRIORITY", "WHY"], remaining_rows(county, pass.board, remaining))
     + section(
       ["TRUCK", "LANES", "IDLE", "REFILLS", "STATE"],
@@ -58,6 +59,23 @@ pub fn stamp_of(text: Str, began: Moment) -> Stamp? {
   state = try heading.strip_prefix(first_words)
   end = try time.parse(try times.strip_prefix("From {timestamp(began)} to "))
   (end, state != "{still_going}.")
+}
+
+// The names of the lanes that an account shows as cleared.
+pub fn cleared_lanes(text: Str) -> Set<Text> {
+  var lanes = Set<Text>(), is_in_section = false
+  for line in text.lines() {
+    words = line.words().list()
+    if words.is_empty() {
+      is_in_section = false
+    } else if is_in_section {
+      lanes.add(words.first_items(3).join(" "))
+    } else {
+      is_in_section = words.join(" ") == cleared_headings.join(" ")
+    }
+  }
+
+  lanes
 }
 
 // The junctions are in the order in which the roads first name them.

@@ -109,3 +109,12 @@ test "dry depots are named in the order of the roads, for as long as they're dry
   expect account_after(roads, both + ["Cy ready Yard 0", "Cy refilled 250"])
     .contains("Driven idle: 0.000 km\nDry depots: Barn\n\n")
 }
+
+test "the cleared lanes read back, whatever the roads are called and however the lines end" {
+  roads = "road CLEARED Yard PRIORITY 500 1\nroad REMAINING Yard 東 500 2"
+  expect cleared_lanes(account_after(roads, [])).is_empty()
+
+  lines: List<Str> = ["Ada cleared REMAINING to 東 0", "Bo cleared CLEARED to Yard 0"]
+  account = account_after(roads, lines).replace("\n", each("\n", "\r\n"))
+  expect cleared_lanes(account).keys() == ["REMAINING to 東", "CLEARED to Yard"]
+}

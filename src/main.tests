@@ -648,15 +648,16 @@ test "a resume may replace an account that its pass wrote, under any name" with 
   })
 }
 
-test "even one whose entry was lost" with scenarios {
+test "even one whose entry was lost, unless a cleared lane was lost too" with scenarios {
   with_tool(() => {
+    (cut, exit_code) = each(("ended", 1), (" to Mill 450", 2))
     _ = run_command("{journaled} --account tonight", input: ada_does_half)
-    write_file("night", (read_file("night") else "").cut_text(" to Mill 450").0)
+    write_file("night", (read_file("night") else "").cut_text(cut).0)
     wait(1m)
     shorter = read_file("night") else ""
-    expect run_command("{resumed} --account tonight").exit_code == 1
+    expect run_command("{resumed} --account tonight").exit_code == exit_code
     write_file("night", shorter)
-    expect run_command("{resumed} --account tonight").exit_code == 1
+    expect run_command("{resumed} --account tonight").exit_code == exit_code
   })
 }
 
@@ -898,8 +899,17 @@ test "whatever fails during a run, it can be resumed with what came before" with
     )
     power_loss()
 
-    again = run_command("{resumed} --account tonight")
-    after = cleared_rows(read_file("tonight") else "")
+    // The last lane may have reached the account and not the journal.
+    is_ahead =
+      cleared_rows(read_file("tonight") else "").size > cleared_rows(account_so_far().stdout).size
+    if is_ahead {
+      expect run_command("{resumed} --account tonight") == account_is_ahead
+    }
+
+    name = if is_ahead { "another" } else { "tonight" }
+
+    again = run_command("{resumed} --account {name}")
+    after = cleared_rows(read_file(name) else "")
     expect before.size == 1 and after.has(before[0])
     expect again.exit_code == if after.size == 2 { 0 } else { 1 }
     if result.exit_code == 0 { expect after.size == 2 }

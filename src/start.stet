@@ -106,16 +106,24 @@ fn create_account(path: Path, text: Str) {
 
 fn replace_account(path: Path, text: Str, past: History) {
   found = io.stat(path) else return create_account(path, text)
-  if found.kind != :file or not holds_own_account(path, past) {
-    fail CannotStart { message: "can't use the account: this pass didn't write that file" }
+  earlier = (if found.kind == :file { read_own_account(path, past) } else { none })
+    else fail CannotStart { message: "can't use the account: this pass didn't write that file" }
+
+  // The account is the only record of what was cleared while the journal couldn't be written.
+  if not account.cleared_lanes(text).has_all(account.cleared_lanes(earlier)) {
+    fail CannotStart {
+      message: "the account has cleared lanes that the journal lacks, but another name will do",
+    }
   }
 
   io.save(path, text)
 }
 
-fn holds_own_account(path: Path, past: History) -> Bool {
+// Returns none if the file isn't an account that this pass wrote.
+fn read_own_account(path: Path, past: History) -> Text? {
   // Some other file might be too large to read.
   file = io.open(path)
-  if file.read_exact(0, account.first_words.size) != account.first_words.bytes { return false }
-  file.read_all().utf8() is some(text) and past.wrote_account(path, text)
+  if file.read_exact(0, account.first_words.size) != account.first_words.bytes { return none }
+  text = try file.read_all().into_text()
+  if past.wrote_account(path, text) { text } else { none }
 }
