@@ -1301,3 +1301,35 @@ test "whatever the journal has lost or gained, a resume loses no lane of the acc
     }
   })
 }
+
+test "at a stop, a line that's only partly read is ignored with a complaint" with scenarios {
+  with_tool(() => {
+    plow = start_command("{each(journaled, "dispatch elm.map")} --account tonight")
+    is_signal = each(true, false)
+    if not is_signal { plow.close_output() }
+    plow.type_text("{ada_does_half}\n" + "Ada cleared Elm to Yard 40".pad_end(each(0, 5000)))
+    if is_signal {
+      wait(1s)
+      plow.signal(:term)
+    }
+
+    expect plow.wait_for_exit(1s) == if is_signal { 1 } else { 3 }
+    expect cleared_lanes(read_file("tonight") else "").keys() == ["Elm to Mill"]
+    expect plow.stderr().lines().filter(line => not line.contains("can't send the orders"))
+      == ["plow: ignored line 3: it was only partly read"]
+  })
+}
+
+test "reports that are still waiting when the pass is given up are counted" with scenarios {
+  with_tool(() => {
+    // It's suspended past its limit, so the first report that it hears is also the last.
+    plow = start_command("dispatch elm.map --give-up 10s")
+    wait(1s)
+    plow.signal(:stop)
+    plow.type_text("Ada down\nBo down\nBo cleared Elm to Mill 450\n")
+    wait(20s)
+    plow.signal(:cont)
+    expect plow.wait_for_exit(1s) == 1
+    expect plow.stderr() == "plow: 2 reports weren't heard\n"
+  })
+}

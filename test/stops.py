@@ -1,6 +1,8 @@
 #!/usr/bin/env python3
 """Stops `dispatch` while it has reports in hand. Only a real clock makes those take time."""
 import os
+import random
+import re
 import select
 import signal
 import subprocess
@@ -11,7 +13,7 @@ import grid
 lanes = grid.write_map("county.map", trucks=60)
 
 
-def start(reports, *options):
+def start(reports, *options, stdout=subprocess.DEVNULL):
     """Returns once the reports have all been read. Its input stays open."""
     for name in ("night", "account"):
         if os.path.exists(name):
@@ -19,7 +21,7 @@ def start(reports, *options):
     source, sink = os.pipe()
     os.write(sink, "".join(reports).encode())
     command = [os.environ["PROGRAM"], "dispatch", "county.map", "--account", "account", *options]
-    plow = subprocess.Popen(command, stdin=source, stdout=subprocess.DEVNULL, stderr=subprocess.PIPE, text=True)
+    plow = subprocess.Popen(command, stdin=source, stdout=stdout, stderr=subprocess.PIPE, text=True)
     while select.select([source], [], [], 0)[0]:
         assert plow.poll() is None
         time.sleep(0.001)
@@ -36,4 +38,54 @@ def a_signal_just_after_a_burst():
     assert "Cleared: 60 lanes," in open("account").read()
 
 
+def any_stop(rng, signals, slow_reports, has_end=False):
+    """Each report is heard in order or counted, and none is counted before 3 seconds are up.
+
+    With no signals, the output is lost. T0 is free and shut in, so each `blocked` and `open` is slow.
+    """
+    slow = [f"office {'open' if n % 2 else 'blocked'} H1_1\n" for n in range(slow_reports)]
+    cleared = [f"T1 cleared {lane} 0\n" for lane in rng.sample(lanes, rng.randrange((3400 - slow_reports) // 2))]
+    reports = ["office blocked H0_0\n", "office blocked V0_0\n", "T0 ready J0_0 0\n", "T1 ping\n", *slow, *cleared]
+    reports += ["office end\n", "T1 cleared H0_0 to J0_1 0\n"] * has_end
+    part = rng.choice(["", "T1 cleared V0_0 to J1_0 59"])
+    options = rng.choice([[], ["--journal", "night"]])
+
+    reader, writer = os.pipe()
+    if signals:
+        plow = start([*reports, part], *options)
+    else:
+        os.close(reader)
+        plow = start([*reports, part], *options, stdout=writer)
+    stopped = time.monotonic()
+    for kind in signals:
+        plow.send_signal(kind)
+        time.sleep(0.3)
+    complaints = plow.communicate(timeout=20)[1].splitlines()
+    took = time.monotonic() - stopped
+    assert plow.returncode == (1 if signals else 3), plow.returncode
+
+    count = re.search(r"^plow: (\d+) (reports weren't|report wasn't) heard$", "\n".join(complaints), re.M)
+    assert (2.5 if count else 0) < took < 6, (count, took)
+    heard = reports[: len(reports) - int(count[1])] if count else reports
+    has_ended = "office end\n" in heard
+    if has_ended:
+        heard = heard[: heard.index("office end\n")]
+
+    expected = [count[0]] if count else []
+    if part and not has_ended:
+        expected.append(f"plow: ignored line {len(reports) + 1}: it was only partly read")
+    assert [line for line in complaints if "can't send the orders" not in line] == expected, complaints
+    assert f"Cleared: {sum(' cleared ' in report for report in heard):,} lane" in open("account").read()
+    if options:
+        assert re.findall(r'"heard":"(.*?)"', open("night").read()) == [report.strip() for report in heard]
+
+
 a_signal_just_after_a_burst()
+rng = random.Random(1)
+for signals in ([signal.SIGTERM], [signal.SIGINT], [signal.SIGHUP], []):
+    for _ in range(3):
+        any_stop(rng, signals, rng.randrange(200))
+for _ in range(3):
+    any_stop(rng, [], rng.randrange(200), has_end=True)
+for signals in ([signal.SIGTERM], [signal.SIGINT, signal.SIGINT], []):
+    any_stop(rng, signals, 3300)
