@@ -23,6 +23,11 @@ with 101 if their output is lost. An account that has nowhere else to go is prin
 error, and so is the reason for any report that can't be read. A line of over 4,096 bytes, not
 counting its LF or CR LF, is ignored whole.
 
+When a signal or lost output stops `dispatch`, it first hears every whole report that it has read, in
+order. Any that it can't get to in 3 seconds are counted in one complaint, such as
+`plow: 12 reports weren't heard`. A line that's only partly read is ignored, with a complaint. What
+follows the end of the pass, as after `office end`, stays unheard.
+
 ## The journal
 `--journal FILE` records the pass in a new file, which a working disk has within a second. If the
 disk fails or hangs, `dispatch` complains, goes on, and catches up when it can. With a journal, a

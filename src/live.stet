@@ -7,14 +7,15 @@ import queue
 import sockets
 import streams
 import system
-import tasks
+import tasks { Notify }
+import unix { SignalKind }
 import ./account
 import ./board { Order }
 import ./county { County, Lane, TruckId }
 import ./history
 import ./journal { Entry, Event }
 import ./journal_file { Writer }
-import ./pass { Pass }
+import ./pass { Ending, Pass }
 import ./radio { Input }
 
 const save_interval = 1m
@@ -22,6 +23,11 @@ const retry_interval = 500ms
 
 // A journal that takes this long gets a complaint, and at the end it's given no longer.
 const journal_patience = 5s
+
+const stop_signals: List<SignalKind> = [:int, :term, :hup]
+
+// After a signal or lost output, the reports that have been read get this long.
+const backlog_patience = 3s
 
 const byte_order_mark = "\u{feff}"
 
@@ -84,6 +90,7 @@ fn run_tasks(
   // A write to the log would hold up every task until somebody read it.
   claim never uses Log except [write_complaints]
 
+  output_lost = Notify.new()
   with Inbox = queue.Queue<Input>.new(1024),
       Outbox = queue.Queue<Text>.new(system.no_limit),
       Accounts = queue.Queue<Text>.new(system.no_limit),
@@ -92,28 +99,37 @@ fn run_tasks(
     with_complaints(
       () => with_journal(
         edit writer,
-        () => tasks.all(() => {
-          (text, was_saved) = tasks.all(
-            () => see_through(county, edit pass, clock, files),
-            () => files.account is some(path) and keep_saving(path),
-          )
+        () => tasks.all(
+          () => {
+            (text, was_saved) = tasks.all(
+              () => see_through(county, edit pass, clock, files, output_lost),
+              () => files.account is some(path) and keep_saving(path),
+            )
 
-          if not pass.is_paused { send(radio.sign_off) }
-          if files.account is none { send("\n" + text) }
-          queue.close(outbox)
-          (text, was_saved)
-        }, transmit),
+            if not pass.is_paused { send(radio.sign_off) }
+            if files.account is none { send("\n" + text) }
+            queue.close(outbox)
+            (text, was_saved)
+          },
+          () => transmit(output_lost),
+        ),
       )
     )
   }
 }
 
 // Runs the pass until it ends or is paused, unless it's complete already. Returns its account.
-fn see_through(county: County, edit pass: Pass, clock: SteadyClock, files: Files) -> Text {
+fn see_through(
+  county: County,
+  edit pass: Pass,
+  clock: SteadyClock,
+  files: Files,
+  output_lost: Notify,
+) -> Text {
   var now = clock.start
   if pass.ending is none {
-    _ = sockets.until_signal([:int, :term, :hup], 5s, () => {
-      tasks.cancel_when(() => dispatch(county, edit pass, clock, files), () => listen(county))
+    _ = sockets.until_signal(stop_signals, backlog_patience + 5s, () => {
+      follow_radio(county, edit pass, clock, files, output_lost)
     })
 
     now = clock.now()
@@ -126,7 +142,17 @@ fn see_through(county: County, edit pass: Pass, clock: SteadyClock, files: Files
   text
 }
 
-fn dispatch(county: County, edit pass: Pass, clock: SteadyClock, files: Files) {
+// What has been read and not heard. `partial_line` is the number of a line whose end hasn't come.
+data Backlog { inputs: List<Input> = [], partial_line: Int? = none }
+
+// Stops the pass at the end of the input, at lost output or at a cancel, unless it ends first.
+fn follow_radio(
+  county: County,
+  edit pass: Pass,
+  clock: SteadyClock,
+  files: Files,
+  output_lost: Notify,
+) {
   // A pass that has ended gives no more orders, and keeps its ending.
   claim before Pass.hear(state, _, _, _) { state.ending is none }
   claim before Pass.send(state, _, _, _, _) { state.ending is none }
@@ -135,27 +161,42 @@ fn dispatch(county: County, edit pass: Pass, clock: SteadyClock, files: Files) {
   // No report or deadline waits for a disk.
   claim never uses files
 
+  (_, unqueued) = tasks.cancel_on_wake(output_lost, () => {
+    tasks.race(() => dispatch(county, edit pass, clock, files), () => listen(county))
+  })
+
+  backlog = Backlog { ..unqueued, inputs: queue.drain(inbox) + unqueued.inputs }
+
+  // A timer ended it, so these reports don't follow the end, as those after `office end` do.
+  if pass.ending == :stalled { complain_of_unheard(backlog.inputs.size) }
+  if pass.ending is not none { return }
+
+  ending: Ending = if tasks.is_canceled() { :interrupted } else { :radio_closed }
+
+  // A second Ctrl-C would otherwise end the program with the reports in hand.
+  sockets.ignore_signals(stop_signals, () => {
+    tasks.uncanceled(backlog_patience, () => hear_backlog(county, edit pass, clock, files, backlog))
+  })
+
+  pass.end(ending, has_journal: files.journal is not none)
+}
+
+// Returns when the pass ends, the input ends or it's canceled.
+fn dispatch(county: County, edit pass: Pass, clock: SteadyClock, files: Files) {
   // A wait that ran out before a resume is ended before any report is heard.
   if pass.ending is none and clock.start >= pass.next_deadline() {
     answer(county, files, clock.start, :woke, pass.wake(county, clock.start))
   }
 
-  has_journal = files.journal is not none
   var next_save = clock.now() + save_interval
   while pass.ending is none {
     deadline = min(pass.next_deadline(), next_save)
     heard = tasks.limit_waits(deadline - clock.now(), () => queue.pop(inbox))
     now = clock.now()
     match heard {
-      :ok(:message(message)) => {
-        event: Event = :heard(radio.message_text(county, message).trim_end())
-        answer(county, files, now, event, pass.hear(county, message, now))
-      }
-      :ok(:office_send(id, lane)) => answer_send(county, edit pass, files, now, id, lane)
-      :ok(:office_end) => return pass.end(:office_ended, has_journal)
-      _ if tasks.is_canceled() => return pass.end(:interrupted, has_journal)
-      :done => return pass.end(:radio_closed, has_journal)
-      :not_yet => {}
+      :ok(input) => hear(county, edit pass, files, now, input)
+      :done => return
+      :not_yet => if tasks.is_canceled() { return }
     }
 
     if pass.ending is none and now >= pass.next_deadline() {
@@ -166,6 +207,45 @@ fn dispatch(county: County, edit pass: Pass, clock: SteadyClock, files: Files) {
       if files.account is not none { save_soon(files, account.write(county, pass, now), now) }
       next_save = now + save_interval
     }
+  }
+}
+
+// Hears as much as it can before the task's deadline, and owns up to the rest.
+fn hear_backlog(
+  county: County,
+  edit pass: Pass,
+  clock: SteadyClock,
+  files: Files,
+  backlog: Backlog,
+) {
+  for heard, input in backlog.inputs {
+    if not tasks.yield_now() {
+      complain_of_unheard(backlog.inputs.size - heard)
+      break
+    }
+
+    hear(county, edit pass, files, clock.now(), input)
+    if pass.ending is not none { return }
+  }
+
+  if backlog.partial_line is some(number) {
+    complain("ignored line {number}: it was only partly read")
+  }
+}
+
+fn complain_of_unheard(count: Size) {
+  if count == 0 { return }
+  complain(if count == 1 { "1 report wasn't heard" } else { "{count} reports weren't heard" })
+}
+
+fn hear(county: County, edit pass: Pass, files: Files, now: Moment, input: Input) {
+  match input {
+    :message(message) => {
+      event: Event = :heard(radio.message_text(county, message).trim_end())
+      answer(county, files, now, event, pass.hear(county, message, now))
+    }
+    :office_send(id, lane) => answer_send(county, edit pass, files, now, id, lane)
+    :office_end => pass.end(:office_ended)
   }
 }
 
@@ -191,22 +271,33 @@ fn answer_send(
 }
 
 // It returns only when it's canceled, so that the last reports are handled after the input ends.
-fn listen(county: County) {
-  read_reports(county) catch e {
+// Its result is what it has read and not put in the inbox.
+fn listen(county: County) -> Backlog {
+  var unqueued = Backlog {}
+  read_reports(county, edit unqueued) catch e {
     if not tasks.is_canceled() { complain("can't read the reports: {e}") }
   }
 
   queue.close(inbox)
   _ = tasks.sleep(forever)
+  unqueued
 }
 
-fn read_reports(county: County) {
+// After a cancel, it goes through the lines that it has, and then fails.
+fn read_reports(county: County, edit unqueued: Backlog) {
   // The reader skips a longer line without keeping it. Its limit counts bytes that ours doesn't.
   var lines = streams.LineReader.new(byte_order_mark.size + radio.max_line_bytes + "\r\n".size)
+  var is_mid_line = false
   loop {
     parsed = {
-      has_line = lines.next(() => io.read_stdin_chunk()) catch streams.LineTooLong(_) {
-        fail radio.Refusal.too_long
+      has_line = lines.next(() => {
+        chunk = io.read_stdin_chunk()
+        is_mid_line = chunk is some(bytes) and not bytes.ends_with("\n")
+        chunk
+      }) catch e {
+        if e is streams.LineTooLong(_) { fail radio.Refusal.too_long }
+        if is_mid_line { unqueued.partial_line = lines.number + 1 }
+        fail e
       }
 
       if not has_line { return }
@@ -218,7 +309,9 @@ fn read_reports(county: County) {
       none
     }
 
-    if parsed is some(input) { _ = queue.put(inbox, input) }
+    if parsed is some(input) {
+      if not queue.put(inbox, input) { unqueued.inputs.push(input) }
+    }
   }
 }
 
@@ -228,11 +321,11 @@ fn send(take text: Text) {
 }
 
 // Returns whether everything was written. If it can't reach the trucks, the pass has to end.
-fn transmit() -> Bool {
+fn transmit(output_lost: Notify) -> Bool {
   while queue.pop(outbox) is :ok(text) {
     io.write_stdout(text) catch e {
       complain("can't send the orders: {e}")
-      queue.close(inbox)
+      output_lost.wake_all()
       return false
     }
   }

@@ -1322,7 +1322,7 @@ test "at a stop, a line that's only partly read is ignored with a complaint" wit
 
 test "reports that are still waiting when the pass is given up are counted" with scenarios {
   with_tool(() => {
-    // It's suspended past its limit, so the first report that it hears is also the last.
+    // It's suspended past its limit, and then reads the reports just as its timer goes off.
     plow = start_command("dispatch elm.map --give-up 10s")
     wait(1s)
     plow.signal(:stop)
@@ -1330,6 +1330,7 @@ test "reports that are still waiting when the pass is given up are counted" with
     wait(20s)
     plow.signal(:cont)
     expect plow.wait_for_exit(1s) == 1
-    expect plow.stderr() == "plow: 2 reports weren't heard\n"
+    expect plow.stderr() == "plow: 3 reports weren't heard\n"
+    expect plow.stdout().starts_with("all done\n") and plow.stdout().contains("Cleared: 0 lanes,")
   })
 }

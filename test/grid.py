@@ -1,12 +1,12 @@
-"""The county of the second review, which has 22,800 lanes."""
+"""The county of the second review, which has 22,800 lanes at its usual size."""
 
 
-def write_map(name, trucks):
+def write_map(name, trucks, side=76):
     """Returns the lanes that aren't wide, as a report names them."""
     lines, lanes = ["salt 60"], []
-    for a in range(76):
+    for a in range(side):
         kind = "1 wide" if a % 20 == 10 else "2" if a % 5 == 0 else "3"
-        for b in range(75):
+        for b in range(side - 1):
             across = (f"H{a}_{b}", f"J{a}_{b}", f"J{a}_{b + 1}")
             down = (f"V{a}_{b}", f"J{b}_{a}", f"J{b + 1}_{a}")
             for road, start, end in (across, down):

@@ -28,12 +28,17 @@ def start(reports, *options, stdout=subprocess.DEVNULL):
     return plow
 
 
+def complaints_at_exit(plow):
+    """A development build adds notes of its own."""
+    return [line for line in plow.communicate(timeout=20)[1].splitlines() if not line.startswith("note: ")]
+
+
 def a_signal_just_after_a_burst():
     reports = [f"T{n} ready J19_19 6000\n" for n in range(60)]
     reports += [f"T{n} cleared {lanes[n]} 5000\n" for n in range(60)]
     plow = start(reports, "--journal", "night")
     plow.send_signal(signal.SIGTERM)
-    assert plow.communicate(timeout=20)[1] == "" and plow.returncode == 1
+    assert complaints_at_exit(plow) == [] and plow.returncode == 1
     assert open("night").read().count('"heard"') == 120
     assert "Cleared: 60 lanes," in open("account").read()
 
@@ -41,7 +46,8 @@ def a_signal_just_after_a_burst():
 def any_stop(rng, signals, slow_reports, has_end=False):
     """Each report is heard in order or counted, and none is counted before 3 seconds are up.
 
-    With no signals, the output is lost. T0 is free and shut in, so each `blocked` and `open` is slow.
+    Returns whether any were. With no signals, the output is lost.
+    T0 is free and shut in, so each `blocked` and `open` is slow.
     """
     slow = [f"office {'open' if n % 2 else 'blocked'} H1_1\n" for n in range(slow_reports)]
     cleared = [f"T1 cleared {lane} 0\n" for lane in rng.sample(lanes, rng.randrange((3400 - slow_reports) // 2))]
@@ -60,12 +66,12 @@ def any_stop(rng, signals, slow_reports, has_end=False):
     for kind in signals:
         plow.send_signal(kind)
         time.sleep(0.3)
-    complaints = plow.communicate(timeout=20)[1].splitlines()
+    complaints = complaints_at_exit(plow)
     took = time.monotonic() - stopped
     assert plow.returncode == (1 if signals else 3), plow.returncode
 
     count = re.search(r"^plow: (\d+) (reports weren't|report wasn't) heard$", "\n".join(complaints), re.M)
-    assert (2.5 if count else 0) < took < 6, (count, took)
+    assert (2.5 if count else 0) < took < 10, (count, took)
     heard = reports[: len(reports) - int(count[1])] if count else reports
     has_ended = "office end\n" in heard
     if has_ended:
@@ -78,6 +84,7 @@ def any_stop(rng, signals, slow_reports, has_end=False):
     assert f"Cleared: {sum(' cleared ' in report for report in heard):,} lane" in open("account").read()
     if options:
         assert re.findall(r'"heard":"(.*?)"', open("night").read()) == [report.strip() for report in heard]
+    return bool(count)
 
 
 a_signal_just_after_a_burst()
@@ -87,5 +94,8 @@ for signals in ([signal.SIGTERM], [signal.SIGINT], [signal.SIGHUP], []):
         any_stop(rng, signals, rng.randrange(200))
 for _ in range(3):
     any_stop(rng, [], rng.randrange(200), has_end=True)
+
+# In a county of this size, those reports would take a quarter of a minute or more.
+lanes = grid.write_map("county.map", trucks=2, side=300)
 for signals in ([signal.SIGTERM], [signal.SIGINT, signal.SIGINT], []):
-    any_stop(rng, signals, 3300)
+    assert any_stop(rng, signals, 3300)
