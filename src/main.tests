@@ -1334,3 +1334,24 @@ test "reports that are still waiting when the pass is given up are counted" with
     expect plow.stdout().starts_with("all done\n") and plow.stdout().contains("Cleared: 0 lanes,")
   })
 }
+
+// Changes the file in place, as `cp` does, so that it's still the same file.
+fn overwrite(name: Str, text: Str) {
+  scenarios.main_host().edit_disk(disk => disk.files[name] = copy text.bytes)
+}
+
+test "a journal that's overwritten in place gets a complaint, and is left alone" with scenarios {
+  with_tool(() => {
+    _ = run_command("dispatch elm.map --journal old", input: "Ada ping\n".repeat(200))
+    plow = start_command(journaled)
+    say(plow, ada_does_half, ada_sets_out)
+    wait(1s)
+    other = each(read_file("old"), read_file("night")?.replace("\n", "\r\n")) else ""
+    overwrite("night", other)
+
+    say(plow, "Ada ready Mill 450", "Ada job from Mill: plow Elm to Yard")
+    plow.close_input()
+    expect plow.wait_for_exit(6s) == 3 and read_file("night") == other
+    expect plow.stderr().starts_with("plow: can't write the journal: ")
+  })
+}
