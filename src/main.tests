@@ -1355,3 +1355,57 @@ test "a journal that's overwritten in place gets a complaint, and is left alone"
     expect plow.stderr().starts_with("plow: can't write the journal: ")
   })
 }
+
+// Changes the journal in some way that moves or alters its last saved entry.
+fn spoiled(night: Str, edit rng: random.Rng) -> Text {
+  end = night.find_last_bytes("}\n#") else panic("an entry has been saved")
+  start = night[..end].cut_last('\n').0.size + 1
+  at = rng.between(0, end)
+  match rng.below(5) {
+    0 => night[..at]
+    1 => night[..at] + night[at + 1..] + valley
+    2 => night[..at] + " " + night[at..]
+    3 => night[..max(at, start)] + "?" + night[max(at, start) + 1..]
+    else => valley.repeat(rng.between(1, 20))
+  }
+}
+
+test "however a journal is overwritten, it's left alone until the right contents come back" (
+  seed: u32,
+) with scenarios {
+  with_tool(() => {
+    var rng = random.new(seed), plow = start_command(journaled)
+    say(plow, "Ada ping\n".repeat(rng.below(5)) + "Ada ready Yard 500", ada_sets_out)
+    if rng.chance(0.5) {
+      plow.close_input()
+      expect plow.wait_for_exit(1s) == 1
+      plow = start_command(resumed)
+    }
+
+    // It may happen between two writes, or while the very last is being synced.
+    wait(1s)
+    is_mid_write = rng.chance(0.5)
+    last_words = "Ada cleared Elm to Mill 450\noffice end\n"
+    if is_mid_write {
+      set_disk_fault(:slow(200ms))
+      plow.type_text(last_words)
+      wait(100ms)
+    }
+
+    night = read_file("night") else panic("there's a journal")
+    other = spoiled(night, edit rng)
+    overwrite("night", other)
+    if not is_mid_write { plow.type_text(last_words) }
+    wait(2s)
+    expect read_file("night") == other and plow.stdout().contains("all done\n")
+    expect plow.stderr().count("plow: can't write the journal: ") == 1
+
+    if rng.chance(0.5) {
+      expect plow.wait_for_exit(6s) == 3 and read_file("night") == other
+    } else {
+      overwrite("night", night)
+      expect plow.wait_for_exit(2s) == 1 and plow.stdout().ends_with(account_so_far().stdout)
+      expect account_so_far().stdout.contains("Cleared: 1 lane,")
+    }
+  })
+}
