@@ -65,7 +65,7 @@ These were decided without the owner.
 - A resume compares the account's cleared lanes with the journal's by name alone, so a lane that was cleared again takes the journal's time and trucks.
 - A send that's refused isn't recorded in the journal, and isn't tried again later.
 - A journal that can't be created, or opened for writing, is a refusal. After that, a failed write is tried again twice a second, with one complaint, and a word when it has caught up. A write that takes over 5 seconds gets a complaint too, and at the end the journal has 5 seconds to catch up.
-- A journal that's moved, removed, replaced or cut during the pass counts as a failed write.
+- A journal that's removed or cut during the pass counts as a failed write, like one that's moved or overwritten.
 - Whatever follows the journal's last finished sync may be garbled by a power cut, so it's dropped from the first bad entry on. A journal with no whole entry is refused.
 - Orders whose entries were lost are forgotten. A truck that follows one is stopped at its next report that doesn't fit, and a wide lane whose `go` was lost is done again.
 - When the crews have gone home, a truck that owed a `copy` still owes it.

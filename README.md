@@ -34,6 +34,11 @@ disk fails or hangs, `dispatch` complains, goes on, and catches up when it can. 
 signal, the end of input or lost output only pauses the pass: `all done` isn't sent, so the trucks
 carry on. `account MAP JOURNAL` prints the account as of the last entry, even while the pass runs.
 
+A journal that's moved, replaced or overwritten during the pass counts as a failed write. `dispatch`
+leaves the file alone, and exits with 3 unless the right contents come back. It notices at its next
+write, and only if the last saved entry is no longer in its place. So an edit that changes an earlier
+entry and not its length gets no complaint until the journal is read.
+
 Add `--resume` to continue the journal's pass, as often as you like.
 - After a pause or a crash it answers as if it had never stopped, and resends nothing. A wait for a
   partner runs on during the gap, but silence and giving up count from the resume. If the clock has

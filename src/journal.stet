@@ -52,7 +52,12 @@ pub fn Limits.settings(self) -> Settings {
 
 // The end of a journal: its first `start` bytes are safe on the disk, and `rest` belongs after
 // them.
-pub type Tail { pub readonly start: Size = 0, pub readonly rest: List<u8> = [], checksum: u32 = 0 }
+pub type Tail {
+  pub readonly start: Size = 0,
+  pub readonly last_saved: List<u8> = [],  // the entry that ends at `start`
+  pub readonly rest: List<u8> = [],
+  checksum: u32 = 0,
+}
 
 pub fn Tail.new() -> Tail { Tail {} }
 
@@ -67,7 +72,14 @@ pub fn Tail.add(edit self, entry: Entry) {
 // Notes that all of it has been written and synced.
 pub fn Tail.mark_synced(edit self) {
   @start = @end()
+  @last_saved = last_line(@rest)
   @rest = copy sync_mark.bytes
+}
+
+// It includes the line's ending.
+fn last_line(lines: [u8]) -> List<u8> {
+  before = lines.strip_suffix("\n") else return []
+  concat([before.cut_last('\n').1 else before, "\n"])
 }
 
 pub data Contents { entries: List<Entry>, tail: Tail }
@@ -93,7 +105,14 @@ pub fn read(bytes: [u8]) -> Contents {
     size += line.size + 1
   }
 
-  Contents { entries, tail: Tail { start: safe_size, rest: copy bytes[safe_size..size], checksum } }
+  tail = Tail {
+    start: safe_size,
+    last_saved: last_line(bytes[..safe_size]),
+    rest: copy bytes[safe_size..size],
+    checksum,
+  }
+
+  Contents { entries, tail }
 }
 
 // Returns the line's JSON and its checksum, if that follows from the previous one.

@@ -93,6 +93,8 @@ fn Writer.write_tail(self) {
     fail FailedSync { error }
   }
 
+  // A busy journal spends most of its time in the sync, so that's when it would be overwritten.
+  @check_contents(file)
   if @tail.start == 0 { io.sync_parent(@path) }
 
   // The entries are safe without the mark, and the next flush writes it again.
@@ -102,7 +104,14 @@ fn Writer.write_tail(self) {
 // Each use has a handle of its own, since a failed sync spoils one, and closing one can block.
 fn Writer.open(self) -> io.File {
   file = io.open_to_write(@path, create: false)
-  found = file.stat()
-  if not found.is_same_file(@identity) or found.size < @tail.start { fail file.error(:changed) }
+  if not file.stat().is_same_file(@identity) { fail file.error(:changed) }
+  @check_contents(file)
   file
+}
+
+// A file that's cut or overwritten in place keeps its identity. An entry's checksum covers the
+// earlier ones, so another journal doesn't have this one here.
+fn Writer.check_contents(self, file: io.File) {
+  saved = @tail.last_saved
+  if file.read_exact(@tail.start - saved.size, saved.size) != saved { fail file.error(:changed) }
 }
