@@ -20,6 +20,11 @@ def start(map_lines, *options, stdin=subprocess.PIPE, stderr=None):
     return plow
 
 
+def peak_megabytes(plow):
+    peak = next(line for line in open(f"/proc/{plow.pid}/status") if line.startswith("VmHWM"))
+    return int(peak.split()[1]) / 1000
+
+
 def trucks_at_work_together():
     """Four trucks, each in a thread of its own. T0 vanishes once it has a job."""
     roads = [f"road R{n} J{n} J{(n + 1) % 12} 1000 {1 + n % 3}" for n in range(12)]
@@ -120,9 +125,20 @@ def noise_with_no_line_ending():
     plow.stdin.write("\nAda ready Yard 500\n")
     plow.stdin.flush()
     assert plow.stdout.readline().startswith("Ada job ")
-    peak = next(line for line in open(f"/proc/{plow.pid}/status") if line.startswith("VmHWM"))
-    assert int(peak.split()[1]) < 100_000, peak
+    assert peak_megabytes(plow) < 100
     assert plow.communicate()[1] == "plow: ignored line 1: it's too long\n"
+
+
+def millions_of_bad_lines():
+    """They come faster than even a file takes their complaints."""
+    with open("complaints", "w") as file:
+        plow = start(["road Elm Yard Mill 500 1", "depot Yard", "truck Ada 500"], stderr=file)
+    plow.stdin.write("x y\n" * 8_000_000 + "Ada ready Yard 500\n")
+    plow.stdin.flush()
+    assert plow.stdout.readline().startswith("Ada job ")
+    peak = peak_megabytes(plow)
+    plow.kill()
+    assert peak < 100, peak
 
 
 def noise_that_never_ends():
@@ -163,5 +179,6 @@ trucks_at_work_together()
 nobody_reads_the_orders()
 nobody_reads_the_complaints()
 noise_with_no_line_ending()
+millions_of_bad_lines()
 noise_that_never_ends()
 killed_with_a_journal()
