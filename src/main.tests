@@ -1409,3 +1409,32 @@ test "however a journal is overwritten, it's left alone until the right contents
     }
   })
 }
+
+test "beyond 10,000 waiting complaints, bad lines are counted until there's room" with scenarios {
+  with_tool(() => {
+    (extra, summary) = each(
+      (0, ""),
+      (1, "plow: 1 more complaint was dropped\n"),
+      (1500, "plow: 1500 more complaints were dropped\n"),
+    )
+
+    // These come in one read, so none is written before the last.
+    plow = start_command("dispatch elm.map")
+    plow.type_text("x\n".repeat(10_000 + extra))
+    var complaints = ""
+    for line in 1..=10_000 {
+      complaints += "plow: ignored line {line}: the map has no such truck\n"
+    }
+
+    complaints += summary
+    if each(true, false) {
+      wait(1m)
+      expect plow.stderr() == complaints
+      plow.type_text("office send Bo Elm to Mill\n")
+      complaints += "plow: can't send Bo: it isn't checked in\n"
+    }
+
+    plow.close_input()
+    expect plow.wait_for_exit(6s) == 1 and plow.stderr() == complaints
+  })
+}
