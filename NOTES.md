@@ -21,6 +21,7 @@ These were decided without the owner.
 14. Work that was sent is still that truck's after a pause or crash, like any other job.
 15. A resume never replaces an account with one that lacks any of its cleared lanes.
 16. Unless the dispatcher is killed, each report that it reads before the pass ends is heard, or is owned up to on standard error.
+17. Memory doesn't grow with the number of bad lines, whether or not anyone reads the complaints.
 
 ## Other rules
 - Priority comes before distance. A truck crosses the county for a better priority, and drives over lesser lanes without plowing them.
@@ -60,6 +61,7 @@ These were decided without the owner.
 - Only the office can say `end`, and what's said after it isn't heard.
 - In the 3 seconds after a signal or lost output, further signals are ignored and the pass isn't given up, but a report can still end it. The office's lines count as reports, even an `office end` that isn't reached.
 - Reports that have been read but not heard when the pass is given up are counted in a complaint, as at a signal.
+- The one complaint about a partly read line is kept, however many others are waiting.
 - Starting waits until the journal has been created or read, even if its disk has hung, since a refusal may give no orders. Nothing waits for it after that.
 - An account is known as this pass's by its digest in the journal, so a copy counts and an edited one doesn't. Since a journal can lose its last entries, a file also counts if it has a name that the pass was saving to, gives the second at which the pass began, and is later than the last account on record for that name.
 - A resume compares the account's cleared lanes with the journal's by name alone, so a lane that was cleared again takes the journal's time and trucks.

@@ -28,6 +28,10 @@ order. Any that it can't get to in 3 seconds are counted in one complaint, such 
 `plow: 12 reports weren't heard`. A line that's only partly read is ignored, with a complaint. What
 follows the end of the pass, as after `office end`, stays unheard.
 
+No report waits for standard error. While 10,000 complaints about ignored lines or refused sends are
+waiting to be written, further ones are only counted. Once there's room it says how many, as in
+`plow: 500 more complaints were dropped`. No other kind of complaint is dropped for this.
+
 ## The journal
 `--journal FILE` records the pass in a new file, which a working disk has within a second. If the
 disk fails or hangs, `dispatch` complains, goes on, and catches up when it can. With a journal, a

@@ -11,6 +11,7 @@ import tasks { Notify }
 import unix { SignalKind }
 import ./account
 import ./board { Order }
+import ./complaints { Complaints, Waiting, complain, complain_of_noise, with_complaints }
 import ./county { County, Lane, TruckId }
 import ./history
 import ./journal { Entry, Event }
@@ -35,7 +36,6 @@ shared port Inbox = queue.Queue<Input> { handle }
 shared port Outbox = queue.Queue<Text> { handle }
 shared port Accounts = queue.Queue<Text> { handle }
 shared port Entries = queue.Queue<Entry> { handle }
-shared port Complaints = queue.Queue<Text> { handle }
 
 fn inbox(take request: queue.Request<Input>) -> queue.Response<Input> { Inbox.handle(request) }
 
@@ -44,10 +44,6 @@ fn outbox(take request: queue.Request<Text>) -> queue.Response<Text> { Outbox.ha
 fn accounts(take request: queue.Request<Text>) -> queue.Response<Text> { Accounts.handle(request) }
 
 fn entries(take request: queue.Request<Entry>) -> queue.Response<Entry> { Entries.handle(request) }
-
-fn complaints(take request: queue.Request<Text>) -> queue.Response<Text> {
-  Complaints.handle(request)
-}
 
 // The time of day, as it was at the start plus the time since. Setting the clock moves no deadline.
 pub type SteadyClock { pub readonly start: Moment, start_reading: MonotonicTime }
@@ -88,14 +84,14 @@ fn run_tasks(
   edit writer: Writer?,
 ) -> ((Text, Bool), Bool) {
   // A write to the log would hold up every task until somebody read it.
-  claim never uses Log except [write_complaints]
+  claim never uses Log except [complaints.write]
 
   output_lost = Notify.new()
   with Inbox = queue.Queue<Input>.new(1024),
       Outbox = queue.Queue<Text>.new(system.no_limit),
       Accounts = queue.Queue<Text>.new(system.no_limit),
       Entries = queue.Queue<Entry>.new(system.no_limit),
-      Complaints = queue.Queue<Text>.new(system.no_limit) {
+      Complaints = Waiting.new() {
     with_complaints(
       () => with_journal(
         edit writer,
@@ -264,7 +260,7 @@ fn answer_send(
   lane: Lane,
 ) {
   orders = pass.send(county, id, lane, now) catch obstacle {
-    return complain("can't send {county.fleet[id].name}: {obstacle.description}")
+    return complain_of_noise("can't send {county.fleet[id].name}: {obstacle.description}")
   }
 
   answer(county, files, now, :heard(radio.send_text(county, id, lane).trim_end()), orders)
@@ -305,7 +301,7 @@ fn read_reports(county: County, edit unqueued: Backlog) {
       unmarked = if lines.number == 1 { line.strip_prefix(byte_order_mark) } else { none }
       radio.parse_input(county, unmarked else line)
     } catch radio.Refusal(refusal) {
-      complain("ignored line {lines.number}: {refusal.message}")
+      complain_of_noise("ignored line {lines.number}: {refusal.message}")
       none
     }
 
@@ -411,31 +407,4 @@ fn complain_if_slow() {
   if tasks.sleep(journal_patience) is not :woke { return }
   complain("can't write the journal: the disk doesn't answer")
   _ = tasks.sleep(forever)
-}
-
-fn complain(message: Str) {
-  if not queue.try_put(complaints, "plow: {message}\n") { panic("the queue of complaints is open") }
-}
-
-// Runs `work` while its complaints are written to standard error, and then waits a little for the
-// last of them.
-fn with_complaints<R>(work: fn() -> R) -> R {
-  tasks.cancel_when(() => {
-    outcome = work()
-    queue.close(complaints)
-    _ = tasks.sleep(5s)
-    outcome
-  }, write_complaints)
-}
-
-// A complaint that can't be written is dropped, since there's nowhere left to say so.
-fn write_complaints() {
-  stream = Exec.standard_stream(:error)
-  while not tasks.is_canceled() and queue.pop(complaints) is :ok(line) {
-    match stream {
-      :ok(conn) => _ = Net.write(conn, line)
-      // This write can block, but it's the only kind that such a system offers.
-      :failed(_) => _ = Stderr.write(line)
-    }
-  }
 }

@@ -24,9 +24,7 @@ def peak_kilobytes_after(plow, lines, repeats):
 
 
 def flood(lines, is_read):
-    if os.path.exists("night"):
-        os.remove("night")
-    command = [os.environ["PROGRAM"], "dispatch", "county.map", "--journal", "night"]
+    command = [os.environ["PROGRAM"], "dispatch", "county.map"]
     plow = subprocess.Popen(command, stdin=subprocess.PIPE, stdout=subprocess.PIPE, stderr=subprocess.PIPE)
     watchdog = threading.Timer(60, plow.kill)
     watchdog.daemon = True
@@ -44,21 +42,20 @@ def flood(lines, is_read):
     assert after <= before + 10_000, (lines[0][:30], is_read, before, after)
 
     # Another kind of complaint gets through, and each bad line is either named or counted.
-    os.rename("night", "away")
-    peak_kilobytes_after(plow, lines, 0)
-    time.sleep(0.5)
-    os.rename("away", "night")
+    plow.stdout.close()
+    plow.stdin.write(b"Ada ping\n")
+    plow.stdin.flush()
     if not is_read:
+        time.sleep(0.2)
         reader.start()
-    plow.stdin.close()
-    assert plow.wait() == 1
+    assert plow.wait() == 3
     reader.join()
 
     text = b"".join(complaints).decode()
     named = len(re.findall(r"^plow: (?:ignored line \d+|can't send Bo): ", text, re.M))
     counted = sum(map(int, re.findall(r"^plow: (\d+) more complaints? (?:were|was) dropped$", text, re.M)))
     assert named >= 10_000 and named + counted == (few + many) * len(lines), (named, counted)
-    assert "plow: can't write the journal: " in text and "plow: the journal has caught up\n" in text
+    assert "plow: can't send the orders: " in text
 
 
 for lines in (ignored, refused, too_long, ignored + refused):
