@@ -1,11 +1,11 @@
 """The county of the second review, which has 22,800 lanes at its usual size."""
 
 
-def write_map(name, trucks, side=76):
+def write_map(name, trucks, side=76, highway="1 wide"):
     """Returns the lanes that aren't wide, as a report names them."""
     lines, lanes = ["salt 60"], []
     for a in range(side):
-        kind = "1 wide" if a % 20 == 10 else "2" if a % 5 == 0 else "3"
+        kind = highway if a % 20 == 10 else "2" if a % 5 == 0 else "3"
         for b in range(side - 1):
             across = (f"H{a}_{b}", f"J{a}_{b}", f"J{a}_{b + 1}")
             down = (f"V{a}_{b}", f"J{b}_{a}", f"J{b + 1}_{a}")
