@@ -141,10 +141,20 @@ fn Planner.hand_out_at_home(
 
     at = board.trucks[trucks[0]].at
     has_work = @has_work_in(county, board, @roads.district(at))
+
+    // Late in a pass most trucks find nothing, and then nor will one with no more salt.
+    var too_little = -1
     for id in trucks {
       invariant board.has_only_assigned(old board, orders, now)
 
       if not has_work or not board.trucks[id].is_free() { continue }
+      salt = @max_salt(board, id)
+      if salt <= too_little { continue }
+      if not @has_lane_for(county, board, @roads.district(at), salt) {
+        too_little = salt
+        continue
+      }
+
       orders += @assign(edit board, @next_job(county, board, id) else continue, now)
     }
 
@@ -154,6 +164,14 @@ fn Planner.hand_out_at_home(
   }
 
   (orders, leavers)
+}
+
+// If it hasn't, `next_job` finds nothing there for a truck that can't load more.
+fn Planner.has_lane_for(self, county: County, board: Board, district: District, salt: Int) -> Bool {
+  @uncleared.any(id => {
+    lane = county.lanes[id]
+    lane.salt <= salt and @roads.is_within(lane, district) and @needs_truck(board, lane)
+  })
 }
 
 fn Planner.free_trucks_by_district(

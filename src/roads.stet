@@ -53,6 +53,10 @@ pub fn Roads.has_depot(self, district: District, is_wanted: fn(JunctionId) -> Bo
   @depots.get(district) is some(depots) and depots.any(is_wanted)
 }
 
+pub fn Roads.has_depot_anywhere(self, is_wanted: fn(JunctionId) -> Bool) -> Bool {
+  @depots.any((_, depots) => depots.any(is_wanted))
+}
+
 pub fn Roads.exits(self, junction: JunctionId) -> List<Lane> {
   @network.out_edges(Int(junction)).map(edge => @lanes[edge])
 }
