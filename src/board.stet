@@ -46,7 +46,14 @@ pub type Board {
   pub readonly blocked: Set<RoadId> = Set(),
   // The depots whose last refill left a truck under half full.
   pub readonly dry: Set<JunctionId> = Set(),
+  // A road was blocked or a lane finished since the last review.
+  has_news: Bool = false,
 }
+  // So without news, a review needn't go through every step of every truck.
+  claim @has_news or every truck in @trucks.items {
+    every step in truck.steps { fault_in(step, @ledger, @blocked) is none }
+  }
+
   // No lane is in two trucks' hands, unless each is to plow it beside the other.
   claim every i in 0..@trucks.items.size {
     every j in 0..@trucks.items.size {
@@ -297,6 +304,7 @@ pub fn Board.hear(edit self, message: Message, now: Moment) -> List<Order> {
   claim @is_up_to_date(now)
 
   var orders = List<Order>()
+  if message is :blocked(_, _) | :report(_, :cleared(_, _)) { @has_news = true }
   match message {
     :report(id, report) => {
       // It counts even if the lane was taken back, or was never this truck's.
@@ -370,6 +378,8 @@ pub fn Board.review(edit self, now: Moment) -> List<Order> {
     orders.push(:stop(id, reason))
   }
 
+  @has_news = false
+
   // This comes second, since the trucks that were just stopped may have had partners.
   for index in 0..@trucks.items.size {
     id = TruckId(index)
@@ -387,6 +397,7 @@ fn Board.fault_of(self, truck: Truck, now: Moment) -> Reason? {
   }
 
   if truck.has_job() and now >= truck.quiet_since + @patience.silence { return :silent }
+  if not @has_news { return none }
   for step in truck.steps {
     if fault_in(step, @ledger, @blocked) is some(reason) { return reason }
   }
@@ -405,8 +416,8 @@ fn fault_in(step: Step, ledger: Ledger, blocked: Set<RoadId>) -> Reason? {
 fn Board.has_lost_partner(self, id: TruckId) -> Bool {
   truck = @trucks[id]
   truck.status is not :side_by_side(_)
-    and not truck.steps.any(step => step is :plow(_))
     and truck.steps.last() is some(:plow_with(lane, partner))
+    and not truck.steps.any(step => step is :plow(_))
     and not @trucks[partner].steps.has(:plow_with(lane, id))
 }
 
