@@ -56,36 +56,35 @@ fn Planner.may_drive(self, board: Board, lane: Lane, max_salt: Int) -> Bool {
 fn Planner.first_trip(self, county: County, board: Board, leavers: [TruckId]) -> List<Assignment>? {
   claim if result is some(job) { @is_new_work(job) and is_affordable(job, board) }
 
-  // As at home, one search that finds nothing stands for every truck with no more salt.
-  var too_little = Map<District, Int>()
+  // One search for each district spares one for each truck that has no chance.
+  var prospects = Map<District, Prospect>()
   for id in leavers {
-    truck = board.trucks[id]
-    if not truck.is_free() { continue }
-    may_refill = @roads.has_depot_anywhere(depot => is_worth_trying(board, id, depot))
-    salt = if may_refill { truck.capacity } else { truck.salt }
-    district = @roads.district(truck.at)
-    if too_little.get(district) is some(most) and salt <= most { continue }
-    if not @has_lane_beyond_for(board, truck.at, salt) {
-      too_little[district] = salt
-      continue
-    }
-
+    if not board.trucks[id].is_free() { continue }
+    at = board.trucks[id].at
+    prospect =
+      prospects.get_or_insert_by(@roads.district(at), () => @prospect_from(county, board, at))
+    if not prospect.may_suit(board, id) { continue }
     if @job_elsewhere(county, board, id, leavers) is some(job) { return job }
   }
 
   none
 }
 
-// If it hasn't, `job_elsewhere` finds nothing from that district for a truck that can't load more.
-fn Planner.has_lane_beyond_for(self, board: Board, from: JunctionId, salt: Int) -> Bool {
-  @roads.route(
-    from,
-    lane => @may_enter(lane),
-    junction => {
-      @roads.exits(junction)
-        .any(lane => lane.salt <= salt and @needs_truck(board, lane) and @may_enter(lane))
-    },
-  ) is not none
+// The most that `job_elsewhere` could find from a district, for any truck.
+data Prospect { least_salt: Int?, depots: List<JunctionId> }
+
+fn Planner.prospect_from(self, county: County, board: Board, from: JunctionId) -> Prospect {
+  reached = @roads.reached_by(from, lane => @may_enter(lane))
+  Prospect {
+    least_salt: @least_salt(county, board, lane => reached[lane.from] and @may_enter(lane)),
+    depots: @roads.all_depots().filter(depot => reached[depot]),
+  }
+}
+
+fn Prospect.may_suit(self, board: Board, id: TruckId) -> Bool {
+  truck = board.trucks[id]
+  may_refill = @depots.any(depot => is_worth_trying(board, id, depot))
+  @least_salt is some(salt) and salt <= if may_refill { truck.capacity } else { truck.salt }
 }
 
 // The nearest lane goes first here, whatever its priority, since the truck won't pass this way

@@ -142,20 +142,18 @@ fn Planner.hand_out_at_home(
     at = board.trucks[trucks[0]].at
     has_work = @has_work_in(county, board, @roads.district(at))
 
-    // Late in a pass most trucks find nothing, and then nor will one with no more salt.
-    var too_little = -1
+    // Once a truck has found nothing, the rest are asked only if they could salt some lane.
+    var least_salt: Int? = 0
     for id in trucks {
       invariant board.has_only_assigned(old board, orders, now)
 
       if not has_work or not board.trucks[id].is_free() { continue }
-      salt = @max_salt(board, id)
-      if salt <= too_little { continue }
-      if not @has_lane_for(county, board, @roads.district(at), salt) {
-        too_little = salt
-        continue
+      if @max_salt(board, id) < (least_salt else break) { continue }
+      if @next_job(county, board, id) is some(job) {
+        orders += @assign(edit board, job, now)
+      } else {
+        least_salt = @least_salt(county, board, lane => @roads.is_within(lane, @roads.district(at)))
       }
-
-      orders += @assign(edit board, @next_job(county, board, id) else continue, now)
     }
 
     if (@is_last_chance or not has_work) and @can_reach_work(county, board, at) {
@@ -166,12 +164,14 @@ fn Planner.hand_out_at_home(
   (orders, leavers)
 }
 
-// If it hasn't, `next_job` finds nothing there for a truck that can't load more.
-fn Planner.has_lane_for(self, county: County, board: Board, district: District, salt: Int) -> Bool {
-  @uncleared.any(id => {
-    lane = county.lanes[id]
-    lane.salt <= salt and @roads.is_within(lane, district) and @needs_truck(board, lane)
-  })
+// The least that a wanted lane takes, of those that need a truck.
+fn Planner.least_salt(self, county: County, board: Board, is_wanted: fn(Lane) -> Bool) -> Int? {
+  @uncleared
+    .filter_map(id => {
+      lane = county.lanes[id]
+      if is_wanted(lane) and @needs_truck(board, lane) { Int(lane.salt) } else { none }
+    })
+    .min()
 }
 
 fn Planner.free_trucks_by_district(

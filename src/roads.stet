@@ -53,9 +53,7 @@ pub fn Roads.has_depot(self, district: District, is_wanted: fn(JunctionId) -> Bo
   @depots.get(district) is some(depots) and depots.any(is_wanted)
 }
 
-pub fn Roads.has_depot_anywhere(self, is_wanted: fn(JunctionId) -> Bool) -> Bool {
-  @depots.any((_, depots) => depots.any(is_wanted))
-}
+pub fn Roads.all_depots(self) -> List<JunctionId> { @depots.values().flat_map(depots => depots) }
 
 pub fn Roads.exits(self, junction: JunctionId) -> List<Lane> {
   @network.out_edges(Int(junction)).map(edge => @lanes[edge])
@@ -63,6 +61,23 @@ pub fn Roads.exits(self, junction: JunctionId) -> List<Lane> {
 
 pub fn Roads.reached_from(self, starts: [JunctionId]) -> SideTable<JunctionId, Bool> {
   SideTable { items: @network.graph.reached(starts.map(junction => Int(junction))) }
+}
+
+// The same from one junction, by only some of the lanes.
+pub fn Roads.reached_by(
+  self,
+  from: JunctionId,
+  may_drive: fn(Lane) -> Bool,
+) -> SideTable<JunctionId, Bool> {
+  var is_reached = List.filled(@network.graph.node_count, false), pending: List<JunctionId> = [from]
+  while pending.pop() is some(junction) {
+    if replace(edit is_reached[Int(junction)], true) { continue }
+    for edge in @network.out_edges(Int(junction)) {
+      if may_drive(@lanes[edge]) { pending.push(@lanes[edge].to) }
+    }
+  }
+
+  SideTable { items: is_reached }
 }
 
 // The shortest route to the nearest goal. It's empty if `from` is a goal.
