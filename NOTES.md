@@ -1,8 +1,7 @@
 # Notes
 
 ## Open questions
-These were decided without the owner.
-- **What if the office sends a truck that lacks the salt?** The ticket gives the lane however much work the truck has, and doesn't list salt among its refusals. Rule 2 outranks that, so the send is refused unless the truck's salt covers both the work that it holds and the lane. The office can send another truck, or this one once it has refilled.
+None.
 
 ## Rules that must always hold
 1. A lane counts as cleared only when a truck reports finishing it in that direction, and then it stays cleared.
@@ -43,12 +42,13 @@ These were decided without the owner.
 - A truck whose salt is unchanged since its last refill plows what it can. It's sent again only if it's under half full and lacks enough for its next lane, and only to a depot that isn't dry.
 - A refill that leaves a truck at least half full doesn't make the depot dry, even if it gave nothing. So a lane that takes over half a load can remain while another depot has salt.
 - A truck tries a dry depot on its own side before it leaves for good, even for one that has salt. One that has just had a short load takes a street with no way back if it has the salt for it, without visiting a second depot.
-- During a pass, only a refill step of a truck's job makes a depot dry or not, and jobs already given stand. The same `refilled` twice running is a repeat, even from the next depot, so that truck is told to refill again at its next `ready`.
+- During a pass, only a refill step of a truck's job makes a depot dry or not, and jobs already given stand. The same `refilled` twice running is a repeat, even from the next depot, so that truck's next `ready` there gets `stop: off its route` first, and then the refill again in the same answer.
 - No truck takes a street with no way back, even in passing, until the lanes that it could do and return from there are cleared. Those behind a blocked road count.
 - A truck that has the salt for such a street doesn't drive it unplowed, unless another truck holds it. At a wide one it waits for a partner.
 - Those two rules give way when the pass would otherwise be given up. Trucks then leave the places where they stand, and pass through others only if no truck would get a job without that.
 - A truck that's bound down a street with no way back takes the nearest lane, whatever its priority. At a fork of such streets it takes the nearest, even a dead end.
 - A send overrides all the rules on streets with no way back, so the truck doesn't load salt first, and may leave work behind that no other can reach.
+- A send is refused unless the truck's salt covers both the work that it holds and the lane. The office can send another truck, or this one once it has refilled.
 - A `meet` is unfinished until the truck reports that lane cleared, so a truck that has been told `go` can't be sent yet.
 - A send doesn't count as hearing from the truck, and its `job` line counts toward a radio check like any other.
 - Other jobs that a send makes possible follow in the same answer. One may book the sent truck as a partner, and further sends to it are then refused until it has finished that `meet`.

@@ -312,6 +312,25 @@ test "a truck that found every depot dry waits until one has salt" with scenario
   })
 }
 
+test "the same refilled from the next depot brings a stop, and then the refill again"
+    with scenarios {
+  with_tool(() => {
+    map = "salt 100\nroad A Yard Barn 1000 1\ndepot Yard\ndepot Barn\ntruck Ada 600"
+    expect dispatched(map, [
+      "Ada ready Yard 0",
+      "Ada refilled 0",
+      "Ada refilled 0",
+      "Ada ready Barn 0",
+    ])
+      == unfinished([
+        "Ada job from Yard: refill at Yard",
+        "Ada job from Yard: drive A to Barn, refill at Barn",
+        "Ada stop: off its route",
+        "Ada job from Barn: refill at Barn",
+      ])
+  })
+}
+
 const ring = """
   salt 100
   road Main Yard Mill 1000 1 one-way
