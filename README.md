@@ -190,7 +190,8 @@ now. It refuses the journal if they aren't.
 ## What's only tested
 Everything else: reading maps and reports, one-way streets, the choice of work, which reports stop
 their own truck, that the pass finishes, the account, the journal's file, which accounts a resume may
-replace, and the timers, pipes and signals.
+replace, the limit on complaints, and the timers, pipes and signals. That includes the reports that
+are heard or counted at a stop.
 
 An auditor follows generated passes from their radio traffic alone. Besides the rules above, it
 checks that no job passes over a better priority or leaves work behind except as NOTES.md allows,
@@ -203,7 +204,8 @@ the office. Where every junction is in reach and the salt lasts, every lane has 
 end. Some passes are stopped, replayed and resumed along the way. On a simulated machine, the command
 meets kills, power cuts, and disks that fill, fail or hang. The scripts in test/ use real pipes, a
 line of 500 MB, and a county of 22,752 lanes, which is paused and resumed near its end, and again
-after 2,000 sends.
+after 2,000 sends. They also stop it with reports in hand, flood it with bad lines, and rehearse
+700 trucks on 22,800 lanes, which takes about 11 seconds.
 
 Routes are chosen greedily, and priority comes before distance. In that county the trucks drive a
 little further idle than they plow.

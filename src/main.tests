@@ -1457,3 +1457,43 @@ test "beyond 10,000 waiting complaints, bad lines are counted until there's room
     expect plow.wait_for_exit(6s) == 1 and plow.stderr() == complaints
   })
 }
+
+test "the lines around a bad one are heard, and those after office end aren't" with scenarios {
+  with_tool(() => {
+    lines: List<Str> = [
+      "x y", "x y", "x y", "Ada ready Yard 900", "x y", "office end", "Bo ready Barn 900",
+    ]
+    complaints = [1, 2, 3, 5].map(n => "plow: ignored line {n}: the map has no such truck\n")
+    expect dispatched(barn_county, lines)
+      == CommandResult { ..unfinished([ada_takes_main]), stderr: complaints.join("") }
+  })
+}
+
+test "of several idle trucks, the first that's still free gets the freed work" with scenarios {
+  with_tool(() => {
+    map =
+      "salt 100\nroad Main Yard Mill 1000 1\ndepot Yard\ntruck Ada 900\ntruck Bo 900\ntruck Cy 900"
+    cy_takes_main = "Cy job from Mill: plow Main to Yard, plow Main to Mill"
+    expect dispatched(map, [
+      "Ada ready Yard 900",
+      "Bo ready Yard 900",
+      "Cy ready Yard 900",
+      "Bo ready Yard 900",
+      "Cy ready Mill 900",
+      "Bo down",
+      "Ada down",
+      "office blocked Main",
+      "Cy ready Mill 900",
+      "Cy ready Mill 900",
+      "office open Main",
+    ])
+      == unfinished([
+        ada_takes_main,
+        "Bo stop: broke down",
+        "Ada stop: broke down",
+        cy_takes_main,
+        "Cy stop: road blocked",
+        cy_takes_main,
+      ])
+  })
+}
