@@ -1,14 +1,11 @@
 // These tests run the real main on a simulated machine.
 import random
-import server/scenarios { CommandResult, HostProcess, becomes_true, read_file, run_command }
-import server/scenarios { set_disk_fault, start_command, wait, write_file, move_clock }
-import server/scenarios { power_loss, remove_file }
-
-const valley: Str = embed "../examples/valley.map"
-
-const fleet = "depot Yard\ntruck Ada 500\ntruck Bo 500\n"
-const elm = "salt 100\nroad Elm Yard Mill 500 1\n" + fleet
-const high = "salt 100\nroad High Yard Mill 500 1 wide\n" + fleet
+import server/scenarios { CommandResult, HostProcess, becomes_true, move_clock, power_loss }
+import server/scenarios { read_file, remove_file, run_command, set_disk_fault, start_command, wait }
+import server/scenarios { write_file }
+import ./scenes/maps { ada_does_half, ada_does_it_all, ada_ready, ada_sets_out, ada_takes_main }
+import ./scenes/maps { ada_takes_ring, barn_county, elm, farm_county, heavy, high, loop_county }
+import ./scenes/maps { ramp_county, ring, spur_county, two_depots, valley }
 
 fn with_tool(scene: fn()) {
   scenarios.run(
@@ -37,11 +34,6 @@ fn say(plow: HostProcess, lines: Str, answer: Str) {
   plow.type_text(lines + "\n")
   expect becomes_true(1s, () => plow.stdout().ends_with(answer + "\n"))
 }
-
-const ada_sets_out = "Ada job from Yard: plow Elm to Mill, plow Elm to Yard"
-
-const ada_does_it_all =
-  "Ada ready Yard 500\nAda cleared Elm to Mill 450\nAda cleared Elm to Yard 400\n"
 
 test "a whole pass ends with its account, and a bad line is skipped" with scenarios {
   with_tool(() => {
@@ -219,7 +211,7 @@ test "a rehearsal clears the valley, and can show its radio traffic" with scenar
 
 test "a rehearsal that leaves a lane exits with 1" with scenarios {
   with_tool(() => {
-    write_file("heavy.map", "salt 100\nroad Long Yard Mill 5010 1\n" + fleet)
+    write_file("heavy.map", heavy)
     result = run_command("rehearse heavy.map")
     expect result.exit_code == 1 and result.stdout.contains("Remaining: 2 lanes, 10.020 km")
   })
@@ -235,17 +227,6 @@ fn dispatched(map: Str, reports: [Str]) -> CommandResult {
 fn unfinished(orders: [Str]) -> CommandResult {
   CommandResult { exit_code: 1, stdout: orders.join("\n") + "\nall done\n" }
 }
-
-const two_depots = """
-  salt 100
-  road Main Yard Mill 1000 1
-  road Elm Mill Barn 1000 1
-  depot Barn
-  depot Yard
-  truck Ada 600
-  truck Bo 600
-  truck Cy 600
-  """
 
 test "a truck that gets no salt at one depot is sent to the next" with scenarios {
   with_tool(() => {
@@ -330,18 +311,6 @@ test "the same refilled from the next depot brings a stop, and then the refill a
       ])
   })
 }
-
-const ring = """
-  salt 100
-  road Main Yard Mill 1000 1 one-way
-  road Back Mill Yard 1000 1 one-way
-  depot Yard
-  truck Ada 600
-  truck Bo 600
-  """
-
-const ada_ready = "Ada ready Yard 600"
-const ada_takes_ring = "Ada job from Yard: plow Main to Mill, plow Back to Yard"
 
 test "a truck that has missed three jobs loses its work until it says copy" with scenarios {
   with_tool(() => {
@@ -438,7 +407,6 @@ test "every line is read or ignored whole, however it ends and however it arrive
 }
 
 const journaled = "dispatch elm.map --journal night"
-const ada_does_half = "Ada ready Yard 500\nAda cleared Elm to Mill 450"
 
 fn account_so_far() -> CommandResult { run_command("account elm.map night") }
 
@@ -704,19 +672,6 @@ test "but not one that was edited, or another pass's" with scenarios {
     expect read_file(name) == text and read_file("night") == night
   })
 }
-
-const farm_county = """
-  salt 100
-  road High Yard Mill 1000 1 wide one-way
-  road Elm Mill Barn 1000 2
-  road Back Mill Yard 1200 2 one-way
-  road Spur Barn Farm 500 3
-  depot Yard
-  depot Barn
-  truck Ada 600
-  truck Bo 600
-  truck Cy 600
-  """
 
 // Runs `dispatch` on the journal `night`.
 fn expect_run(arguments: Str, reports: [Str], exit_code: Int, orders: [Str]) {
@@ -987,18 +942,6 @@ test "a file that has taken the journal's place isn't written to" with scenarios
   })
 }
 
-const spur_county = """
-  salt 100
-  road Main Yard Mill 1000 1
-  road Elm Mill Barn 1000 2
-  road Cut Yard Barn 2500 3
-  road Spur Barn Farm 500 3
-  road Pass Mill Top 600 3 wide
-  depot Yard
-  truck Ada 900
-  truck Bo 900
-  """
-
 test "a truck that's sent does the lane after its job, and then carries on from there"
     with scenarios {
   with_tool(() => {
@@ -1034,16 +977,6 @@ test "sends go around a blocked road, and are repeated with the job" with scenar
       ])
   })
 }
-
-const ramp_county = """
-  salt 100
-  road Main Yard Mill 1000 1
-  road Ramp Mill Flats 700 3 one-way
-  road Side Flats Pond 300 3
-  depot Yard
-  truck Ada 900
-  truck Bo 900
-  """
 
 test "the office may send a truck down a street with no way back" with scenarios {
   with_tool(() => {
@@ -1123,16 +1056,6 @@ test "a stopped truck's lane may be sent to another" with scenarios {
   })
 }
 
-const loop_county = """
-  salt 100
-  road High Yard Mill 1000 1 wide one-way
-  road Back Mill Yard 1200 2 one-way
-  road Spur Mill Farm 500 3
-  depot Yard
-  truck Ada 900
-  truck Bo 900
-  """
-
 test "a truck with a refill or a meet ahead isn't sent" with scenarios {
   with_tool(() => {
     result = dispatched(loop_county, [
@@ -1209,18 +1132,6 @@ test "work that was sent is still that truck's after a pause, a kill or a power 
     }
   })
 }
-
-const barn_county = """
-  salt 100
-  road Main Yard Mill 1000 1
-  road Elm Mill Barn 1000 2
-  road Spur Barn Farm 500 3
-  depot Yard
-  truck Ada 900
-  truck Bo 900
-  """
-
-const ada_takes_main = "Ada job from Yard: plow Main to Mill, plow Main to Yard"
 
 // The journal is taken away once Ada has her job, and is put back after the pass has paused.
 fn pause_without_the_journal(reports: Str) {
