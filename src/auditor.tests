@@ -4,6 +4,7 @@ import time
 import ./account
 import ./board { Message, Order }
 import ./county { County, JunctionId, Lane, LaneId, RoadId, TruckId }
+import ./fixtures { rows_under }
 import ./pass { Pass, Settings }
 import ./rehearsal { Call }
 import ./route { Step }
@@ -614,12 +615,6 @@ fn Auditor.check_reason(self, lane: Lane, row: Str) {
   if row.ends_with(" kg of salt") {
     expect @county.fleet.count(vehicle => vehicle.capacity >= lane.salt) < needed
   }
-}
-
-// The rows of one of the account's tables, with single spaces between the words.
-fn rows_under(heading: Str, text: Str) -> List<Text> {
-  section = text.split_text("\n\n").first_where(part => part.starts_with(heading)) else return []
-  section.lines()[1..].map(row => row.words().list().join(" "))
 }
 
 fn Auditor.lane_row(self, lane: Lane) -> Text {

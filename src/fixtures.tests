@@ -53,3 +53,10 @@ pub fn random_settings(seed: Int, give_up: Duration) -> Settings {
   patience = Patience { silence: 1m * rng.between(1, 12), wait: 1m * rng.between(1, 20) }
   Settings { stretch: Metres(rng.between(1, 6000)), patience, give_up }
 }
+
+// The rows of one of the account's tables, with single spaces between the words. The program
+// has its own way to read an account, which the tests don't rely on.
+pub fn rows_under(heading: Str, text: Str) -> List<Text> {
+  section = text.split_text("\n\n").first_where(part => part.starts_with(heading)) else return []
+  section.lines()[1..].map(row => row.words().list().join(" "))
+}

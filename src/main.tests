@@ -1,13 +1,17 @@
 // These tests run the real main on a simulated machine.
 import random
-import server/scenarios { CommandResult, HostProcess, becomes_true, move_clock, power_loss }
-import server/scenarios { read_file, remove_file, run_command, set_disk_fault, start_command, wait }
+import server/scenarios { CommandResult, becomes_true, move_clock, power_loss, read_file }
+import server/scenarios { remove_file, run_command, set_disk_fault, start_command, wait }
 import server/scenarios { write_file }
 import ./scenes/maps { ada_does_half, ada_does_it_all, ada_ready, ada_sets_out, ada_takes_main }
 import ./scenes/maps { ada_takes_ring, barn_county, elm, farm_county, heavy, high, loop_county }
 import ./scenes/maps { ramp_county, ring, spur_county, two_depots, valley }
+import ./scenes/steps { account_is_ahead, account_so_far, cleared_lanes, cleared_rows, dispatched }
+import ./scenes/steps { expect_run, journaled, resumed, say, unfinished, valley_night }
+import ./scenes/steps { valley_reports }
 
-fn with_tool(scene: fn()) {
+// Each scene, here and in scenes/, starts on a machine that has these files.
+pub fn with_tool(scene: fn()) {
   scenarios.run(
     main,
     autostart: false,
@@ -27,12 +31,6 @@ test "check says what a map has, or what's wrong with it" with scenarios {
     expect run_command("check bad.map")
       == CommandResult { exit_code: 2, stderr: "plow: map line 2: expected depot JUNCTION\n" }
   })
-}
-
-// Sends the lines, and expects the orders so far to end with `answer`.
-fn say(plow: HostProcess, lines: Str, answer: Str) {
-  plow.type_text(lines + "\n")
-  expect becomes_true(1s, () => plow.stdout().ends_with(answer + "\n"))
 }
 
 test "a whole pass ends with its account, and a bad line is skipped" with scenarios {
@@ -217,17 +215,6 @@ test "a rehearsal that leaves a lane exits with 1" with scenarios {
   })
 }
 
-// Runs `dispatch` on a map and a list of reports. The account goes in the file `account`.
-fn dispatched(map: Str, reports: [Str]) -> CommandResult {
-  write_file("county.map", map)
-  run_command("dispatch county.map --account account", input: reports.join("\n") + "\n")
-}
-
-// What `dispatch` gives for these orders, if the reports end while some lanes remain.
-fn unfinished(orders: [Str]) -> CommandResult {
-  CommandResult { exit_code: 1, stdout: orders.join("\n") + "\nall done\n" }
-}
-
 test "a truck that gets no salt at one depot is sent to the next" with scenarios {
   with_tool(() => {
     expect dispatched(two_depots, [
@@ -406,10 +393,6 @@ test "every line is read or ignored whole, however it ends and however it arrive
   })
 }
 
-const journaled = "dispatch elm.map --journal night"
-
-fn account_so_far() -> CommandResult { run_command("account elm.map night") }
-
 test "with a journal, a signal or the end of input only pauses the pass" with scenarios {
   with_tool(() => {
     plow = start_command(journaled)
@@ -499,8 +482,6 @@ test "a new pass that's refused leaves no file, and changes none" with scenarios
     expect read_file("new") is none and read_file("high.map") == high
   })
 }
-
-const resumed = "dispatch elm.map --journal night --resume"
 
 test "a resumed pass goes on where it stopped, and a complete one only gives its account"
     with scenarios {
@@ -673,12 +654,6 @@ test "but not one that was edited, or another pass's" with scenarios {
   })
 }
 
-// Runs `dispatch` on the journal `night`.
-fn expect_run(arguments: Str, reports: [Str], exit_code: Int, orders: [Str]) {
-  result = run_command("dispatch {arguments} --journal night", input: reports.join("\n") + "\n")
-  expect result.exit_code == exit_code and result.stdout == orders.map(line => "{line}\n").join("")
-}
-
 test "a night that's paused twice, ended by the office, and finished the next day" with scenarios {
   with_tool(() => {
     write_file("county.map", farm_county)
@@ -789,20 +764,6 @@ test "a night that's paused twice, ended by the office, and finished the next da
     expect_run("county.map {again}", ["Bo ready Yard 600"], 0, ["all done"])
   })
 }
-
-// The rows of the lanes that the account has as cleared, with single spaces.
-fn cleared_rows(account: Str) -> List<Text> {
-  table = account.split_text("\n\n").first_where(part => part.starts_with("CLEARED")) else return []
-  table.lines()[1..].map(row => row.words().list().join(" "))
-}
-
-// The reports of a rehearsal that clears the valley.
-fn valley_reports(seed: Int) -> List<Text> {
-  traffic = run_command("rehearse valley.map --seed {seed} --trouble 0 --radio").stdout
-  traffic.lines().filter_map(line => "{try line.cut_text("Z < ").1}\n")
-}
-
-const valley_night = "dispatch valley.map --journal night --account tonight"
 
 test "a kill or a power cut loses no lane that was cleared a second before, and adds none" (
   seed: u32,
@@ -1147,11 +1108,6 @@ fn pause_without_the_journal(reports: Str) {
   write_file("night", night)
 }
 
-const account_is_ahead = CommandResult {
-  exit_code: 2,
-  stderr: "plow: the account has cleared lanes that the journal lacks, but another name will do\n",
-}
-
 test "a resume keeps an account that's the only record of a lane, until the journal has it too"
     with scenarios {
   with_tool(() => {
@@ -1197,10 +1153,6 @@ test "an account that's later than the journal, but has no more lanes, is replac
       ada_takes_main,
     ])
   })
-}
-
-fn cleared_lanes(account: Str) -> Set<Text> {
-  Set.of(cleared_rows(account).map(row => row.words().list()[..3].join(" ")))
 }
 
 test "whatever the journal has lost or gained, a resume loses no lane of the account" (seed: u32)
