@@ -26,7 +26,7 @@ test "entries read back exactly" (batches: List<List<Entry>>) {
   expect read(bytes_of(batches)).entries == batches.flat_map(batch => batch)
 }
 
-test "so do times and limits, to the microsecond" {
+test "times and limits read back to the microsecond" {
   time = each(1us, 1500us, forever)
   settings = Settings { stretch: 1, patience: Patience { silence: time, wait: 2m }, give_up: time }
   expect Limits.from_settings(settings).settings() == settings
@@ -59,7 +59,7 @@ test "a changed byte is refused, unless it's in the last mark and nothing is los
   }
 }
 
-test "so is an entry that's missing, repeated or out of order" {
+test "a journal is refused if an entry is missing, repeated or out of order" {
   lines = sample().utf8_lossy().lines().map(line => "{line}\n")
   order: List<Int> = each([0, 2, 3, 4, 5], [0, 1, 1, 2, 3, 4, 5], [0, 1, 2, 4, 3, 5])
   expect read(order.map(index => lines[index]).join("")) fails Damaged { .. }

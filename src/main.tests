@@ -191,7 +191,7 @@ test "the pass ends if its orders can't be sent" with scenarios {
   })
 }
 
-test "a limit of nothing is refused" with scenarios {
+test "a wait or a stretch of nothing is refused" with scenarios {
   with_tool(() => {
     expect run_command("dispatch elm.map {each("--wait 0s", "--stretch 0")}").exit_code == 2
   })
@@ -248,7 +248,7 @@ test "a load of under half makes a depot dry, and other trucks pass it by" with 
   })
 }
 
-test "a load of exactly half doesn't" with scenarios {
+test "a load of exactly half doesn't make a depot dry" with scenarios {
   with_tool(() => {
     expect dispatched(two_depots, ["Ada ready Yard 0", "Ada refilled 300", "Bo ready Yard 0"])
       == unfinished([
@@ -408,7 +408,7 @@ test "with a journal, a signal or the end of input only pauses the pass" with sc
   })
 }
 
-test "so does lost output" with scenarios {
+test "with a journal, lost output only pauses the pass" with scenarios {
   with_tool(() => {
     plow = start_command(journaled)
     plow.close_output()
@@ -419,7 +419,8 @@ test "so does lost output" with scenarios {
   })
 }
 
-test "any other ending sends the crews home, and is in the journal" with scenarios {
+test "a pass that's cleared, ended or given up sends the crews home, and its journal says so"
+    with scenarios {
   with_tool(() => {
     (input, why, exit_code) = each(
       (ada_does_it_all, "every lane is cleared", 0),
@@ -541,7 +542,7 @@ test "if the clock has gone back, time continues from the last entry" with scena
   })
 }
 
-test "a last entry that was cut short is dropped" with scenarios {
+test "a resume drops the journal's last entry if it was cut short" with scenarios {
   with_tool(() => {
     _ = run_command(journaled, input: ada_does_half)
     write_file("night", (read_file("night") else "").cut_text(" to Mill 450").0)
@@ -616,7 +617,8 @@ test "a resume may replace an account that its pass wrote, under any name" with 
   })
 }
 
-test "even one whose entry was lost, unless a cleared lane was lost too" with scenarios {
+test "a resume may replace an account whose entry was lost, unless a cleared lane was lost too"
+    with scenarios {
   with_tool(() => {
     (cut, exit_code) = each(("ended", 1), (" to Mill 450", 2))
     _ = run_command("{journaled} --account tonight", input: ada_does_half)
@@ -629,7 +631,7 @@ test "even one whose entry was lost, unless a cleared lane was lost too" with sc
   })
 }
 
-test "but not one that was edited, or another pass's" with scenarios {
+test "a resume doesn't replace an account that was edited, or another pass's" with scenarios {
   with_tool(() => {
     _ = run_command("{journaled} --account tonight", input: ada_does_half)
     wait(each(0s, 1m))
@@ -1042,7 +1044,7 @@ test "a truck with a refill or a meet ahead isn't sent" with scenarios {
   })
 }
 
-test "nor is one whose salt wouldn't cover the lane as well as its job" with scenarios {
+test "a truck isn't sent if its salt wouldn't cover the lane as well as its job" with scenarios {
   with_tool(() => {
     expect dispatched(spur_county, ["Ada ready Mill 249", "office send Ada Spur to Farm"])
       == CommandResult {

@@ -137,12 +137,12 @@ test "a stopped truck's work goes to a free one in the same answer" {
   expect ada_busy_and_bo_free().hear(1, "Ada {report}") == ["Ada stop: {reason}", bo_takes_elm]
 }
 
-test "so does work that a truck lacks the salt to finish" {
+test "work that a truck lacks the salt to finish goes to a free one in the same answer" {
   expect ada_busy_and_bo_free().hear(1, "Ada cleared Elm to Mill 49")
     == ["Ada stop: low on salt", "Bo job from Yard: drive Elm to Mill, plow Elm to Yard"]
 }
 
-test "so does a silent truck's, when another's message comes just before the timer" {
+test "a silent truck's work goes to a free one, when a message comes just before the timer" {
   expect ada_busy_and_bo_free().hear(10, each("Bo ping", "Bo ready Yard 500", "office open Elm"))
     == ["Ada stop: fell silent", bo_takes_elm]
 }
@@ -187,7 +187,7 @@ test "a driver who hears the radio check twice can answer it twice" {
     == ["Ada job from Yard: plow Elm to Mill, plow Elm to Yard"]
 }
 
-test "at any other time, a copy is a ping" {
+test "outside a radio check, a copy is a ping" {
   var office = Office.new("road Elm Yard Mill 500 1")
   _ = office.hear(0, "Ada ready Yard 500")
   expect office.hear(1, "Ada cleared Elm to Mill 450").is_empty()
@@ -259,7 +259,7 @@ test "silence and giving up count from the resume, by the new limits" {
   expect office.wake_at(203) == ["Ada stop: fell silent"]
 }
 
-test "a wait for a partner runs on during the gap" {
+test "a wait for a partner runs on while the pass is paused" {
   var office = Office.new("road High Yard Mill 500 1 wide")
   for line in ["Ada ready Yard 500", "Bo ready Yard 500", "Ada arrived Yard"] {
     _ = office.hear(0, line)
@@ -742,7 +742,7 @@ test "trucks that only say ready can't keep a lane from the others" (seed: u32, 
   night.auditor.check_ending(night.pass, night.now)
 }
 
-test "nor can they keep the pass open, whatever they said before" (
+test "trucks that only say ready can't keep the pass open, whatever they said before" (
   seed: u32,
   trucks: Few,
   has_ring: Bool,

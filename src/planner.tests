@@ -170,7 +170,7 @@ test "a truck that's under half full refills before a street with no way back" {
   expect Desk.new(roads).ready(ada, "Yard", salt: 250) == "Ada: plow Out to Border"
 }
 
-test "so does one that's wanted as a partner there" {
+test "a partner that's under half full refills before a wide street with no way back" {
   var desk = Desk.new("road Out Yard Border 500 1 one-way wide\nroad High Border Far 2000 1 wide")
   _ = desk.board.hear(:report(bo, :ready(place(desk.county, "Yard"), 249)), minute(0))
   expect desk.ready(ada, "Yard") == "Bo: refill Yard"
@@ -180,7 +180,7 @@ test "so does one that's wanted as a partner there" {
     """
 }
 
-test "and so do both of a pair" {
+test "both of a pair refill before a wide street with no way back, if they're under half full" {
   var desk = Desk.new("road Out Yard Border 500 1 one-way wide")
   _ = desk.board.hear(:report(bo, :ready(place(desk.county, "Yard"), 249)), minute(0))
   expect desk.ready(ada, "Yard", salt: 249) == "Ada: refill Yard\nBo: refill Yard"
@@ -215,7 +215,7 @@ test "a truck isn't sent in at one end of a district that has work, and out at t
     """
 }
 
-test "nor is it sent through one to a depot beyond" {
+test "a truck isn't sent through a district that has work, to a depot beyond it" {
   var desk = Desk.new("""
     road In Garage Mill 500 1 one-way
     road Elm Mill Pond 100 1
