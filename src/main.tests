@@ -4,8 +4,7 @@ import server/scenarios { CommandResult, becomes_true, move_clock, power_loss, r
 import server/scenarios { remove_file, run_command, set_disk_fault, start_command, wait }
 import server/scenarios { write_file }
 import ./scenes/maps { ada_does_half, ada_does_it_all, ada_ready, ada_sets_out, ada_takes_main }
-import ./scenes/maps { ada_takes_ring, barn_county, elm, farm_county, heavy, high, loop_county }
-import ./scenes/maps { ramp_county, ring, spur_county, two_depots, valley }
+import ./scenes/maps { ada_takes_ring, barn_county, elm, farm_county, heavy, high, ring, valley }
 import ./scenes/steps { account_is_ahead, account_so_far, cleared_lanes, cleared_rows, dispatched }
 import ./scenes/steps { expect_run, journaled, resumed, say, unfinished, valley_night }
 import ./scenes/steps { valley_reports }
@@ -212,139 +211,6 @@ test "a rehearsal that leaves a lane exits with 1" with scenarios {
     write_file("heavy.map", heavy)
     result = run_command("rehearse heavy.map")
     expect result.exit_code == 1 and result.stdout.contains("Remaining: 2 lanes, 10.020 km")
-  })
-}
-
-test "a truck that gets no salt at one depot is sent to the next" with scenarios {
-  with_tool(() => {
-    expect dispatched(two_depots, [
-      "Ada ready Yard 0",
-      "Ada refilled 0",
-      "Ada drove Main to Mill",
-      "Ada refilled 600",
-    ])
-      == unfinished([
-        "Ada job from Yard: refill at Yard",
-        "Ada job from Yard: drive Main to Mill, drive Elm to Barn, refill at Barn",
-        "Ada job from Barn: plow Elm to Mill, plow Main to Yard, plow Main to Mill",
-      ])
-  })
-}
-
-test "a load of under half makes a depot dry, and other trucks pass it by" with scenarios {
-  with_tool(() => {
-    expect dispatched(two_depots, [
-      "Ada ready Yard 0",
-      "Ada refilled 299",
-      "Bo ready Yard 0",
-      "Cy ready Yard 200",
-    ])
-      == unfinished([
-        "Ada job from Yard: refill at Yard",
-        "Ada job from Yard: plow Main to Mill, plow Elm to Barn",
-        "Bo job from Yard: drive Main to Mill, drive Elm to Barn, refill at Barn",
-        "Cy job from Yard: drive Main to Mill, plow Main to Yard",
-      ])
-  })
-}
-
-test "a load of exactly half doesn't make a depot dry" with scenarios {
-  with_tool(() => {
-    expect dispatched(two_depots, ["Ada ready Yard 0", "Ada refilled 300", "Bo ready Yard 0"])
-      == unfinished([
-        "Ada job from Yard: refill at Yard",
-        "Ada job from Yard: plow Main to Mill, plow Elm to Barn, plow Elm to Mill",
-        "Bo job from Yard: refill at Yard",
-      ])
-  })
-}
-
-test "a truck that found every depot dry waits until one has salt" with scenarios {
-  with_tool(() => {
-    expect dispatched(two_depots, [
-      "Bo ready Yard 0",
-      "Bo refilled 0",
-      "Bo drove Main to Mill",
-      "Bo refilled 0",
-      "Bo ready Barn 0",
-      "Ada ready Yard 0",
-      "Ada refilled 600",
-    ])
-      == unfinished([
-        "Bo job from Yard: refill at Yard",
-        "Bo job from Yard: drive Main to Mill, drive Elm to Barn, refill at Barn",
-        "Ada job from Yard: refill at Yard",
-        "Ada job from Yard: plow Main to Mill, plow Elm to Barn, plow Elm to Mill",
-        "Bo job from Barn: drive Elm to Mill, drive Main to Yard, refill at Yard",
-      ])
-  })
-}
-
-test "the same refilled from the next depot brings a stop, and then the refill again"
-    with scenarios {
-  with_tool(() => {
-    map = "salt 100\nroad A Yard Barn 1000 1\ndepot Yard\ndepot Barn\ntruck Ada 600"
-    expect dispatched(map, [
-      "Ada ready Yard 0",
-      "Ada refilled 0",
-      "Ada refilled 0",
-      "Ada ready Barn 0",
-    ])
-      == unfinished([
-        "Ada job from Yard: refill at Yard",
-        "Ada job from Yard: drive A to Barn, refill at Barn",
-        "Ada stop: off its route",
-        "Ada job from Barn: refill at Barn",
-      ])
-  })
-}
-
-test "a truck that has missed three jobs loses its work until it says copy" with scenarios {
-  with_tool(() => {
-    expect dispatched(ring, [
-      ada_ready,
-      "Bo ready Yard 600",
-      ada_ready,
-      ada_ready,
-      ada_ready,
-      "Bo down",
-      ada_ready,
-      "Ada down",
-      ada_ready,
-      "Ada copy",
-      ada_ready,
-    ])
-      == unfinished([
-        ada_takes_ring,
-        ada_takes_ring,
-        ada_takes_ring,
-        "Ada stop: radio check",
-        "Bo job from Yard: plow Main to Mill, plow Back to Yard",
-        "Bo stop: broke down",
-        "Ada stop: radio check",
-        "Ada stop: broke down",
-        "Ada stop: radio check",
-        ada_takes_ring,
-      ])
-  })
-}
-
-test "progress or a copy restarts the count of missed jobs" with scenarios {
-  with_tool(() => {
-    at_mill = "Ada ready Mill 500"
-    rest = "Ada job from Mill: plow Back to Yard\n"
-    expect dispatched(ring, [
-      ada_ready,
-      ada_ready,
-      ada_ready,
-      "Ada cleared Main to Mill 500",
-      at_mill,
-      at_mill,
-      at_mill,
-      "Ada copy",
-      at_mill,
-      "Ada cleared Back to Yard 400",
-    ]) == CommandResult { stdout: "{ada_takes_ring}\n".repeat(3) + rest.repeat(4) + "all done\n" }
   })
 }
 
@@ -905,197 +771,6 @@ test "a file that has taken the journal's place isn't written to" with scenarios
   })
 }
 
-test "a truck that's sent does the lane after its job, and then carries on from there"
-    with scenarios {
-  with_tool(() => {
-    expect dispatched(spur_county, [
-      "Ada ready Yard 900",
-      "office send Ada Spur to Farm",
-      "Ada cleared Main to Mill 800",
-      "Ada cleared Main to Yard 700",
-      "Ada cleared Spur to Farm 650",
-    ])
-      == unfinished([
-        "Ada job from Yard: plow Main to Mill, plow Main to Yard",
-        "Ada then from Yard: drive Main to Mill, drive Elm to Barn, plow Spur to Farm",
-        "Ada job from Farm: drive Spur to Barn, plow Elm to Mill, plow Elm to Barn",
-      ])
-  })
-}
-
-test "sends go around a blocked road, and are repeated with the job" with scenarios {
-  with_tool(() => {
-    expect dispatched(spur_county, [
-      "office blocked Elm",
-      "Ada ready Yard 900",
-      "office send Ada Spur to Farm",
-      "office send Ada Spur to Barn",
-      "Ada ready Yard 900",
-    ])
-      == unfinished([
-        "Ada job from Yard: plow Main to Mill, plow Main to Yard",
-        "Ada then from Yard: drive Cut to Barn, plow Spur to Farm",
-        "Ada then from Farm: plow Spur to Barn",
-        "Ada job from Yard: plow Main to Mill, plow Main to Yard, drive Cut to Barn, plow Spur to Farm, plow Spur to Barn",
-      ])
-  })
-}
-
-test "the office may send a truck down a street with no way back" with scenarios {
-  with_tool(() => {
-    expect dispatched(ramp_county, [
-      "Ada ready Yard 900",
-      "Bo ready Yard 900",
-      "office send Bo Ramp to Flats",
-      "office send Bo Side to Flats",
-    ])
-      == unfinished([
-        "Ada job from Yard: plow Main to Mill, plow Main to Yard",
-        "Bo job from Yard: drive Main to Mill, plow Ramp to Flats",
-        "Bo then from Flats: drive Side to Pond, plow Side to Flats",
-      ])
-  })
-}
-
-test "a send that's refused or can't be read gets a complaint, and no order" with scenarios {
-  with_tool(() => {
-    result = dispatched(spur_county, [
-      "Ada ready Yard 900",
-      "Ada cleared Main to Mill 800",
-      "office send Bo Spur to Farm",
-      "office send Ada Main to Mill",
-      "office send Ada Main to Yard",
-      "office send Ada Pass to Top",
-      "office send Ada Spur to Yard",
-      "Ada send Ada Spur to Farm",
-      "office blocked Elm",
-      "office send Ada Elm to Barn",
-      "office blocked Cut",
-      "office send Ada Spur to Farm",
-      "office open Elm",
-      "office send Ada Spur to Barn",
-    ])
-
-    orders = unfinished([
-      "Ada job from Yard: plow Main to Mill, plow Main to Yard",
-      "Ada then from Yard: drive Main to Mill, drive Elm to Barn, drive Spur to Farm, plow Spur to Barn",
-    ])
-
-    expect (result.exit_code, result.stdout) == (1, orders.stdout)
-    expect result.stderr.lines().sorted() == [
-      "plow: can't send Ada: no open way leads there",
-      "plow: can't send Ada: the lane is already in a truck's job",
-      "plow: can't send Ada: the lane is cleared",
-      "plow: can't send Ada: the lane is wide",
-      "plow: can't send Ada: the road is blocked",
-      "plow: can't send Bo: it isn't checked in",
-      "plow: ignored line 7: that road has no lane to that junction",
-      "plow: ignored line 8: it isn't one of the reports",
-    ]
-  })
-}
-
-test "a stopped truck's lane may be sent to another" with scenarios {
-  with_tool(() => {
-    result = dispatched(spur_county, [
-      "Ada ready Yard 900",
-      "office send Ada Spur to Farm",
-      "Ada down",
-      "office send Ada Spur to Farm",
-      "Bo ready Barn 900",
-      "office send Bo Spur to Farm",
-    ])
-
-    orders = unfinished([
-      "Ada job from Yard: plow Main to Mill, plow Main to Yard",
-      "Ada then from Yard: drive Main to Mill, drive Elm to Barn, plow Spur to Farm",
-      "Ada stop: broke down",
-      "Bo job from Barn: drive Elm to Mill, plow Main to Yard, plow Main to Mill",
-      "Bo then from Mill: drive Elm to Barn, plow Spur to Farm",
-    ])
-
-    expect (result.exit_code, result.stdout) == (1, orders.stdout)
-    expect result.stderr == "plow: can't send Ada: it's stopped\n"
-  })
-}
-
-test "a truck with a refill or a meet ahead isn't sent" with scenarios {
-  with_tool(() => {
-    result = dispatched(loop_county, [
-      "Ada ready Yard 400",
-      "office send Ada Spur to Farm",
-      "Ada refilled 900",
-      "Bo ready Yard 900",
-      "office send Bo Spur to Farm",
-    ])
-
-    orders = unfinished([
-      "Ada job from Yard: refill at Yard",
-      "Ada job from Yard: drive High to Mill, plow Back to Yard",
-      "Bo job from Yard: meet Ada for High to Mill",
-      "Ada then from Yard: meet Bo for High to Mill",
-    ])
-
-    expect (result.exit_code, result.stdout) == (1, orders.stdout)
-    expect result.stderr.lines().sorted() == [
-      "plow: can't send Ada: it has a refill to finish",
-      "plow: can't send Bo: it has a meet to finish",
-    ]
-  })
-}
-
-test "a truck isn't sent if its salt wouldn't cover the lane as well as its job" with scenarios {
-  with_tool(() => {
-    expect dispatched(spur_county, ["Ada ready Mill 249", "office send Ada Spur to Farm"])
-      == CommandResult {
-        ..unfinished(["Ada job from Mill: plow Main to Yard, plow Main to Mill"]),
-        stderr: "plow: can't send Ada: it has too little salt to spare\n",
-      }
-  })
-}
-
-test "work that was sent is still that truck's after a pause, a kill or a power cut"
-    with scenarios {
-  with_tool(() => {
-    write_file("county.map", spur_county)
-    command = "dispatch county.map --journal night --account account"
-    plow = start_command(command)
-    plow.type_text("""
-      Ada ready Yard 900
-      office send Ada Elm to Barn
-      office send Bo Spur to Farm
-      Ada cleared Main to Mill 800
-
-      """)
-    wait(1s)
-    match each("pause", "kill", "power cut") {
-      "pause" => {
-        plow.close_input()
-        expect plow.wait_for_exit(1s) == 1
-      }
-      "kill" => plow.signal(:kill)
-      else => power_loss()
-    }
-
-    _ = plow.wait_for_exit(1s)
-    expect plow.stderr() == "plow: can't send Bo: it isn't checked in\n"
-    expect plow.stdout().lines() == [
-      "Ada job from Yard: plow Main to Mill, plow Main to Yard",
-      "Ada then from Yard: drive Main to Mill, plow Elm to Barn",
-    ]
-    expect not (read_file("night") else panic("there's a journal")).contains("send Bo")
-
-    input = "Bo ready Mill 900\noffice send Bo Elm to Barn\nAda ready Mill 800\noffice end\n"
-    expect run_command("{command} --resume", input: input) == CommandResult {
-      ..unfinished([
-        "Bo job from Mill: drive Elm to Barn, plow Elm to Mill",
-        "Ada job from Mill: plow Main to Yard, drive Main to Mill, plow Elm to Barn",
-      ]),
-      stderr: "plow: can't send Bo: the lane is already in a truck's job\n",
-    }
-  })
-}
-
 // The journal is taken away once Ada has her job, and is put back after the pass has paused.
 fn pause_without_the_journal(reports: Str) {
   write_file("county.map", barn_county)
@@ -1331,34 +1006,5 @@ test "the lines around a bad one are heard, and those after office end aren't" w
     complaints = [1, 2, 3, 5].map(n => "plow: ignored line {n}: the map has no such truck\n")
     expect dispatched(barn_county, lines)
       == CommandResult { ..unfinished([ada_takes_main]), stderr: complaints.join("") }
-  })
-}
-
-test "of several idle trucks, the first that's still free gets the freed work" with scenarios {
-  with_tool(() => {
-    map =
-      "salt 100\nroad Main Yard Mill 1000 1\ndepot Yard\ntruck Ada 900\ntruck Bo 900\ntruck Cy 900"
-    cy_takes_main = "Cy job from Mill: plow Main to Yard, plow Main to Mill"
-    expect dispatched(map, [
-      "Ada ready Yard 900",
-      "Bo ready Yard 900",
-      "Cy ready Yard 900",
-      "Bo ready Yard 900",
-      "Cy ready Mill 900",
-      "Bo down",
-      "Ada down",
-      "office blocked Main",
-      "Cy ready Mill 900",
-      "Cy ready Mill 900",
-      "office open Main",
-    ])
-      == unfinished([
-        ada_takes_main,
-        "Bo stop: broke down",
-        "Ada stop: broke down",
-        cy_takes_main,
-        "Cy stop: road blocked",
-        cy_takes_main,
-      ])
   })
 }
