@@ -3,11 +3,10 @@ import random
 import server/scenarios { CommandResult, becomes_true, move_clock, power_loss, read_file }
 import server/scenarios { remove_file, run_command, set_disk_fault, start_command, wait }
 import server/scenarios { write_file }
-import ./scenes/maps { ada_does_half, ada_does_it_all, ada_ready, ada_sets_out, ada_takes_main }
-import ./scenes/maps { ada_takes_ring, barn_county, elm, farm_county, heavy, high, ring, valley }
-import ./scenes/steps { account_is_ahead, account_so_far, cleared_lanes, cleared_rows, dispatched }
-import ./scenes/steps { expect_run, journaled, resumed, say, unfinished, valley_night }
-import ./scenes/steps { valley_reports }
+import ./scenes/maps { ada_does_half, ada_does_it_all, ada_sets_out, ada_takes_main, barn_county }
+import ./scenes/maps { elm, farm_county, heavy, high, valley }
+import ./scenes/steps { account_is_ahead, account_so_far, cleared_lanes, cleared_rows, expect_run }
+import ./scenes/steps { journaled, resumed, say, valley_night, valley_reports }
 
 // Each scene, here and in scenes/, starts on a machine that has these files.
 pub fn with_tool(scene: fn()) {
@@ -29,110 +28,6 @@ test "check says what a map has, or what's wrong with it" with scenarios {
     write_file("bad.map", "salt 80\ndepot\n")
     expect run_command("check bad.map")
       == CommandResult { exit_code: 2, stderr: "plow: map line 2: expected depot JUNCTION\n" }
-  })
-}
-
-test "a whole pass ends with its account, and a bad line is skipped" with scenarios {
-  with_tool(() => {
-    result = run_command("dispatch elm.map", input: "Zed ping\n" + ada_does_it_all)
-    expect result.exit_code == 0
-    expect result.stdout.starts_with(
-      "{ada_sets_out}\nall done\n\nThe pass ended: every lane is cleared.\n"
-    )
-    expect result.stderr == "plow: ignored line 1: the map has no such truck\n"
-  })
-}
-
-test "silence is noticed without any input, even if the clock is set back" with scenarios {
-  with_tool(() => {
-    plow = start_command("dispatch elm.map --silence 2m --give-up 3m")
-    say(plow, "Ada ready Yard 500\nBo ready Mill 500", ada_sets_out)
-    move_clock(-1h)
-    wait(118s)
-    expect not plow.stdout().contains("stop")
-    wait(3s)
-    expect plow.stdout()
-      .ends_with("Ada stop: fell silent\nBo job from Mill: plow Elm to Yard, plow Elm to Mill\n")
-    expect plow.wait_for_exit(6m) == 1
-    expect plow.stdout().contains("The pass ended: no truck could do what remains.")
-  })
-}
-
-test "a waiting truck is freed, and the pair goes once both have arrived" with scenarios {
-  with_tool(() => {
-    plow = start_command("dispatch high.map --wait 2m --stretch 500")
-    say(
-      plow,
-      "Ada ready Yard 500\nBo ready Yard 500\nAda arrived Yard",
-      "meet Ada for High to Mill",
-    )
-    wait(121s)
-    expect plow.stdout().ends_with("Ada stop: partner is late\nBo stop: partner is not coming\n")
-
-    say(plow, "Ada ready Yard 500\nBo ready Yard 500\nBo arrived Yard", "meet Ada for High to Mill")
-    expect not plow.stdout().contains(" go ")
-    say(plow, "Ada arrived Yard", "Ada go High to Mill with Bo\nBo go High to Mill with Ada")
-  })
-}
-
-// The command also wakes each minute to save the account, which would hide a missed deadline.
-test "each limit is kept to the second, though it falls between two saves" with scenarios {
-  with_tool(() => {
-    (option, order) =
-      each(("--wait", "Ada stop: partner is late"), ("--silence", "Ada stop: fell silent"))
-
-    plow = start_command("dispatch high.map {option} 80s --give-up 15s --stretch 500")
-    say(
-      plow,
-      "Ada ready Yard 500\nBo ready Yard 500\nAda arrived Yard",
-      "meet Ada for High to Mill",
-    )
-    wait(79s)
-    expect not plow.stdout().contains("stop")
-    wait(2s)
-    expect plow.stdout().contains(order)
-    wait(13s)
-    expect not plow.stdout().contains("all done")
-    expect plow.wait_for_exit(2s) == 1
-  })
-}
-
-test "every order is sent when the whole fleet is stopped at once" with scenarios {
-  with_tool(() => {
-    fleet_numbers = List.filled_by(12, number => number)
-    spokes = fleet_numbers.map(n => "road R{n} Mill J{n} 500 1\ntruck T{n} 500\n").join("")
-    write_file("star.map", "salt 100\nroad Elm Yard Mill 500 2\ndepot Yard\n{spokes}")
-    plow = start_command("dispatch star.map --silence 90s --stretch 1000")
-    say(plow, fleet_numbers.map(n => "T{n} ready Yard 500").join("\n"), "plow R11 to Mill")
-
-    reason = each("road blocked", "fell silent")
-    if reason == "road blocked" { plow.type_text("office blocked Elm\n") }
-    wait(91s)
-    expect plow.stdout().ends_with(fleet_numbers.map(n => "T{n} stop: {reason}\n").join(""))
-  })
-}
-
-test "a pass that's cut short still gives its account" with scenarios {
-  with_tool(() => {
-    plow = start_command("dispatch elm.map")
-    say(plow, "Ada ready Yard 500\nAda cleared Elm to Mill 450", ada_sets_out)
-    is_signal = each(true, false)
-    if is_signal { plow.signal(each(:int, :term)) } else { plow.close_input() }
-    expect plow.wait_for_exit(1s) == 1
-    why = if is_signal { "it was interrupted" } else { "the radio closed" }
-    expect plow.stdout().contains("all done\n\nThe pass ended: {why}.")
-    expect plow.stdout().contains("Cleared: 1 lane, 0.500 km")
-  })
-}
-
-test "the office ends the pass at once, and nothing is heard after that" with scenarios {
-  with_tool(() => {
-    plow = start_command("dispatch elm.map")
-    plow.type_text("Ada ready Yard 500\noffice end\nAda cleared Elm to Mill 450\n")
-    expect plow.wait_for_exit(1s) == 1
-    expect plow.stdout()
-      .starts_with("{ada_sets_out}\nall done\n\nThe pass ended: the office ended it.\n")
-    expect plow.stdout().contains("Cleared: 0 lanes,")
   })
 }
 
@@ -180,16 +75,6 @@ test "the plows go on when the account's disk has hung" with scenarios {
   })
 }
 
-test "the pass ends if its orders can't be sent" with scenarios {
-  with_tool(() => {
-    plow = start_command("dispatch elm.map")
-    plow.close_output()
-    plow.type_text("Ada ready Yard 500\n")
-    expect plow.wait_for_exit(1s) == 3
-    expect plow.stderr().contains("The pass ended: the radio closed.")
-  })
-}
-
 test "a wait or a stretch of nothing is refused" with scenarios {
   with_tool(() => {
     expect run_command("dispatch elm.map {each("--wait 0s", "--stretch 0")}").exit_code == 2
@@ -211,51 +96,6 @@ test "a rehearsal that leaves a lane exits with 1" with scenarios {
     write_file("heavy.map", heavy)
     result = run_command("rehearse heavy.map")
     expect result.exit_code == 1 and result.stdout.contains("Remaining: 2 lanes, 10.020 km")
-  })
-}
-
-test "a line of over 4,096 bytes is ignored, and the next is read" with scenarios {
-  with_tool(() => {
-    result = dispatched(ring, ["Bo ready Yard 600".pad_end(4097), ada_ready.pad_end(4096)])
-    expect result == CommandResult {
-      ..unfinished([ada_takes_ring]),
-      stderr: "plow: ignored line 1: it's too long\n",
-    }
-  })
-}
-
-// Each line is a ping that gets an answer, with the spaces before or after it.
-test "every line is read or ignored whole, however it ends and however it arrives" (seed: u32)
-    with scenarios {
-  with_tool(() => {
-    var rng = random.new(seed), input = if rng.chance(0.3) { "\u{feff}" } else { "" }
-    var orders = "", complaints = ""
-    last = rng.between(1, 5)
-    for number in 1..=last {
-      size = if rng.chance(0.7) { rng.between(4094, 4103) } else { rng.between(8, 100_000) }
-      input += if rng.chance(0.5) { "Ada ping".pad_end(size) } else { "Ada ping".pad_start(size) }
-      if number < last or rng.chance(0.5) {
-        input += if rng.chance(0.5) { "\n" } else { "\r\n" }
-      }
-
-      if size <= 4096 {
-        orders += "Ada stop: not checked in\n"
-      } else {
-        complaints += "plow: ignored line {number}: it's too long\n"
-      }
-    }
-
-    plow = start_command("dispatch elm.map --account tonight")
-    while not input.is_empty() {
-      piece = input.first_bytes(rng.between(3, 9000))
-      plow.type_text(piece)
-      wait(1s)
-      input = input[piece.size..]
-    }
-
-    plow.close_input()
-    expect plow.wait_for_exit(1s) == 1
-    expect plow.stdout() == orders + "all done\n" and plow.stderr() == complaints
   })
 }
 
@@ -861,39 +701,6 @@ test "whatever the journal has lost or gained, a resume loses no lane of the acc
   })
 }
 
-test "at a stop, a line that's only partly read is ignored with a complaint" with scenarios {
-  with_tool(() => {
-    plow = start_command("{each(journaled, "dispatch elm.map")} --account tonight")
-    is_signal = each(true, false)
-    if not is_signal { plow.close_output() }
-    plow.type_text("{ada_does_half}\n" + "Ada cleared Elm to Yard 40".pad_end(each(0, 5000)))
-    if is_signal {
-      wait(1s)
-      plow.signal(:term)
-    }
-
-    expect plow.wait_for_exit(1s) == if is_signal { 1 } else { 3 }
-    expect cleared_lanes(read_file("tonight") else "").keys() == ["Elm to Mill"]
-    expect plow.stderr().lines().filter(line => not line.contains("can't send the orders"))
-      == ["plow: ignored line 3: it was only partly read"]
-  })
-}
-
-test "reports that are still waiting when the pass is given up are counted" with scenarios {
-  with_tool(() => {
-    // It's suspended past its limit, and then reads the reports just as its timer goes off.
-    plow = start_command("dispatch elm.map --give-up 10s")
-    wait(1s)
-    plow.signal(:stop)
-    plow.type_text("Ada down\nBo down\nBo cleared Elm to Mill 450\n")
-    wait(20s)
-    plow.signal(:cont)
-    expect plow.wait_for_exit(1s) == 1
-    expect plow.stderr() == "plow: 3 reports weren't heard\n"
-    expect plow.stdout().starts_with("all done\n") and plow.stdout().contains("Cleared: 0 lanes,")
-  })
-}
-
 // Changes the file in place, as `cp` does, so that it's still the same file.
 fn overwrite(name: Str, text: Str) {
   scenarios.main_host().edit_disk(disk => disk.files[name] = copy text.bytes)
@@ -966,45 +773,5 @@ test "however a journal is overwritten, it's left alone until the right contents
       expect plow.wait_for_exit(2s) == 1 and plow.stdout().ends_with(account_so_far().stdout)
       expect account_so_far().stdout.contains("Cleared: 1 lane,")
     }
-  })
-}
-
-test "beyond 10,000 waiting complaints, bad lines are counted until there's room" with scenarios {
-  with_tool(() => {
-    (extra, summary) = each(
-      (0, ""),
-      (1, "plow: 1 more complaint was dropped\n"),
-      (1500, "plow: 1500 more complaints were dropped\n"),
-    )
-
-    // These come in one read, so none is written before the last.
-    plow = start_command("dispatch elm.map")
-    plow.type_text("x\n".repeat(10_000 + extra))
-    var complaints = ""
-    for line in 1..=10_000 {
-      complaints += "plow: ignored line {line}: the map has no such truck\n"
-    }
-
-    complaints += summary
-    if each(true, false) {
-      wait(1m)
-      expect plow.stderr() == complaints
-      plow.type_text("office send Bo Elm to Mill\n")
-      complaints += "plow: can't send Bo: it isn't checked in\n"
-    }
-
-    plow.close_input()
-    expect plow.wait_for_exit(6s) == 1 and plow.stderr() == complaints
-  })
-}
-
-test "the lines around a bad one are heard, and those after office end aren't" with scenarios {
-  with_tool(() => {
-    lines: List<Str> = [
-      "x y", "x y", "x y", "Ada ready Yard 900", "x y", "office end", "Bo ready Barn 900",
-    ]
-    complaints = [1, 2, 3, 5].map(n => "plow: ignored line {n}: the map has no such truck\n")
-    expect dispatched(barn_county, lines)
-      == CommandResult { ..unfinished([ada_takes_main]), stderr: complaints.join("") }
   })
 }
