@@ -1,6 +1,7 @@
-// These tests run the real main on a simulated machine.
-import server/scenarios { CommandResult, run_command, wait, write_file }
-import ./scenes/maps { elm, heavy, high, valley }
+// These tests run the real main on a simulated machine. Those of `dispatch` and `account` are in
+// scenes/, by subject.
+import server/scenarios { CommandResult, run_command, write_file }
+import ./scenes/maps { elm, heavy, high, turning_circle, valley }
 
 // Each scene, here and in scenes/, starts on a machine that has these files.
 pub fn with_tool(scene: fn()) {
@@ -25,6 +26,21 @@ test "check says what a map has, or what's wrong with it" with scenarios {
   })
 }
 
+test "a road may lead back to its own junction only if it's one-way" with scenarios {
+  with_tool(() => {
+    write_file("county.map", turning_circle)
+    expect run_command("check county.map")
+      == CommandResult { stdout: "4 lanes (3 wide), 2 depots, 1 truck\n" }
+
+    write_file(
+      "county.map",
+      "# Our county\n\nsalt 80\nroad Loop Mill Mill 300 3\ndepot Mill\ntruck Ada 600\n",
+    )
+    result = run_command("check county.map")
+    expect result.exit_code == 2 and result.stdout == "" and result.stderr.contains("map line 4")
+  })
+}
+
 test "a wait or a stretch of nothing is refused" with scenarios {
   with_tool(() => {
     expect run_command("dispatch elm.map {each("--wait 0s", "--stretch 0")}").exit_code == 2
@@ -38,6 +54,16 @@ test "a rehearsal clears the valley, and can show its radio traffic" with scenar
     expect result.stdout.contains("Z < Ada ready Yard 600\n")
       and result.stdout.contains("Z > Ada go ")
     expect run_command("rehearse valley.map --silence 59s").exit_code == 2
+  })
+}
+
+test "a rehearsal with a wait of under a minute is refused" with scenarios {
+  with_tool(() => {
+    write_file("county.map", turning_circle)
+    expect run_command("rehearse county.map --wait 59s") == CommandResult {
+      exit_code: 2,
+      stderr: "plow: a rehearsal needs --silence and --wait of 60s or more\n",
+    }
   })
 }
 

@@ -92,3 +92,64 @@ pub const loop_county = """
   truck Ada 900
   truck Bo 900
   """
+
+// A road may lead back to its own junction, if it's one-way.
+pub const turning_circle = """
+  salt 80
+  road High Yard Mill 1800 1 wide
+  road Elm Mill Yard 400 2 one-way
+  road Loop Mill Mill 300 3 wide one-way
+  depot Yard
+  depot Mill
+  truck Ada 600
+  """
+
+pub const moor_county = """
+  salt 100
+  road High Yard Mill 1000 1 wide one-way
+  road Back Mill Yard 1200 2 one-way
+  road Spur Mill Farm 500 3
+  road Long Yard Moor 9500 3
+  depot Yard
+  truck Ada 900
+  truck Bo 900
+  truck Cy 900
+  """
+
+pub const two_streets = """
+  salt 100
+  road Main Yard Mill 1000 1
+  road Elm Mill Barn 1000 2
+  depot Yard
+  truck Ada 900
+  """
+
+pub const wide_street = """
+  salt 100
+  road High Yard Mill 1000 1 wide
+  road Elm Mill Barn 1000 2
+  depot Yard
+  truck Ada 900
+  truck Bo 900
+  """
+
+pub const long_street = """
+  salt 100
+  road Main Yard Mill 3000 1
+  depot Yard
+  truck Ada 299
+  truck Bo 100
+  truck Cy 300
+  truck Di 900
+  """
+
+pub const long_ramp = """
+  salt 100
+  road Main Yard Mill 500 1
+  road Ramp Mill Flats 4000 2 one-way
+  road Side Flats Pond 3000 3
+  depot Yard
+  truck Ada 299
+  truck Bo 300
+  truck Cy 400
+  """

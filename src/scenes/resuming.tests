@@ -1,9 +1,9 @@
 // Going on from a journal, after a pause, an ending or a crash.
 import random
-import server/scenarios { move_clock, power_loss, read_file, run_command, start_command, wait }
-import server/scenarios { write_file }
+import server/scenarios { CommandResult, move_clock, power_loss, read_file, run_command }
+import server/scenarios { start_command, wait, write_file }
 import ../main { with_tool }
-import ./maps { ada_does_half, ada_does_it_all, ada_sets_out, farm_county, high }
+import ./maps { ada_does_half, ada_does_it_all, ada_sets_out, farm_county, high, moor_county }
 import ./steps { account_is_ahead, account_so_far, cleared_rows, expect_run, journaled, resumed }
 import ./steps { valley_night, valley_reports }
 
@@ -22,6 +22,46 @@ test "a resumed pass goes on where it stopped, and a complete one only gives its
     wait(1h)
     expect run_command(resumed, input: "Zed ping\nBo ping\n") == last
       and read_file("night") == before
+  })
+}
+
+// An earlier version of the program wrote this journal, so it must never be made afresh.
+const old_journal: Str = embed "samples/moor.journal"
+
+const old_account = """
+  The pass is paused: the radio closed.
+  From 2027-01-08T22:00:00Z to 2027-01-08T22:10:00Z
+  Cleared: 2 lanes, 2.200 km
+  Remaining: 4 lanes, 20.000 km
+  Driven idle: 1.000 km
+  Dry depots: Yard
+
+  CLEARED       PRIORITY  WHEN                  BY
+  Back to Yard  2         2027-01-08T22:06:00Z  Ada
+  High to Mill  1         2027-01-08T22:09:20Z  Bo and Ada
+
+  REMAINING     PRIORITY  WHY
+  Spur to Farm  3         the road is blocked
+  Spur to Mill  3         the road is blocked
+  Long to Moor  3         too few trucks can carry its 950 kg of salt
+  Long to Yard  3         too few trucks can carry its 950 kg of salt
+
+  TRUCK  LANES  IDLE      REFILLS  STATE
+  Ada    2      1.000 km  0        free at Mill
+  Bo     1      0.000 km  0        free at Mill
+  Cy     0      0.000 km  1        broke down
+
+  """
+
+test "a journal from an earlier version gives the same account, and can be resumed" with scenarios {
+  with_tool(() => {
+    write_file("county.map", moor_county)
+    write_file("night", old_journal)
+    expect run_command("account county.map night")
+      == CommandResult { exit_code: 1, stdout: old_account }
+    expect_run("county.map --resume --account account", ["office open Spur"], 1, [
+      "Ada job from Mill: plow Spur to Farm, plow Spur to Mill",
+    ])
   })
 }
 
