@@ -1,7 +1,6 @@
 import ./board { Patience }
-import ./fixtures { county_of, minute }
+import ./fixtures { county_of, message_in, minute }
 import ./pass { Settings }
-import ./radio
 
 // The lines are heard a minute apart.
 fn account_after(roads: Str, lines: [Str]) -> Text {
@@ -9,7 +8,7 @@ fn account_after(roads: Str, lines: [Str]) -> Text {
   settings = Settings { stretch: 1, patience: Patience { silence: 1h, wait: 1h }, give_up: 1h }
   var pass = Pass.new(county, settings, minute(0))
   for index, line in lines {
-    _ = pass.hear(county, radio.parse(county, line) else continue, minute(index))
+    _ = pass.hear(county, message_in(county, line), minute(index))
   }
 
   pass.end(:radio_closed)

@@ -1,9 +1,10 @@
 // What the tests of several modules share.
 import random
-import ./board { Patience }
+import ./board { Message, Patience }
 import ./county { County, JunctionId, Lane, Metres, TruckId }
 import ./map_file
 import ./pass { Settings }
+import ./radio
 
 pub const ada = TruckId(0)
 pub const bo = TruckId(1)
@@ -20,6 +21,11 @@ pub fn place(county: County, name: Str) -> JunctionId {
 
 pub fn lane_named(county: County, name: Str) -> Lane {
   county.lanes.first_where(lane => county.lane_name(lane) == name) else panic("no lane {name}")
+}
+
+pub fn message_in(county: County, line: Str) -> Message {
+  some(:message(message)) = radio.parse_input(county, line) else panic("no message in {line}")
+  message
 }
 
 pub fn minute(count: Int) -> Moment { Moment.epoch() + 1m * count }

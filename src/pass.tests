@@ -1,5 +1,5 @@
 // Short passes, with each answer written out. The generated ones are in night.tests.
-import ./fixtures { ada, bo, county_of, cy, lane_named, minute }
+import ./fixtures { ada, bo, county_of, cy, lane_named, message_in, minute }
 import ./radio
 
 const usual = Settings {
@@ -16,8 +16,7 @@ fn Office.new(roads: Str) -> Office {
 }
 
 fn Office.hear(edit self, time: Int, line: Str) -> List<Text> {
-  message = radio.parse(@county, line) else panic("the line is blank")
-  orders = @pass.hear(@county, message, minute(time))
+  orders = @pass.hear(@county, message_in(@county, line), minute(time))
   @lines_of(orders)
 }
 

@@ -23,11 +23,13 @@ pub type Input = message(Message) | office_send(TruckId, Lane) | office_end
 
 // Returns none for a line that's blank or a comment.
 pub fn parse_input(county: County, line: [u8]) -> Input? {
-  match words_of(line) {
+  words = words_of(line)
+  match words {
+    [] => none
     ["office", "send", truck, road, "to", to] =>
       :office_send(find_truck(county, truck), find_lane(county, road, to))
     ["office", "end"] => :office_end
-    else => :message(try parse(county, line))
+    [sender, ..] => :message(parse_message(county, sender, words[1..]))
   }
 }
 
@@ -38,18 +40,14 @@ fn words_of(line: [u8]) -> List<Str> {
   text.words().list()
 }
 
-// The same, for the lines that the board hears.
-pub fn parse(county: County, line: [u8]) -> Message? {
-  words = words_of(line)
-  sender = try words.first()
+fn parse_message(county: County, sender: Str, words: [Str]) -> Message {
   by: TruckId? = if sender == "office" { none } else { find_truck(county, sender) }
-
-  match words[1..] {
+  match words {
     ["blocked", road] => :blocked(find_road(county, road), by)
     ["open", road] => :open(find_road(county, road), by)
     else => {
       id = by else fail Refusal.not_a_report
-      :report(id, parse_report(county, id, words[1..]))
+      :report(id, parse_report(county, id, words))
     }
   }
 }
@@ -93,7 +91,7 @@ fn salt_on(county: County, id: TruckId, word: Str) -> Kilograms {
   salt
 }
 
-// The line that `parse` reads as this message.
+// The line that `parse_input` reads as this message.
 pub fn message_text(county: County, message: Message) -> Text {
   match message {
     :report(id, report) => "{county.fleet[id].name} {report_text(county, report)}\n"

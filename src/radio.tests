@@ -1,4 +1,4 @@
-import ./fixtures { ada, bo, county_of, lane_named, place }
+import ./fixtures { ada, bo, county_of, lane_named, message_in, place }
 
 const town = county_of("road Elm Yard Mill 500 1\nroad High Mill Pond 900 1 wide one-way")
 const elm = lane_named(town, "Elm to Mill")
@@ -6,17 +6,17 @@ const elm_back = lane_named(town, "Elm to Yard")
 const high = lane_named(town, "High to Pond")
 
 test "each kind of report is read" {
-  expect parse(town, "Bo ready Mill 500") == :report(bo, :ready(place(town, "Mill"), 500))
-  expect parse(town, "Bo drove Elm to Mill") == :report(bo, :drove(elm))
-  expect parse(town, "Bo cleared Elm to Yard 0") == :report(bo, :cleared(elm_back, 0))
-  expect parse(town, "Bo arrived Mill") == :report(bo, :arrived(place(town, "Mill")))
-  expect parse(town, "Bo refilled 450") == :report(bo, :refilled(450))
-  expect parse(town, " Bo\tping  # hello") == :report(bo, :ping)
-  expect parse(town, "Bo copy") == :report(bo, :copied)
-  expect parse(town, "Bo down") == :report(bo, :down)
-  expect parse(town, "Bo blocked Elm") == :blocked(elm.road, bo)
-  expect parse(town, "office open Elm") == :open(elm.road, none)
-  expect parse(town, each("", "  ", "# Bo down")) is none
+  expect message_in(town, "Bo ready Mill 500") == :report(bo, :ready(place(town, "Mill"), 500))
+  expect message_in(town, "Bo drove Elm to Mill") == :report(bo, :drove(elm))
+  expect message_in(town, "Bo cleared Elm to Yard 0") == :report(bo, :cleared(elm_back, 0))
+  expect message_in(town, "Bo arrived Mill") == :report(bo, :arrived(place(town, "Mill")))
+  expect message_in(town, "Bo refilled 450") == :report(bo, :refilled(450))
+  expect message_in(town, " Bo\tping  # hello") == :report(bo, :ping)
+  expect message_in(town, "Bo copy") == :report(bo, :copied)
+  expect message_in(town, "Bo down") == :report(bo, :down)
+  expect message_in(town, "Bo blocked Elm") == :blocked(elm.road, bo)
+  expect message_in(town, "office open Elm") == :open(elm.road, none)
+  expect parse_input(town, each("", "  ", "# Bo down")) is none
 }
 
 test "only the office can end the pass" {
@@ -36,14 +36,14 @@ test "only the office can send a truck, and only one on the map to a lane on the
 }
 
 test "a line that can't be true is refused" {
-  expect parse(town, [0xff]) fails :not_text
-  expect parse(town, each("Bo", "Bo cleared Elm to Mill", "office down")) fails :not_a_report
-  expect parse(town, "Zed ping") fails :unknown_truck
-  expect parse(town, "Bo blocked Oak") fails :unknown_road
-  expect parse(town, "Bo arrived Moon") fails :unknown_junction
-  expect parse(town, "Bo cleared High to Mill 5") fails :wrong_way
-  expect parse(town, "Bo cleared Elm to Pond 5") fails :wrong_way
-  expect parse(town, "Bo refilled {each("501", "-1", "x")}") fails :bad_salt
+  expect parse_input(town, [0xff]) fails :not_text
+  expect parse_input(town, each("Bo", "Bo cleared Elm to Mill", "office down")) fails :not_a_report
+  expect parse_input(town, "Zed ping") fails :unknown_truck
+  expect parse_input(town, "Bo blocked Oak") fails :unknown_road
+  expect parse_input(town, "Bo arrived Moon") fails :unknown_junction
+  expect parse_input(town, "Bo cleared High to Mill 5") fails :wrong_way
+  expect parse_input(town, "Bo cleared Elm to Pond 5") fails :wrong_way
+  expect parse_input(town, "Bo refilled {each("501", "-1", "x")}") fails :bad_salt
 }
 
 test "each kind of order is written" {
@@ -70,5 +70,5 @@ test "a message is written as it was read" {
     "office open Elm\n",
   )
 
-  expect parse(town, line) is some(message) and message_text(town, message) == line
+  expect message_text(town, message_in(town, line)) == line
 }
