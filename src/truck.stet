@@ -2,11 +2,10 @@
 import ./county { JunctionId, Kilograms, Lane, TruckId }
 import ./route { Step, is_connected, never_plows_wide_alone, salt_needed }
 
+part radio_check
+
 // For this long after a go, a repeated arrival is taken to have crossed it on the air.
 const crossing_time = 30s
-
-// A truck that has shown no sign of hearing this many jobs is given a radio check.
-const max_unanswered_jobs = 3
 
 // An amount of salt is what the truck has left.
 pub type Report =
@@ -93,7 +92,7 @@ pub fn Truck.is_under_half_full(self) -> Bool { 2 * @salt < @capacity }
 
 // The depot of the refill step that this report would finish, if it would finish one.
 pub fn Truck.refill_ended_by(self, report: Report) -> JunctionId? {
-  if report is not :refilled(_) or report == @last_report { return none }
+  if report is not :refilled(_) or @is_repeat(report) { return none }
   @steps[try @reported_step(report)].end()
 }
 
@@ -254,37 +253,34 @@ pub fn Truck.hear(edit self, report: Report, now: Moment) -> Reply {
   claim every step in @steps { (old @steps).has(step) }
 
   @quiet_since = now
+  reply: Reply = if @is_repeat(report) { :carry_on } else { @answer(report, now) }
+  @track_radio_check(report, reply)
+  reply
+}
 
-  // Once it has been told "radio check", nothing but a copy shows that it can hear.
-  is_progress = report is :drove(_) | :cleared(_, _) | :arrived(_) | :refilled(_)
-  if report is :copied or is_progress and not @owes_copy { @unanswered_jobs = 0 }
+// A driver who isn't sure of being heard says it again.
+fn Truck.is_repeat(self, report: Report) -> Bool {
+  report is :drove(_) | :cleared(_, _) | :refilled(_) and report == @last_report
+}
 
-  // A driver who isn't sure of being heard says it again.
-  if report is :drove(_) | :cleared(_, _) | :refilled(_) and report == @last_report {
-    return :carry_on
-  }
-
+fn Truck.answer(edit self, report: Report, now: Moment) -> Reply {
   if report is not (:ping | :copied) { @last_report = report }
   if report is :drove(lane) { @idle_metres += lane.length }
   if report is :refilled(_) { @refills += 1 }
 
-  reply: Reply = match report {
+  match report {
     :ready(at, salt) => @check_in(at, salt)
     :down => @stop(:down)
-    :copied if @owes_copy => :carry_on
-    // A truck that's out may have missed its order to stop. One that's down may only be calling.
-    :ping | :copied => if @status is :out(reason) and reason is not :down {
-      :stop(reason)
-    } else {
-      :carry_on
-    }
+    :ping | :copied => @reply_to_call(report)
     :drove(_) | :cleared(_, _) | :arrived(_) | :refilled(_) => @follow(report, now)
   }
+}
 
-  if report is :copied { @owes_copy = false }
-  if reply is :stop(:radio_check) { @owes_copy = true }
-  if reply is :repeat_job { @unanswered_jobs += 1 }
-  reply
+// A truck that's out may have missed its order to stop. One that's down may only be calling, and
+// one that answers a radio check has heard.
+fn Truck.reply_to_call(self, report: Report) -> Reply {
+  :out(reason) = @status else return :carry_on
+  if reason is :down or @is_answer_to_radio_check(report) { :carry_on } else { :stop(reason) }
 }
 
 fn Truck.stop(edit self, reason: Reason) -> Reply {
@@ -292,29 +288,26 @@ fn Truck.stop(edit self, reason: Reason) -> Reply {
   :stop(reason)
 }
 
+// A truck that's stopped for what it says in its `ready` needn't say that again.
 fn Truck.check_in(edit self, at: JunctionId, salt: Kilograms) -> Reply {
-  // A truck that's ready where its steps begin has missed them, or its report crossed them.
-  reply: Reply = if @unanswered_jobs >= max_unanswered_jobs {
-    :stop(:radio_check)
-  } else if not @has_job() {
-    :carry_on
-  } else if salt < salt_needed(@steps) {
-    :stop(:low_salt)
-  } else if at != @at or @status is not :in_service {
-    :stop(:off_route)
-  } else {
-    :repeat_job
-  }
-
-  if reply is :stop(_) and @has_job() { @lost_way = driving_ahead(@steps) }
+  reply = @reply_to_ready(at, salt)
+  if reply is :stop(reason) { @take_back(reason) }
   @count_lost_way(:ready(at, salt))
-  if reply is not :repeat_job { @steps.clear() }
   if salt != @salt { @is_topped_up = false }
   @at = at
   @salt = salt
-  @owes_copy = reply is :stop(:radio_check)
-  @status = if @owes_copy { :out(:radio_check) } else { :in_service }
+  if reply is not :stop(:radio_check) { @return_to_service() }
   reply
+}
+
+fn Truck.reply_to_ready(self, at: JunctionId, salt: Kilograms) -> Reply {
+  if @is_due_radio_check() { return :stop(:radio_check) }
+  if not @has_job() { return :carry_on }
+  if salt < salt_needed(@steps) { return :stop(:low_salt) }
+  if at != @at or @status is not :in_service { return :stop(:off_route) }
+
+  // A truck that's ready where its steps begin has missed them, or its report crossed them.
+  :repeat_job
 }
 
 // Moves the truck along its assignment, or takes the assignment back if the report doesn't fit it.
