@@ -56,35 +56,17 @@ fn Planner.may_drive(self, board: Board, lane: Lane, max_salt: Int) -> Bool {
 fn Planner.first_trip(self, county: County, board: Board, leavers: [TruckId]) -> List<Assignment>? {
   claim if result is some(job) { @is_new_work(job) and is_affordable(job, board) }
 
-  // One search for each district spares one for each truck that has no chance.
   var prospects = Map<District, Prospect>()
   for id in leavers {
     if not board.trucks[id].is_free() { continue }
     at = board.trucks[id].at
     prospect =
-      prospects.get_or_insert_by(@roads.district(at), () => @prospect_from(county, board, at))
+      prospects.get_or_insert_by(@roads.district(at), () => @prospect_elsewhere(county, board, at))
     if not prospect.may_suit(board, id) { continue }
     if @job_elsewhere(county, board, id, leavers) is some(job) { return job }
   }
 
   none
-}
-
-// The most that `job_elsewhere` could find from a district, for any truck.
-data Prospect { least_salt: Int?, depots: List<JunctionId> }
-
-fn Planner.prospect_from(self, county: County, board: Board, from: JunctionId) -> Prospect {
-  reached = @roads.reached_by(from, lane => @may_enter(lane))
-  Prospect {
-    least_salt: @least_salt(county, board, lane => reached[lane.from] and @may_enter(lane)),
-    depots: @roads.all_depots().filter(depot => reached[depot]),
-  }
-}
-
-fn Prospect.may_suit(self, board: Board, id: TruckId) -> Bool {
-  truck = board.trucks[id]
-  may_refill = @depots.any(depot => is_worth_trying(board, id, depot))
-  @least_salt is some(salt) and salt <= if may_refill { truck.capacity } else { truck.salt }
 }
 
 // The nearest lane goes first here, whatever its priority, since the truck won't pass this way
@@ -100,13 +82,14 @@ fn Planner.job_elsewhere(
   proved require board.trucks[id].is_free()
 
   truck = board.trucks[id]
-  max_salt = if @way_to_depot(county, board, id) is none { truck.salt } else { truck.capacity }
+  can_refill_anywhere = @way_to_depot(county, board, id) is not none
+  salt_for_trip = if can_refill_anywhere { truck.capacity } else { truck.salt }
 
   // There may be no depot where it's going.
   is_low = @is_low(board, id)
 
   (approach, first) = try @nearest_lane(county, board, id, lane => {
-    if lane.salt > max_salt or not @needs_truck(board, lane) or not @may_enter(lane) {
+    if lane.salt > salt_for_trip or not @needs_truck(board, lane) or not @may_enter(lane) {
       return false
     }
 

@@ -5,7 +5,7 @@ import ./county { County, JunctionId, Lane, LaneId, Metres, RoadId, TruckId }
 import ./roads { District, Roads }
 import ./route { Step, plow_same_lane, plows_only }
 
-part leaving
+part leaving, prospect
 
 pub type Planner {
   // A stretch is no longer than this, unless it's a single lane.
@@ -136,24 +136,13 @@ fn Planner.hand_out_at_home(
   var orders = List<Order>(), leavers = List<TruckId>()
 
   // Asking once for each district keeps trucks that have finished theirs from slowing every round.
-  for _, trucks in @free_trucks_by_district(county, board) {
+  for district, trucks in @free_trucks_by_district(county, board) {
     invariant board.has_only_assigned(old board, orders, now)
 
     at = board.trucks[trucks[0]].at
-    has_work = @has_work_in(county, board, @roads.district(at))
-
-    // Once a truck has found nothing, the rest are asked only if they could salt some lane.
-    var least_salt: Int? = 0
-    for id in trucks {
-      invariant board.has_only_assigned(old board, orders, now)
-
-      if not has_work or not board.trucks[id].is_free() { continue }
-      if @max_salt(board, id) < (least_salt else break) { continue }
-      if @next_job(county, board, id) is some(job) {
-        orders += @assign(edit board, job, now)
-      } else {
-        least_salt = @least_salt(county, board, lane => @roads.is_within(lane, @roads.district(at)))
-      }
+    has_work = @has_work_in(county, board, district)
+    if has_work {
+      orders += @hand_out_in(county, edit board, district, trucks, now)
     }
 
     if (@is_last_chance or not has_work) and @can_reach_work(county, board, at) {
@@ -164,14 +153,33 @@ fn Planner.hand_out_at_home(
   (orders, leavers)
 }
 
-// The least that a wanted lane takes, of those that need a truck.
-fn Planner.least_salt(self, county: County, board: Board, is_wanted: fn(Lane) -> Bool) -> Int? {
-  @uncleared
-    .filter_map(id => {
-      lane = county.lanes[id]
-      if is_wanted(lane) and @needs_truck(board, lane) { Int(lane.salt) } else { none }
-    })
-    .min()
+fn Planner.hand_out_in(
+  edit self,
+  county: County,
+  edit board: Board,
+  district: District,
+  trucks: [TruckId],
+  now: Moment,
+) -> List<Order> {
+  proved require @knows_what_is_held(board)
+  claim @knows_what_is_held(board)
+  claim board.has_only_assigned(old board, result, now)
+
+  // Most trucks find a job, so the prospect is worked out only when one doesn't.
+  var orders = List<Order>(), prospect: Prospect? = none
+  for id in trucks {
+    invariant board.has_only_assigned(old board, orders, now)
+
+    if not board.trucks[id].is_free() { continue }
+    if prospect is some(known) and not known.may_suit(board, id) { continue }
+    if @next_job(county, board, id) is some(job) {
+      orders += @assign(edit board, job, now)
+    } else {
+      prospect = @prospect_at_home(county, board, district)
+    }
+  }
+
+  orders
 }
 
 fn Planner.free_trucks_by_district(
@@ -314,9 +322,10 @@ fn is_worth_trying(board: Board, id: TruckId, depot: JunctionId) -> Bool {
 
 fn Planner.can_refill_at_home(self, board: Board, id: TruckId) -> Bool {
   home = @roads.district(board.trucks[id].destination())
-  @roads.has_depot(home, depot => is_worth_trying(board, id, depot))
+  @roads.depots_in(home).any(depot => is_worth_trying(board, id, depot))
 }
 
+// The most that the truck could have without leaving its district.
 fn Planner.max_salt(self, board: Board, id: TruckId) -> Int {
   if @can_refill_at_home(board, id) { board.trucks[id].capacity } else { board.trucks[id].salt }
 }

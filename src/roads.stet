@@ -49,8 +49,8 @@ pub fn Roads.is_within(self, lane: Lane, district: District) -> Bool {
   @district(lane.from) == district and @district(lane.to) == district
 }
 
-pub fn Roads.has_depot(self, district: District, is_wanted: fn(JunctionId) -> Bool) -> Bool {
-  @depots.get(district) is some(depots) and depots.any(is_wanted)
+pub fn Roads.depots_in(self, district: District) -> [JunctionId] {
+  if @depots.get(district) is some(depots) { depots[..] } else { [] }
 }
 
 pub fn Roads.all_depots(self) -> List<JunctionId> { @depots.values().flat_map(depots => depots) }
