@@ -110,10 +110,10 @@ fn remaining_rows(county: County, board: Board, remaining: [Lane]) -> List<List<
 
   in_service = board.trucks.items.filter(truck => truck.status is not :out(_))
   roads = Roads.new(county, board.blocked)
-  is_reached = roads.reached_from(in_service.map(truck => truck.at))
+  is_reached = roads.reached_from(in_service.map(truck => truck.at), _ => true)
   free = in_service
     .filter(truck => truck.is_free())
-    .map(truck => (truck.salt, roads.reached_from([truck.at])))
+    .map(truck => (truck.salt, roads.reached_from([truck.at], _ => true)))
 
   remaining.sorted_by(lane => lane.priority).map(lane => {
     needed = if lane.is_wide { 2 } else { 1 }

@@ -2,7 +2,7 @@
 part of planner
 
 fn Planner.can_reach_work(self, county: County, board: Board, from: JunctionId) -> Bool {
-  is_reached = @roads.reached_from([from])
+  is_reached = @roads.reached_from([from], _ => true)
   @uncleared.any(id => is_reached[county.lanes[id].from] and @needs_truck(board, county.lanes[id]))
 }
 

@@ -26,7 +26,7 @@ fn Planner.prospect_at_home(self, county: County, board: Board, district: Distri
 
 // It covers all that `job_elsewhere` could find.
 fn Planner.prospect_elsewhere(self, county: County, board: Board, from: JunctionId) -> Prospect {
-  is_reached = @roads.reached_by(from, lane => @may_enter(lane))
+  is_reached = @roads.reached_from([from], lane => @may_enter(lane))
   Prospect {
     least_salt: @least_salt(county, board, lane => is_reached[lane.from] and @may_enter(lane)),
     depots: @roads.all_depots().filter(depot => is_reached[depot]),

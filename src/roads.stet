@@ -59,21 +59,20 @@ pub fn Roads.exits(self, junction: JunctionId) -> List<Lane> {
   @network.out_edges(Int(junction)).map(edge => @lanes[edge])
 }
 
-pub fn Roads.reached_from(self, starts: [JunctionId]) -> SideTable<JunctionId, Bool> {
-  SideTable { items: @network.graph.reached(starts.map(junction => Int(junction))) }
-}
-
-// The same from one junction, by only some of the lanes.
-pub fn Roads.reached_by(
+pub fn Roads.reached_from(
   self,
-  from: JunctionId,
+  starts: [JunctionId],
   may_drive: fn(Lane) -> Bool,
 ) -> SideTable<JunctionId, Bool> {
-  var is_reached = List.filled(@network.graph.node_count, false), pending: List<JunctionId> = [from]
-  while pending.pop() is some(junction) {
-    if replace(edit is_reached[Int(junction)], true) { continue }
-    for edge in @network.out_edges(Int(junction)) {
-      if may_drive(@lanes[edge]) { pending.push(@lanes[edge].to) }
+  var is_reached = List.filled(@network.graph.node_count, false)
+  var pending = starts.map(junction => Int(junction))
+  for node in pending { is_reached[node] = true }
+  while pending.pop() is some(node) {
+    edges = @network.out_edges(node)  // in the order of its successors
+    for index, next in @network.successors(node) {
+      if is_reached[next] or not may_drive(@lanes[edges[index]]) { continue }
+      is_reached[next] = true
+      pending.push(next)
     }
   }
 
