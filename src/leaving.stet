@@ -1,6 +1,12 @@
 // Trips that a truck can't come back from, such as down a one-way street that leaves the county.
 part of planner
 
+// How far the rules on streets with no way back give way.
+type Leeway =
+  | strict            // No truck leaves a district that has work, even in passing.
+  | may_leave         // A truck may leave work behind where a free truck stands.
+  | may_pass_through  // It may leave work behind anywhere.
+
 fn Planner.can_reach_work(self, county: County, board: Board, from: JunctionId) -> Bool {
   is_reached = @roads.reached_from([from], _ => true)
   @uncleared.any(id => is_reached[county.lanes[id].from] and @needs_truck(board, county.lanes[id]))
@@ -22,12 +28,13 @@ fn Planner.has_work_in(self, county: County, board: Board, district: District) -
 // The streets that would take a truck away from work, even one that's only passing through. Work
 // that's cut off by a blocked road counts too, since the road may open.
 fn Planner.find_ways_out_of_work(self, county: County, board: Board) -> Set<RoadId> {
+  if @leeway is :may_pass_through { return Set() }
   ways_out = @ways_out_by(county, board, @roads) + @ways_out_by(county, board, @all_roads)
   Set.of(ways_out.map(lane => lane.road))
 }
 
-// The ways out of those districts of `roads` that have work. At the last chance, that leaves out
-// the districts whose own trucks can't do it.
+// The ways out of those districts of `roads` that have work. With leeway, that leaves out the
+// districts whose own trucks can't do it.
 fn Planner.ways_out_by(self, county: County, board: Board, roads: Roads) -> List<Lane> {
   if roads.ways_out.is_empty() { return [] }
   var with_work = Set<District>()
@@ -36,7 +43,7 @@ fn Planner.ways_out_by(self, county: County, board: Board, roads: Roads) -> List
     if is_local_work(roads, board, lane) { with_work.add(roads.district(lane.from)) }
   }
 
-  if @is_last_chance {
+  if @leeway is :may_leave {
     for truck in board.trucks.items {
       if truck.is_free() { with_work.swap_remove(roads.district(truck.at)) }
     }
@@ -48,9 +55,11 @@ fn Planner.ways_out_by(self, county: County, board: Board, roads: Roads) -> List
 fn Planner.may_enter(self, lane: Lane) -> Bool { not @ways_out_of_work.has(lane.road) }
 
 // A truck that could plow a street with no way back doesn't drive down it, as no other may come.
+// Any leeway lifts that rule.
 fn Planner.may_drive(self, board: Board, lane: Lane, max_salt: Int) -> Bool {
   if @roads.is_within(lane, @roads.district(lane.from)) { return true }
-  @may_enter(lane) and (@is_last_chance or lane.salt > max_salt or not @needs_truck(board, lane))
+  if not @may_enter(lane) { return false }
+  @leeway is not :strict or lane.salt > max_salt or not @needs_truck(board, lane)
 }
 
 fn Planner.first_trip(self, county: County, board: Board, leavers: [TruckId]) -> List<Assignment>? {

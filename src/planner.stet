@@ -14,7 +14,7 @@ pub type Planner {
   all_roads: Roads,         // with none blocked
   uncleared: List<LaneId>,  // by priority
   held: Set<LaneId> = Set(),
-  is_last_chance: Bool = false,
+  leeway: Leeway = :strict,
   ways_out_of_work: Set<RoadId> = Set(),
 }
 
@@ -74,8 +74,8 @@ pub fn Planner.new(county: County, stretch: Metres) -> Planner {
 
 pub fn Planner.set_stretch(edit self, stretch: Metres) { @stretch = stretch }
 
-// At the last chance, a truck may leave its district though there's still work in it. If that gives
-// no truck a job, it may pass through others too.
+// At the last chance before the pass is given up, the trucks get as much leeway as it takes to give
+// one of them a job.
 pub fn Planner.hand_out(
   edit self,
   county: County,
@@ -85,9 +85,24 @@ pub fn Planner.hand_out(
 ) -> List<Order> {
   claim board.has_only_assigned(old board, result, now)
 
+  if not board.trucks.items.any(truck => truck.is_free()) { return [] }
+  if not is_last_chance { return @hand_out_with(county, edit board, :strict, now) }
+  orders = @hand_out_with(county, edit board, :may_leave, now)
+  if not orders.is_empty() { return orders }
+  @hand_out_with(county, edit board, :may_pass_through, now)
+}
+
+fn Planner.hand_out_with(
+  edit self,
+  county: County,
+  edit board: Board,
+  leeway: Leeway,
+  now: Moment,
+) -> List<Order> {
+  claim board.has_only_assigned(old board, result, now)
+
   var orders = List<Order>()
-  if not board.trucks.items.any(truck => truck.is_free()) { return orders }
-  @catch_up(county, board, is_last_chance)
+  @catch_up(county, board, leeway)
 
   // A truck that's sent elsewhere may be the partner that a free truck there was lacking, so
   // everyone who's still free gets another turn.
@@ -96,13 +111,8 @@ pub fn Planner.hand_out(
 
     (jobs, leavers) = @hand_out_at_home(county, edit board, now)
     orders += jobs
-    if @first_trip(county, board, leavers) is some(trip) {
-      orders += @assign(edit board, trip, now)
-    } else if is_last_chance and orders.is_empty() and not @ways_out_of_work.is_empty() {
-      @ways_out_of_work.clear()
-    } else {
-      return orders
-    }
+    trip = @first_trip(county, board, leavers) else return orders
+    orders += @assign(edit board, trip, now)
   }
 }
 
@@ -145,7 +155,7 @@ fn Planner.hand_out_at_home(
       orders += @hand_out_in(county, edit board, district, trucks, now)
     }
 
-    if (@is_last_chance or not has_work) and @can_reach_work(county, board, at) {
+    if (@leeway is not :strict or not has_work) and @can_reach_work(county, board, at) {
       leavers += trucks
     }
   }
@@ -217,12 +227,12 @@ fn Planner.assign(edit self, edit board: Board, job: [Assignment], now: Moment) 
   orders
 }
 
-fn Planner.catch_up(edit self, county: County, board: Board, is_last_chance: Bool) {
+fn Planner.catch_up(edit self, county: County, board: Board, leeway: Leeway) {
   claim @knows_what_is_held(board)
 
   if @roads.blocked != board.blocked { @roads = Roads.new(county, board.blocked) }
   @uncleared.retain(id => not board.ledger.is_cleared(id))
-  @is_last_chance = is_last_chance
+  @leeway = leeway
   @ways_out_of_work = @find_ways_out_of_work(county, board)
   @held.clear()
   for done, truck in board.trucks.items {
