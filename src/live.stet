@@ -5,17 +5,18 @@ import cores
 import io
 import queue
 import sockets
-import streams
 import system
 import tasks { Notify }
 import unix { SignalKind }
 import ./account
 import ./board { Order }
-import ./complaints { Complaints, Waiting, complain, complain_of_noise, with_complaints }
 import ./county { County, Lane, TruckId }
 import ./history
 import ./journal { Entry, Event }
 import ./journal_file { Writer }
+import ./live/complaints { Complaints, Waiting, complain, complain_of_noise, with_complaints }
+import ./live/listener { Backlog, Inbox }
+import ./live/steady_clock { SteadyClock }
 import ./pass { Ending, Pass }
 import ./radio { Input }
 
@@ -30,29 +31,15 @@ const stop_signals: List<SignalKind> = [:int, :term, :hup]
 // After a signal or lost output, the reports that have been read get this long.
 const backlog_patience = 3s
 
-const byte_order_mark = "\u{feff}"
-
-shared port Inbox = queue.Queue<Input> { handle }
 shared port Outbox = queue.Queue<Text> { handle }
 shared port Accounts = queue.Queue<Text> { handle }
 shared port Entries = queue.Queue<Entry> { handle }
-
-fn inbox(take request: queue.Request<Input>) -> queue.Response<Input> { Inbox.handle(request) }
 
 fn outbox(take request: queue.Request<Text>) -> queue.Response<Text> { Outbox.handle(request) }
 
 fn accounts(take request: queue.Request<Text>) -> queue.Response<Text> { Accounts.handle(request) }
 
 fn entries(take request: queue.Request<Entry>) -> queue.Response<Entry> { Entries.handle(request) }
-
-// The time of day, as it was at the start plus the time since. Setting the clock moves no deadline.
-pub type SteadyClock { pub readonly start: Moment, start_reading: MonotonicTime }
-
-pub fn SteadyClock.new(start: Moment) -> SteadyClock {
-  SteadyClock { start, start_reading: Clock.monotonic() }
-}
-
-fn SteadyClock.now(self) -> Moment { @start + (Clock.monotonic() - @start_reading) }
 
 pub data Files { account: Path?, journal: Path? }
 
@@ -138,9 +125,6 @@ fn see_through(
   text
 }
 
-// What has been read and not heard. `partial_line` is the number of a line whose end hasn't come.
-data Backlog { inputs: List<Input> = [], partial_line: Int? = none }
-
 // Stops the pass at the end of the input, at lost output or at a cancel, unless it ends first.
 fn follow_radio(
   county: County,
@@ -158,10 +142,10 @@ fn follow_radio(
   claim never uses files
 
   (_, unqueued) = tasks.cancel_on_wake(output_lost, () => {
-    tasks.race(() => dispatch(county, edit pass, clock, files), () => listen(county))
+    tasks.race(() => dispatch(county, edit pass, clock, files), () => listener.listen(county))
   })
 
-  backlog = Backlog { ..unqueued, inputs: queue.drain(inbox) + unqueued.inputs }
+  backlog = listener.take_backlog(unqueued)
 
   // A timer ended it, so these reports don't follow the end, as those after `office end` do.
   if pass.ending == :stalled { complain_of_unheard(backlog.inputs.size) }
@@ -187,7 +171,7 @@ fn dispatch(county: County, edit pass: Pass, clock: SteadyClock, files: Files) {
   var next_save = clock.now() + save_interval
   while pass.ending is none {
     deadline = min(pass.next_deadline(), next_save)
-    heard = tasks.limit_waits(deadline - clock.now(), () => queue.pop(inbox))
+    heard = tasks.limit_waits(deadline - clock.now(), () => listener.next_input())
     now = clock.now()
     match heard {
       :ok(input) => hear(county, edit pass, files, now, input)
@@ -264,51 +248,6 @@ fn answer_send(
   }
 
   answer(county, files, now, :heard(radio.send_text(county, id, lane).trim_end()), orders)
-}
-
-// It returns only when it's canceled, so that the last reports are handled after the input ends.
-// Its result is what it has read and not put in the inbox.
-fn listen(county: County) -> Backlog {
-  var unqueued = Backlog {}
-  read_reports(county, edit unqueued) catch e {
-    if not tasks.is_canceled() { complain("can't read the reports: {e}") }
-  }
-
-  queue.close(inbox)
-  _ = tasks.sleep(forever)
-  unqueued
-}
-
-// After a cancel, it goes through the lines that it has, and then fails.
-fn read_reports(county: County, edit unqueued: Backlog) {
-  // The reader skips a longer line without keeping it. Its limit counts bytes that ours doesn't.
-  var lines = streams.LineReader.new(byte_order_mark.size + radio.max_line_bytes + "\r\n".size)
-  var is_mid_line = false
-  loop {
-    parsed = {
-      has_line = lines.next(() => {
-        chunk = io.read_stdin_chunk()
-        is_mid_line = chunk is some(bytes) and not bytes.ends_with("\n")
-        chunk
-      }) catch e {
-        if e is streams.LineTooLong(_) { fail radio.Refusal.too_long }
-        if is_mid_line { unqueued.partial_line = lines.number + 1 }
-        fail e
-      }
-
-      if not has_line { return }
-      line = lines.line()
-      unmarked = if lines.number == 1 { line.strip_prefix(byte_order_mark) } else { none }
-      radio.parse_input(county, unmarked else line)
-    } catch radio.Refusal(refusal) {
-      complain_of_noise("ignored line {lines.number}: {refusal.message}")
-      none
-    }
-
-    if parsed is some(input) {
-      if not queue.put(inbox, input) { unqueued.inputs.push(input) }
-    }
-  }
 }
 
 // The outbox has no limit, and stays open until the sign-off, so this never waits or fails.

@@ -6,7 +6,8 @@ import ./county { County }
 import ./history { History }
 import ./journal { Entry, Limits }
 import ./journal_file { Lock }
-import ./live { Files, Session, SteadyClock }
+import ./live { Files, Session }
+import ./live/steady_clock { SteadyClock }
 import ./map_file
 import ./pass { Pass, Settings }
 
