@@ -1,7 +1,6 @@
 // Runs a pass against real trucks. Tasks of their own listen, dispatch, transmit, save, keep
 // the journal and complain, so reports and deadlines are still handled while an output or the disk
 // is stuck.
-import cores
 import io
 import queue
 import sockets
@@ -14,32 +13,19 @@ import ./county { County, Lane, TruckId }
 import ./history
 import ./journal { Entry, Event }
 import ./journal_file { Writer }
+import ./live/account_saver { Accounts, save_interval }
 import ./live/complaints { Complaints, Waiting, complain, complain_of_noise, with_complaints }
+import ./live/journal_keeper { Entries, with_journal }
 import ./live/listener { Backlog, Inbox }
 import ./live/steady_clock { SteadyClock }
+import ./live/transmitter { Outbox, transmit_soon }
 import ./pass { Ending, Pass }
 import ./radio { Input }
-
-const save_interval = 1m
-const retry_interval = 500ms
-
-// A journal that takes this long gets a complaint, and at the end it's given no longer.
-const journal_patience = 5s
 
 const stop_signals: List<SignalKind> = [:int, :term, :hup]
 
 // After a signal or lost output, the reports that have been read get this long.
 const backlog_patience = 3s
-
-shared port Outbox = queue.Queue<Text> { handle }
-shared port Accounts = queue.Queue<Text> { handle }
-shared port Entries = queue.Queue<Entry> { handle }
-
-fn outbox(take request: queue.Request<Text>) -> queue.Response<Text> { Outbox.handle(request) }
-
-fn accounts(take request: queue.Request<Text>) -> queue.Response<Text> { Accounts.handle(request) }
-
-fn entries(take request: queue.Request<Entry>) -> queue.Response<Entry> { Entries.handle(request) }
 
 pub data Files { account: Path?, journal: Path? }
 
@@ -86,15 +72,15 @@ fn run_tasks(
           () => {
             (text, was_saved) = tasks.all(
               () => see_through(county, edit pass, clock, files, output_lost),
-              () => files.account is some(path) and keep_saving(path),
+              () => files.account is some(path) and account_saver.keep_saving(path),
             )
 
-            if not pass.is_paused { send(radio.sign_off) }
-            if files.account is none { send("\n" + text) }
-            queue.close(outbox)
+            if not pass.is_paused { transmit_soon(radio.sign_off) }
+            if files.account is none { transmit_soon("\n" + text) }
+            transmitter.close()
             (text, was_saved)
           },
-          () => transmit(output_lost),
+          () => transmitter.keep_transmitting(output_lost),
         ),
       )
     )
@@ -120,8 +106,8 @@ fn see_through(
   }
 
   text = account.write(county, pass, now)
-  save_soon(files, text, now)
-  queue.close(accounts)
+  save_account(files, text, now)
+  account_saver.close()
   text
 }
 
@@ -184,7 +170,7 @@ fn dispatch(county: County, edit pass: Pass, clock: SteadyClock, files: Files) {
     }
 
     if now >= next_save {
-      if files.account is not none { save_soon(files, account.write(county, pass, now), now) }
+      if files.account is not none { save_account(files, account.write(county, pass, now), now) }
       next_save = now + save_interval
     }
   }
@@ -224,18 +210,18 @@ fn hear(county: County, edit pass: Pass, files: Files, now: Moment, input: Input
       event: Event = :heard(radio.message_text(county, message).trim_end())
       answer(county, files, now, event, pass.hear(county, message, now))
     }
-    :office_send(id, lane) => answer_send(county, edit pass, files, now, id, lane)
+    :office_send(id, lane) => answer_office_send(county, edit pass, files, now, id, lane)
     :office_end => pass.end(:office_ended)
   }
 }
 
 fn answer(county: County, files: Files, now: Moment, take event: Event, orders: [Order]) {
-  for order in orders { send(radio.order_text(county, order)) }
+  for order in orders { transmit_soon(radio.order_text(county, order)) }
   record(files, Entry { at: now, event, orders: radio.orders_text(county, orders) })
 }
 
 // One that's refused has changed nothing, so the journal doesn't need it.
-fn answer_send(
+fn answer_office_send(
   county: County,
   edit pass: Pass,
   files: Files,
@@ -250,100 +236,12 @@ fn answer_send(
   answer(county, files, now, :heard(radio.send_text(county, id, lane).trim_end()), orders)
 }
 
-// The outbox has no limit, and stays open until the sign-off, so this never waits or fails.
-fn send(take text: Text) {
-  if not queue.try_put(outbox, text) { panic("the outbox is open") }
-}
-
-// Returns whether everything was written. If it can't reach the trucks, the pass has to end.
-fn transmit(output_lost: Notify) -> Bool {
-  while queue.pop(outbox) is :ok(text) {
-    io.write_stdout(text) catch e {
-      complain("can't send the orders: {e}")
-      output_lost.wake_all()
-      return false
-    }
-  }
-
-  true
-}
-
-// Like `send`, this never waits or fails.
-fn save_soon(files: Files, take text: Text, now: Moment) {
+fn save_account(files: Files, take text: Text, now: Moment) {
   path = files.account else return
   record(files, history.account_entry(path, text, now))
-  if not queue.try_put(accounts, text) { panic("the queue of accounts is open") }
+  account_saver.save_soon(text)
 }
 
-// Returns whether the last account is in the file.
-fn keep_saving(path: Path) -> Bool {
-  var was_saved = false
-  while queue.pop(accounts) is :ok(text) { was_saved = save(path, text) }
-  was_saved
-}
-
-// A disk that fails is no reason to stop the plows. One that hangs is given until the next account.
-fn save(path: Path, text: Str) -> Bool {
-  tasks.limit_waits(
-    save_interval,
-    () => cores.without_blocking(() => io.save(path, text)),
-  ) catch e {
-    match e {
-      io.Error(reason) => complain("can't save the account: {reason}")
-      cores.Interrupted(_) => complain("can't save the account: the disk doesn't answer")
-    }
-
-    return false
-  }
-
-  true
-}
-
-// Like `send`, this never waits or fails.
 fn record(files: Files, take entry: Entry) {
-  if files.journal is none { return }
-  if not queue.try_put(entries, entry) { panic("the queue of entries is open") }
-}
-
-// Runs `work` while its entries are written to any journal, and then waits a little for the last of
-// them.
-fn with_journal<R>(edit journal: Writer?, work: fn() -> R) -> R {
-  edit writer = journal else return work()
-  outcome = tasks.cancel_when_with(
-    edit writer,
-    () => {
-      done = work()
-      queue.close(entries)
-      _ = tasks.sleep(journal_patience)
-      done
-    },
-    lent => keep_journal(edit lent),
-  )
-
-  if writer.is_behind { complain("the journal lacks the last of the pass") }
-  outcome
-}
-
-// Returns once the last entry is safe, or when it's canceled. What comes during one flush goes in
-// the next.
-fn keep_journal(edit writer: Writer) {
-  var is_failing = false
-  while writer.is_behind or queue.wait_for_item(entries) {
-    for entry in queue.drain(entries) { writer.add(entry) }
-    tasks.cancel_when(() => writer.flush(), complain_if_slow) catch e {
-      if e is io.Error(reason) and not is_failing { complain("can't write the journal: {reason}") }
-      is_failing = true
-      if tasks.sleep(retry_interval) is :woke { continue }
-      return
-    }
-
-    if replace(edit is_failing, false) { complain("the journal has caught up") }
-  }
-}
-
-// A slow write isn't given up and tried again, since it might still land after the later ones.
-fn complain_if_slow() {
-  if tasks.sleep(journal_patience) is not :woke { return }
-  complain("can't write the journal: the disk doesn't answer")
-  _ = tasks.sleep(forever)
+  if files.journal is not none { journal_keeper.record_soon(entry) }
 }
