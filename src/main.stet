@@ -59,7 +59,7 @@ fn check_map(county: County) -> u8 {
 }
 
 fn dispatch(map: CountyMap, settings: Settings, options: Dispatch) -> u8 {
-  files = live.Files { account: options.account?.path(), journal: options.journal?.path() }
+  files = start.Files { account: options.account?.path(), journal: options.journal?.path() }
   (session, _lock) = if options.resume {
     start.resumed_pass(map, settings, files)
   } else {
@@ -67,7 +67,7 @@ fn dispatch(map: CountyMap, settings: Settings, options: Dispatch) -> u8 {
   }
 
   outcome = live.run(map.county, session)
-  if outcome.was_output_lost { 3 } else if outcome.is_complete { 0 } else { 1 }
+  if not outcome.was_all_written { 3 } else if outcome.is_complete { 0 } else { 1 }
 }
 
 fn print_account(map: CountyMap, journal: cli.File) -> u8 {

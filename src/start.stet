@@ -6,13 +6,16 @@ import ./county { County }
 import ./history { History }
 import ./journal { Entry, Limits }
 import ./journal_file { Lock }
-import ./live { Files, Session }
+import ./live { Session }
 import ./live/steady_clock { SteadyClock }
 import ./map_file
 import ./pass { Pass, Settings }
 
 // The command couldn't begin its work.
 pub data CannotStart { message: Text }
+
+// The files that `dispatch` was given.
+pub data Files { account: Path?, journal: Path? }
 
 pub data CountyMap { county: County, digest: Text }
 
@@ -49,7 +52,7 @@ pub fn new_pass(map: CountyMap, settings: Settings, files: Files) -> (Session, L
   text = account.write(map.county, pass, clock.start)
   journal_path = files.journal else {
     if files.account is some(path) { create_account(path, text) }
-    return (Session { pass, clock, files }, none)
+    return (Session { pass, clock, account_path: files.account, journal: none }, none)
   }
 
   began = Entry { at: clock.start, event: :began(map.digest, Limits.from_settings(settings)) }
@@ -69,7 +72,7 @@ pub fn new_pass(map: CountyMap, settings: Settings, files: Files) -> (Session, L
     }
   }
 
-  (Session { pass, clock, files, writer }, lock)
+  (Session { pass, clock, account_path: files.account, journal: writer }, lock)
 }
 
 pub fn resumed_pass(map: CountyMap, settings: Settings, files: Files) -> (Session, Lock?) {
@@ -95,7 +98,7 @@ pub fn resumed_pass(map: CountyMap, settings: Settings, files: Files) -> (Sessio
     writer.add(history.account_entry(path, text, clock.start))
   }
 
-  (Session { pass: past.pass, clock, files, writer }, lock)
+  (Session { pass: past.pass, clock, account_path: files.account, journal: writer }, lock)
 }
 
 // A file that's there already may be the only record of an earlier pass.
