@@ -1,8 +1,12 @@
-"""The county of the second review, which has 22,800 lanes at its usual size."""
+"""A county for the timed scripts. It's a square grid of two-way roads, with four depots.
+
+Every 20th street is a highway, and every 5th a main road. At the usual size it has 22,800 lanes.
+"""
+import harness
 
 
-def write_map(name, trucks, side=76, highway="1 wide"):
-    """Returns the lanes that aren't wide, as a report names them."""
+def write_map(name, trucks, side=76, highway="1 wide", more_lines=()):
+    """Returns the grid's lanes that aren't wide, as a report names them."""
     lines, lanes = ["salt 60"], []
     for a in range(side):
         kind = highway if a % 20 == 10 else "2" if a % 5 == 0 else "3"
@@ -16,6 +20,5 @@ def write_map(name, trucks, side=76, highway="1 wide"):
 
     lines += [f"depot J{a}_{b}" for a in (19, 57) for b in (19, 57)]
     lines += [f"truck T{n} 6000" for n in range(trucks)]
-    with open(name, "w") as file:
-        file.write("\n".join(lines))
+    harness.write_map(name, [*lines, *more_lines])
     return lanes

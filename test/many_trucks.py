@@ -1,41 +1,35 @@
 #!/usr/bin/env python3
-"""Times a fleet of 700 trucks. The limits are on processor time, since the scripts run side by side."""
+"""Times a fleet of 700 trucks.
+
+The limits are on processor time, since the scripts run side by side. They're meant for the
+optimized build that `stet test --thorough --scripts` makes.
+"""
 import hashlib
-import os
-import resource
-import subprocess
 
 import grid
+from harness import run
 
-
-def run(*arguments, seconds, reports=""):
-    def limit():
-        resource.setrlimit(resource.RLIMIT_CPU, (seconds, seconds))
-
-    command = [os.environ["PROGRAM"], *arguments]
-    done = subprocess.run(command, input=reports, capture_output=True, text=True, preexec_fn=limit)
-    assert done.returncode in (0, 1) and "plow:" not in done.stderr, (done.returncode, done.stderr)
-    return done.stdout
+# The SHA-256 of the whole pass's radio traffic, without its times. It was taken from a planner with
+# no shortcuts, so a change that's only for speed or tidiness has to keep it. Renew it only when the
+# orders or the made-up drivers are meant to change: get the other tests to pass, copy the new
+# digest from this script's failure, and say in the commit why the traffic differs.
+TRAFFIC_DIGEST = "6f8844d7ff6fced55938745ae07c39a76598a2f83ab82fad8962c2220d03d52d"
 
 
 def a_whole_pass():
     grid.write_map("county.map", trucks=700)
-    output = run("rehearse", "county.map", "--radio", seconds=30)
+    output, _ = run("rehearse", "county.map", "--radio", cpu_seconds=30)
     traffic = [line.split(" ", 1)[1] for line in output.split("\n\n")[0].splitlines()]
-
-    # This is the traffic of the planner that asked every free truck at every report.
     digest = hashlib.sha256("".join(line + "\n" for line in traffic).encode()).hexdigest()
-    assert digest == "6f8844d7ff6fced55938745ae07c39a76598a2f83ab82fad8962c2220d03d52d", digest
+    assert digest == TRAFFIC_DIGEST, f"the traffic has changed, and its digest is now {digest}"
 
 
 def an_idle_fleet(last_roads, reports, salt_of):
     """Only the last roads remain. Whatever keeps the fleet from them, 7,000 `ready` lines are quick."""
-    lanes = grid.write_map("county.map", trucks=700, highway="1")
-    with open("county.map", "a") as file:
-        file.write("\n".join(["", "truck Big 9000", *last_roads]))
+    lanes = grid.write_map("idle.map", trucks=700, highway="1", more_lines=["truck Big 9000", *last_roads])
 
     def orders(lines):
-        output = run("dispatch", "county.map", reports="\n".join(lines), seconds=10)
+        output, _ = run("dispatch", "idle.map", reports=lines, cpu_seconds=10)
         return output.split("all done")[0]
 
     before = [f"Big cleared {lane} 0" for lane in lanes] + reports
@@ -51,23 +45,31 @@ def too_little(n):
     return n % 20
 
 
-dry_depots = []
-for depot in ("J19_57", "J57_19", "J57_57"):
-    dry_depots += [f"Big ready {depot} 0", "Big refilled 0", "Big down"]
-for n in range(700):
-    dry_depots += [f"T{n} ready J19_19 {too_little(n)}", f"T{n} refilled {too_little(n)}"]
+def every_depot_found_dry():
+    reports = []
+    for depot in ("J19_57", "J57_19", "J57_57"):
+        reports += [f"Big ready {depot} 0", "Big refilled 0", "Big down"]
+    for n in range(700):
+        reports += [f"T{n} ready J19_19 {too_little(n)}", f"T{n} refilled {too_little(n)}"]
+    return reports
+
+
+def idle_with_the_last_work_at_home():
+    last = "road Last J0_0 Gate 350 1"
+    an_idle_fleet([last], ["Big ready Gate 9000"], plenty)
+    an_idle_fleet([last], ["office blocked Last"], plenty)
+    an_idle_fleet([last], every_depot_found_dry(), too_little)
+    an_idle_fleet(["road Heavy J0_0 Gate 200000 1"], [], plenty)
+
+
+def idle_with_the_last_work_beyond_a_street_with_no_way_back():
+    ramp, ramp_done = "road Ramp J0_0 Gate 350 1 one-way", ["Big cleared Ramp to Gate 0"]
+    far, out = "road Far Gate Farm 350 1", "road Out Gate Border 350 1 one-way"
+    an_idle_fleet([ramp, far, out], ramp_done + ["Big ready Gate 9000"], plenty)
+    an_idle_fleet([ramp, far], ramp_done + every_depot_found_dry(), too_little)
+    an_idle_fleet([ramp, "road Heavy Gate Farm 200000 1"], ramp_done, plenty)
+
 
 a_whole_pass()
-
-last = "road Last J0_0 Gate 350 1"
-an_idle_fleet([last], ["Big ready Gate 9000"], plenty)
-an_idle_fleet([last], ["office blocked Last"], plenty)
-an_idle_fleet([last], dry_depots, too_little)
-an_idle_fleet(["road Heavy J0_0 Gate 200000 1"], [], plenty)
-
-# Here the work is beyond a street with no way back.
-ramp, ramp_done = "road Ramp J0_0 Gate 350 1 one-way", ["Big cleared Ramp to Gate 0"]
-far, out = "road Far Gate Farm 350 1", "road Out Gate Border 350 1 one-way"
-an_idle_fleet([ramp, far, out], ramp_done + ["Big ready Gate 9000"], plenty)
-an_idle_fleet([ramp, far], ramp_done + dry_depots, too_little)
-an_idle_fleet([ramp, "road Heavy Gate Farm 200000 1"], ramp_done, plenty)
+idle_with_the_last_work_at_home()
+idle_with_the_last_work_beyond_a_street_with_no_way_back()

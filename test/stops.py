@@ -5,23 +5,21 @@ import random
 import re
 import select
 import signal
-import subprocess
 import time
+from subprocess import DEVNULL
 
 import grid
+from harness import start
 
-lanes = grid.write_map("county.map", trucks=60)
 
-
-def start(reports, *options, stdout=subprocess.DEVNULL):
+def start_with_reports_in_hand(county, reports, *options, stdout=DEVNULL):
     """Returns once the reports have all been read. Its input stays open."""
     for name in ("night", "account"):
         if os.path.exists(name):
             os.remove(name)
     source, sink = os.pipe()
     os.write(sink, "".join(reports).encode())
-    command = [os.environ["PROGRAM"], "dispatch", "county.map", "--account", "account", *options]
-    plow = subprocess.Popen(command, stdin=source, stdout=stdout, stderr=subprocess.PIPE, text=True)
+    plow = start("dispatch", county, "--account", "account", *options, stdin=source, stdout=stdout)
     while select.select([source], [], [], 0)[0]:
         assert plow.poll() is None
         time.sleep(0.001)
@@ -34,16 +32,17 @@ def complaints_at_exit(plow):
 
 
 def a_signal_just_after_a_burst():
+    lanes = grid.write_map("county.map", trucks=60)
     reports = [f"T{n} ready J19_19 6000\n" for n in range(60)]
     reports += [f"T{n} cleared {lanes[n]} 5000\n" for n in range(60)]
-    plow = start(reports, "--journal", "night")
+    plow = start_with_reports_in_hand("county.map", reports, "--journal", "night")
     plow.send_signal(signal.SIGTERM)
     assert complaints_at_exit(plow) == [] and plow.returncode == 1
     assert open("night").read().count('"heard"') == 120
     assert "Cleared: 60 lanes," in open("account").read()
 
 
-def any_stop(rng, signals, slow_reports, has_end=False):
+def any_stop(rng, county, lanes, signals, slow_reports, has_end=False):
     """Each report is heard in order or counted, and none is counted before 3 seconds are up.
 
     Returns whether any were. With no signals, the output is lost.
@@ -58,10 +57,10 @@ def any_stop(rng, signals, slow_reports, has_end=False):
 
     reader, writer = os.pipe()
     if signals:
-        plow = start([*reports, part], *options)
+        plow = start_with_reports_in_hand(county, [*reports, part], *options)
     else:
         os.close(reader)
-        plow = start([*reports, part], *options, stdout=writer)
+        plow = start_with_reports_in_hand(county, [*reports, part], *options, stdout=writer)
     stopped = time.monotonic()
     for kind in signals:
         plow.send_signal(kind)
@@ -87,15 +86,23 @@ def any_stop(rng, signals, slow_reports, has_end=False):
     return bool(count)
 
 
-a_signal_just_after_a_burst()
-rng = random.Random(1)
-for signals in ([signal.SIGTERM], [signal.SIGINT], [signal.SIGHUP], []):
+def stops_with_few_reports_in_hand(rng):
+    lanes = grid.write_map("county.map", trucks=60)
+    for signals in ([signal.SIGTERM], [signal.SIGINT], [signal.SIGHUP], []):
+        for _ in range(3):
+            any_stop(rng, "county.map", lanes, signals, rng.randrange(200))
     for _ in range(3):
-        any_stop(rng, signals, rng.randrange(200))
-for _ in range(3):
-    any_stop(rng, [], rng.randrange(200), has_end=True)
+        any_stop(rng, "county.map", lanes, [], rng.randrange(200), has_end=True)
 
-# In a county of this size, those reports would take a quarter of a minute or more.
-lanes = grid.write_map("county.map", trucks=2, side=300)
-for signals in ([signal.SIGTERM], [signal.SIGINT, signal.SIGINT], []):
-    assert any_stop(rng, signals, 3300)
+
+def stops_with_more_reports_than_time(rng):
+    """In a county of this size, the reports would take a quarter of a minute or more."""
+    lanes = grid.write_map("huge.map", trucks=2, side=300)
+    for signals in ([signal.SIGTERM], [signal.SIGINT, signal.SIGINT], []):
+        assert any_stop(rng, "huge.map", lanes, signals, 3300)
+
+
+draws = random.Random(1)
+a_signal_just_after_a_burst()
+stops_with_few_reports_in_hand(draws)
+stops_with_more_reports_than_time(draws)
