@@ -49,7 +49,7 @@ None.
 - A truck crosses the county for a better priority, and drives over lesser lanes without plowing them. But a wide lane is passed over while no partner has salt to spare for it, so lesser lanes may be cleared first.
 
 ### Wide roads
-- A wide lane takes a report from both trucks of the last pair that was told `go` there. If only one finishes, a pair does it again, and once that pair has its `go`, the old pair's late reports don't count, even if both finish.
+- If only one truck finishes a wide lane, a pair does it again. Once that pair has its `go`, the old pair's late reports don't count, even if both finish.
 - A truck's waiting limit is `--wait`, plus that again for each time it has waited in vain since its last `go`. After such a wait it gets a job on its own, if there is one.
 - A truck whose partner drops out first finishes the wide lane that it's on, and any plowing of its own.
 - A truck that still says `arrived` 30 seconds after its `go` has missed it, and is stopped.
@@ -59,7 +59,7 @@ None.
 - A truck goes for salt when it lacks enough for its next lane, or is under half full at a depot that isn't dry or before a trip with no way back. One that's booked as a partner goes first only in the last case. Half is rounded down to a whole kilogram here, but not for a dry depot.
 - A truck whose salt is unchanged since its last refill plows what it can, even down a street with no way back. It's sent again only if it's under half full and lacks enough for its next lane, and only to a depot that isn't dry.
 - A truck takes the nearest depot that isn't dry, or the nearest of all if those that it may use are dry. It uses one beyond a street with no way back only if it has none left to try on its own side, so it tries a dry one there before it leaves for one that has salt.
-- During a pass, only a refill step of a truck's job makes a depot dry or not, and jobs already given stand. What counts is the salt that the truck is left with, even if the depot gave none.
+- When a depot turns dry, or is no longer dry, jobs already given stand.
 
 ### Streets with no way back
 - No truck takes such a street, even in passing, until the lanes that it could do and return from there are cleared, including those behind a blocked road. Nor does a truck that has the salt for the street drive it unplowed, unless another truck holds it, so at a wide one it waits for a partner.
@@ -76,10 +76,8 @@ None.
 - A line that's too long gets its complaint when it ends.
 - In the 3 seconds after a signal or lost output, further signals are ignored and the pass isn't given up, but a report can still end it. The office's lines count as reports, even an `office end` that isn't reached.
 - Reports that have been read but not heard when the pass is given up are counted in a complaint, as at a signal.
-- Complaints that nobody has read 5 seconds after the end are dropped.
 
 ### The account
-- A run without `--resume` begins with every lane uncleared, and the account's file is the record of the old one.
 - A save of the account that takes over a minute counts as failed.
 - A resume knows an account as this pass's by its digest in the journal, so a copy counts and an edited one doesn't. Since a journal can lose its last entries, a file also counts if it has a name that the pass was saving to, gives the second at which the pass began, and is later than the last account on record for that name.
 - A resume compares the account's cleared lanes with the journal's by name alone, so a lane that was cleared again takes the journal's time and trucks.
