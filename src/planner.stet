@@ -185,7 +185,9 @@ fn Planner.hand_out_in(
     if @next_job(county, board, id) is some(job) {
       orders += @assign(edit board, job, now)
     } else {
-      prospect = @prospect_at_home(county, board, district)
+      remaining = @prospect_at_home(county, board, district)
+      if not remaining.has_lanes() { break }
+      prospect = remaining
     }
   }
 

@@ -8,6 +8,8 @@ data Prospect {
   depots: List<JunctionId>,
 }
 
+fn Prospect.has_lanes(self) -> Bool { @least_salt is not none }
+
 // If this is false, a search would find no job for the truck.
 fn Prospect.may_suit(self, board: Board, id: TruckId) -> Bool {
   needed = @least_salt else return false
